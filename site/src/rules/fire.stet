@@ -1,0 +1,169 @@
+// Every candle in the square, and every flame that has burned tonight. Other files can read a Fire
+// but only change it by the methods here, so its claims hold for the whole page.
+import ./candle { Candle, Kind, full_vigor }
+import ./geometry { Point }
+import ./wind { Wind }
+
+// Two wicks touch when they're no further apart than this.
+pub const reach = 22.0
+
+pub type Cause = blown_out | burned_down | pinched
+pub data Death { tick: Int, cause: Cause }
+
+// A flame lasts from being lit until it goes out. Lighting its candle again makes a new one.
+// Candles and flames are known by their positions in a Fire's lists.
+pub data Flame { candle: Int, parent: Int?, born: Int, death: Death? = none }
+
+pub type Fire {
+  pub readonly candles: List<Candle> = [],
+  pub readonly flames: List<Flame> = [],
+  pub readonly now: Int = 0,
+}
+  // The first flame has no parent. Every other has an older one, which was alive at its birth.
+  claim every id, flame in @flames {
+    match flame.parent {
+      none => id == 0
+      some(parent) => 0 <= parent < id and was_alive(@flames[parent], flame.born)
+    }
+  }
+  claim every flame in @flames { flame.born <= @now and 0 <= flame.candle < @candles.size }
+  // The flames that haven't died are exactly those on the candles, and each has wax to burn.
+  claim every id, flame in @flames {
+    (flame.death is none) == (@candles[flame.candle].flame == id)
+  }
+  claim every at, held in @candles {
+    if held.flame is some(id) {
+      0 <= id < @flames.size and @flames[id].candle == at and held.wax > 0
+    }
+  }
+  claim every method { no_wax_returns(old @candles, @candles) }
+  claim every method { keeps_history(old @flames, @flames) }
+  claim every method { spreads_by_touch(old @candles, old @flames, @flames) }
+
+spec fn was_alive(flame: Flame, tick: Int) -> Bool {
+  flame.born <= tick and (if flame.death is some(death) { tick <= death.tick } else { true })
+}
+
+spec fn no_wax_returns(before: [Candle], after: [Candle]) -> Bool {
+  before.size <= after.size and every id in 0..before.size { after[id].wax <= before[id].wax }
+}
+
+// No flame is forgotten or given another parent, and none that has died comes back.
+spec fn keeps_history(before: [Flame], after: [Flame]) -> Bool {
+  before.size <= after.size and every id, was in before {
+    after[id] == Flame { ..was, death: after[id].death } and (was.death is none or after[id] == was)
+  }
+}
+
+// Each new flame but the match's has a parent that was burning, on a candle that touched its own.
+spec fn spreads_by_touch(candles: [Candle], before: [Flame], after: [Flame]) -> Bool {
+  every id in max(1, before.size)..after.size {
+    any source in candles {
+      source.flame is not none
+        and source.flame == after[id].parent
+        and 0 <= after[id].candle < candles.size
+        and are_touching(source.position, candles[after[id].candle].position)
+    }
+  }
+}
+
+pub fn are_touching(a: Point, b: Point) -> Bool { geometry.distance(a, b) <= reach }
+
+pub fn Fire.new() -> Fire { Fire {} }
+
+pub fn Fire.living_count(self) -> Int { @candles.count(held => held.is_lit()) }
+
+// Sets out a whole, unlit candle, and returns its number.
+pub fn Fire.add_candle(edit self, kind: Kind, position: Point) -> Int {
+  @candles.push(Candle { kind, position, wax: kind.wax })
+  @candles.size - 1
+}
+
+// Lights a candle with the match, and returns whether it caught.
+pub fn Fire.strike_match(edit self, id: Int) -> Bool {
+  require 0 <= id < @candles.size
+  claim result == (old @flames.is_empty() and old @candles[id].wax > 0)
+  claim if result { @candles[id].flame == 0 } else { identical(self, old self) }
+
+  if not @flames.is_empty() or @candles[id].wax == 0 { return false }
+  kindle(edit @candles[id], edit @flames, Flame { candle: id, parent: none, born: @now })
+  true
+}
+
+// Lights one candle from another, and returns whether it caught.
+pub fn Fire.pass_flame(edit self, from: Int, to: Int) -> Bool {
+  require 0 <= from < @candles.size, 0 <= to < @candles.size
+  spec giver = old @candles[from]
+  spec taker = old @candles[to]
+  claim result
+    == (giver.is_lit()
+      and not taker.is_lit()
+      and taker.wax > 0
+      and are_touching(giver.position, taker.position))
+  claim if result {
+    @candles[to].flame is some(child) and @flames[child].parent == giver.flame
+  }
+
+  claim if not result { identical(self, old self) }
+
+  parent = @candles[from].flame else return false
+  if @candles[to].is_lit() or @candles[to].wax == 0 { return false }
+  if not are_touching(@candles[from].position, @candles[to].position) { return false }
+  kindle(edit @candles[to], edit @flames, Flame { candle: to, parent, born: @now })
+  true
+}
+
+// Moves a candle, with any flame that's on it.
+pub fn Fire.carry(edit self, id: Int, position: Point) { @candles[id].position = position }
+
+pub fn Fire.trim(edit self, id: Int) { @candles[id].wick = 0 }
+
+// Puts out a candle on purpose, which saves the rest of its wax.
+pub fn Fire.pinch(edit self, id: Int) {
+  flame = @candles[id].flame else return
+  @flames[flame].death = Death { tick: @now, cause: :pinched }
+  @candles[id].flame = none
+}
+
+// Lets one tick pass.
+pub fn Fire.burn(edit self, air: Wind) {
+  // What becomes of a candle depends on the wind at its own position, and nowhere else.
+  claim @candles.size == old @candles.size
+  claim every id, was in old @candles {
+    identical(@candles[id], was.after_tick(air.force_at(was.position)))
+  }
+
+  claim @flames.size == old @flames.size and @now == old @now + 1
+
+  @now += 1
+  for id in 0..@candles.size {
+    flame = @candles[id].flame else continue
+    burned = @candles[id].after_tick(air.force_at(@candles[id].position))
+    if not burned.is_lit() {
+      cause: Cause = if burned.wax == 0 { :burned_down } else { :blown_out }
+      @flames[flame].death = Death { tick: @now, cause }
+    }
+
+    @candles[id] = burned
+  }
+}
+
+fn kindle(edit holder: Candle, edit flames: List<Flame>, flame: Flame) {
+  holder.flame = flames.size
+  holder.vigor = full_vigor
+  flames.push(flame)
+}
+
+// A flame, its parent, and so on back to the match.
+pub fn Fire.lineage(self, id: Int) -> List<Int> {
+  require 0 <= id < @flames.size
+  claim result.first() == id and result.last() == 0
+
+  var line: List<Int> = [id], eldest = id
+  while @flames[eldest].parent is some(parent) {
+    eldest = parent
+    line.push(parent)
+  }
+
+  line
+}
