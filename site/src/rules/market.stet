@@ -1,0 +1,83 @@
+// The stallholders, who arrive, pay for light, and leave if they're kept in the dark.
+import random { Rng }
+import ./candle { ticks_a_second }
+import ./square { Pitch }
+
+const full_patience = 35 * ticks_a_second
+const ticks_a_coin = 3 * ticks_a_second
+const first_arrival = 1 * ticks_a_second
+const ticks_between_arrivals = 13 * ticks_a_second
+
+pub table Trade | title: Str  | call: Str                   | hue: Int {
+  noodles       | "Noodles"   | "A light for my noodles!"   | 8
+  tea           | "Tea"       | "I can't see to pour!"      | 140
+  silk          | "Silk"      | "Silk needs a light!"       | 320
+  dumplings     | "Dumplings" | "Dumplings in the dark?"    | 42
+  fortunes      | "Fortunes"  | "I foresee… nothing."       | 272
+  fish          | "Fish"      | "Light, before they spoil!" | 198
+  spices        | "Spices"    | "Is this salt or sugar?"    | 24
+  books         | "Books"     | "Too dark to read!"         | 222
+  plums         | "Plums"     | "A light for the plums!"    | 296
+  kites         | "Kites"     | "Lamplighter, over here!"   | 180
+  honey         | "Honey"     | "Spare a flame, dear?"      | 50
+  masks         | "Masks"     | "Who's there? A light!"     | 348
+  herbs         | "Herbs"     | "Mint or nettle? Light!"    | 100
+  bells         | "Bells"     | "Ringing for a light!"      | 60
+  ink           | "Ink"       | "It's all black here!"      | 245
+  chestnuts     | "Chestnuts" | "A light for chestnuts!"    | 16
+  jade          | "Jade"      | "Let my jade shine!"        | 160
+}
+
+pub data Stall {
+  trade: Trade,
+  pitch: Pitch,
+  // How many more ticks its holder will wait in the dark. Light restores it.
+  patience: Int = full_patience,
+  lit_ticks: Int = 0,
+}
+
+pub fn Stall.patience_share(self) -> F64 { F64(@patience) / F64(full_patience) }
+
+pub type Market {
+  pub readonly stalls: List<Stall> = [],
+  pub readonly coins: Int = 0,
+  pub readonly walkouts: Int = 0,
+  // Each trade comes once in a night.
+  still_to_come: List<Trade>,
+  free_pitches: List<Pitch>,
+  next_arrival: Int = first_arrival,
+}
+
+pub fn Market.new(take pitches: List<Pitch>, edit rng: Rng) -> Market {
+  var trades = Trade.all.map(trade => trade)
+  rng.shuffle(edit trades)
+  Market { still_to_come: trades, free_pitches: pitches }
+}
+
+// Sets up the next stall, if it's due and there's a pitch for it.
+pub fn Market.admit(edit self, now: Int) -> Stall? {
+  if now < @next_arrival or @free_pitches.is_empty() { return none }
+  stall = Stall { trade: try @still_to_come.pop(), pitch: @free_pitches.remove(0) }
+  @next_arrival = now + ticks_between_arrivals
+  @stalls.push(stall)
+  stall
+}
+
+// Lets a tick pass in which just these trades have light, and returns the stalls that packed up.
+pub fn Market.do_business(edit self, lit: [Trade]) -> List<Stall> {
+  for edit stall in @stalls {
+    if lit.has(stall.trade) {
+      stall.patience = min(full_patience, stall.patience + 2)
+      stall.lit_ticks += 1
+      if stall.lit_ticks % ticks_a_coin == 0 { @coins += 1 }
+    } else {
+      stall.patience -= 1
+    }
+  }
+
+  leaving = @stalls.filter(stall => stall.patience <= 0)
+  @stalls.retain(stall => stall.patience > 0)
+  @walkouts += leaving.size
+  for stall in leaving { @free_pitches.push(stall.pitch) }
+  leaving
+}
