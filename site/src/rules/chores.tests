@@ -1,0 +1,107 @@
+import ./nights { first_stall, let_pass, struck, visit, with_one_stall_lit }
+import ./wind { Wind }
+
+// Burns the candles in still air, while nothing else happens.
+fn burn_calmly(edit night: Night, seconds: Int) {
+  still = Wind { heading: point(1.0, 0.0), speed: 0.0 }
+  for _ in 0..seconds * 60 { night.fire.burn(still) }
+}
+
+test "the taper carries the shrine's flame to a stall" {
+  night = with_one_stall_lit()
+  expect night.fire.lineage(2).map(id => night.owner_of_flame(id))
+    == [first_stall(night), :lamplighter, :shrine]
+}
+
+test "a dark taper lights nothing" {
+  var night = struck()
+  let_pass(edit night, 2)
+  visit(edit night, first_stall(night))
+  expect night.fire.flames.size == 1
+}
+
+test "tending trims a long wick, and gives back no wax" {
+  var night = struck()
+  visit(edit night, :shrine)
+  burn_calmly(edit night, 60)
+  before = night.candle_of(:shrine)
+  tend(edit night, :shrine)
+  expect before.needs_trim() and not night.candle_of(:shrine).needs_trim()
+  expect night.candle_of(:shrine).wax == before.wax and night.lamplighter.spare_candles == 6
+}
+
+test "a stub is replaced by a spare candle, which descends from it through the taper" {
+  var night = struck()
+  burn_calmly(edit night, 110)
+  visit(edit night, :shrine)
+  expect night.lamplighter.spare_candles == 5 and night.candle_of(:shrine).flame == 2
+  expect night.fire.lineage(2) == [2, 1, 0] and night.fire.flames[0].death?.cause == :pinched
+}
+
+test "a stub is left burning if there's no spare, or no taper to light one" {
+  var night = struck()
+  if each(true, false) {
+    night.lamplighter.spare_candles = 0
+  } else {
+    night.lamplighter.spare_tapers = 0
+    visit(edit night, :shrine)
+  }
+
+  burn_calmly(edit night, 110)
+  visit(edit night, :shrine)
+  expect night.candle_of(:shrine).flame == 0
+}
+
+test "a spent taper is replaced by a dark one" {
+  var night = struck()
+  visit(edit night, :shrine)
+  burn_calmly(edit night, 45)
+  night.tick()
+  taper = night.candle_of(:lamplighter)
+  expect night.lamplighter.spare_tapers == 3 and taper.fullness() == 1.0 and not taper.is_lit()
+}
+
+test "pinching the taper saves its wax, unless it's the last flame" {
+  var night = struck()
+  visit(edit night, :shrine)
+  pinch_taper(edit night)
+  let_pass(edit night, 5)
+  expect night.candle_of(:lamplighter).wax == 45 * 60 - 1
+
+  visit(edit night, :shrine)
+  night.fire.pinch(night.candle_id(:shrine))
+  pinch_taper(edit night)
+  expect night.candle_of(:lamplighter).is_lit()
+}
+
+test "an errand is dropped if its stallholder packs up on the way" {
+  var night = struck()
+  let_pass(edit night, 35)
+  visit(edit night, :shrine)
+  visit(edit night, first_stall(night))
+  expect night.market.walkouts == 1 and night.fire.flames.size == 2
+}
+
+test "a walk ends, wherever it's sent" (x: i16, y: i16) {
+  var night = with_one_stall_lit()
+  night.lamplighter.errand = :walk_to(point(420.0 + F64(x), 120.0 + F64(y)))
+  let_pass(edit night, 8)
+  expect night.lamplighter.errand == :rest
+  expect night.candle_of(:lamplighter).position == night.lamplighter.position
+}
+
+test "a carried screen shelters the taper, and stays where it's put down" {
+  var night = struck()
+  lift_or_drop(edit night)
+  expect night.lamplighter.grip == :free
+
+  night.lamplighter.position = night.screens[1].center
+  lift_or_drop(edit night)
+  night.lamplighter.errand = :walk_to(point(600.0, 500.0))
+  let_pass(edit night, 3)
+  expect night.wind.force_at(point(600.0, 500.0)) < 10
+
+  lift_or_drop(edit night)
+  visit(edit night, :shrine)
+  expect distance(night.screens[1].center, point(600.0, 500.0)).is_near(carrying_gap, 3.0)
+}

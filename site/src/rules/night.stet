@@ -1,0 +1,137 @@
+// One night in the square, from the match to the last flame or the dawn. What the player does in
+// it is in chores.stet.
+import random
+import ./candle { Candle, Kind, ticks_a_second }
+import ./chores { Lamplighter }
+import ./fire { Fire }
+import ./geometry { Point }
+import ./market { Market, Trade }
+import ./screens { Screen }
+import ./square { Cart, Shape, cart_radius, stall_radius }
+import ./weather { Weather, night_seconds }
+import ./wind { Wind }
+
+pub const dawn = night_seconds * ticks_a_second
+
+const dusk_hour = 22
+const night_hours = 8
+
+pub type Phase = dusk | burning | dark | dawn
+
+pub type Owner = shrine | lamplighter | stall(Trade)
+
+pub fn Owner.title(self) -> Str {
+  match self {
+    :shrine => "Shrine"
+    :lamplighter => "Taper"
+    :stall(trade) => trade.title
+  }
+}
+
+pub data Night {
+  shape: Shape,
+  weather: Weather,
+  market: Market,
+  screens: List<Screen>,
+  lamplighter: Lamplighter,
+  // The wind that the flames met in the latest tick.
+  wind: Wind,
+  fire: Fire = Fire(),
+  // Whose each of the fire's candles is. An owner's latest candle is the one that's in use.
+  owners: List<Owner> = [],
+}
+
+pub fn Night.new(seed: Int, shape: Shape) -> Night {
+  var rng = random.new(seed)
+  weather = Weather(edit rng)
+  var night = Night {
+    shape,
+    wind: weather.open_wind(0.0),
+    weather,
+    market: Market(shape.pitches(), edit rng),
+    screens: screens.at_dusk(shape),
+    lamplighter: Lamplighter(shape.shrine()),
+  }
+
+  night.give_candle(:shrine, :lantern, shape.shrine())
+  night.give_candle(:lamplighter, :taper, night.lamplighter.position)
+  night.wind = night.present_wind()
+  night
+}
+
+pub fn Night.phase(self) -> Phase {
+  if @fire.flames.is_empty() { return :dusk }
+  if @fire.living_count() == 0 { return :dark }
+  if @fire.now >= dawn { :dawn } else { :burning }
+}
+
+pub fn Night.seconds(self) -> F64 { F64(@fire.now) / F64(ticks_a_second) }
+
+pub fn Night.carts(self) -> List<Cart> { @shape.carts(@seconds()) }
+
+// The time that the square's clock shows at a tick, such as "1:05 am".
+pub fn clock(tick: Int) -> Text {
+  minutes = dusk_hour * 60 + tick * night_hours * 60 / dawn
+  hour = minutes / 60 % 24
+  "{(hour + 11) % 12 + 1}:{(minutes % 60).zero_pad(2)} {if hour < 12 { "am" } else { "pm" }}"
+}
+
+pub fn Night.give_candle(edit self, owner: Owner, kind: Kind, position: Point) {
+  _ = @fire.add_candle(kind, position)
+  @owners.push(owner)
+}
+
+pub fn Night.candle_id(self, owner: Owner) -> Int {
+  @owners.find_last_where(other => other == owner) else panic("every owner is given a candle")
+}
+
+pub fn Night.candle_of(self, owner: Owner) -> Candle { @fire.candles[@candle_id(owner)] }
+
+pub fn Night.owner_of_flame(self, id: Int) -> Owner { @owners[@fire.flames[id].candle] }
+
+// Those who have a lantern in the square now.
+pub fn Night.lantern_owners(self) -> List<Owner> {
+  [Owner.shrine] + @market.stalls.map(stall => Owner.stall(stall.trade))
+}
+
+pub fn Night.lit_trades(self) -> List<Trade> {
+  @market.stalls.map(stall => stall.trade).filter(trade => @candle_of(:stall(trade)).is_lit())
+}
+
+pub fn Night.strike_match(edit self) { _ = @fire.strike_match(@candle_id(:shrine)) }
+
+// Lets one tick pass. Time stands still before the match, and after the end.
+pub fn Night.tick(edit self) {
+  if @phase() != :burning { return }
+
+  @run_market()
+  chores.work(edit self)
+  @blow()
+}
+
+fn Night.run_market(edit self) {
+  if @market.admit(@fire.now) is some(stall) {
+    @give_candle(:stall(stall.trade), :lantern, stall.pitch.lantern)
+  }
+
+  _ = @market.do_business(@lit_trades())
+}
+
+fn Night.blow(edit self) {
+  // The wind that's kept for the smoke to follow is the one that the flames met.
+  claim every id, was in old @fire.candles {
+    identical(@fire.candles[id], was.after_tick(@wind.force_at(was.position)))
+  }
+
+  @wind = @present_wind()
+  @fire.burn(@wind)
+}
+
+fn Night.present_wind(self) -> Wind {
+  var air = @weather.open_wind(@seconds())
+  air.gust_origin = @shape.shrine()
+  for stall in @market.stalls { air.obstacles.push(:round(stall.pitch.center, stall_radius)) }
+  for cart in @carts() { air.obstacles.push(:round(cart.position, cart_radius)) }
+  for screen in @screens { air.obstacles.push(:flat(screen.center, screen.arm)) }
+  air
+}
