@@ -1,0 +1,37 @@
+// Paints the square, a layer at a time.
+import browser
+import ../rules/night { Night }
+import ../rules/square { Shape }
+import ./ground
+import ./props
+import ./shapes { Pen }
+
+// Beyond this many pixels a unit, more sharpness isn't worth its cost.
+const finest_density = 1.75
+
+pub type Painter { pen: Pen, shape: Shape, paving: Pen }
+
+pub fn Painter.new(pen: Pen, shape: Shape) -> Painter {
+  shapes.fit(pen, shape.extent(), 1.0)
+  paving = shapes.new_layer(shape.extent(), finest_density)
+  ground.draw(paving, shape)
+  Painter { pen, shape, paving }
+}
+
+// `time` is in seconds, and moves only what doesn't matter to the game, such as a flicker.
+pub fn Painter.draw(self, night: Night, time: F64) {
+  @match_screen()
+  @lay(@paving)
+  props.draw(@pen, night, time)
+}
+
+fn Painter.match_screen(self) {
+  extent = @shape.extent()
+  pixels = max(100.0, F64(@pen.canvas.client_width) * window.device_pixel_ratio)
+  density = min(pixels / extent.x, finest_density)
+  if not @pen.get_transform().a.is_near(density, 1e-4) { shapes.fit(@pen, extent, density) }
+}
+
+fn Painter.lay(self, layer: Pen) {
+  @pen.draw_image(layer.canvas, 0, 0, @shape.extent().x, @shape.extent().y)
+}
