@@ -1,9 +1,12 @@
-import test_tabs { open_tab }
+import test_tabs { wait }
+import ./player { open_night, shows_flame, shrine }
 
 with test_tabs
 
-test "the match can be struck only once" {
-  tab = open_tab("/")
+test "the match lights the shrine, and can be struck only once" {
+  tab = open_night()
+  expect not shows_flame(tab, shrine)
   tab.click("Strike the match")
-  expect not tab.is_visible("Strike the match")
+  wait(1s)
+  expect shows_flame(tab, shrine) and not tab.is_visible("Strike the match")
 }

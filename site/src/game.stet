@@ -2,6 +2,7 @@
 import router
 import ./rules/candle { ticks_a_second }
 import ./rules/night { Night }
+import ./rules/smoke { Smoke }
 import ./rules/square { Shape }
 
 const tick_ms = 1000.0 / F64(ticks_a_second)
@@ -12,6 +13,7 @@ const longest_frame_ms = 250.0
 // The same number gives the same weather and stallholders.
 pub var number = router.query("night")?.to_int() else random_number()
 pub var night = Night(@number, fitting_shape())
+pub var smoke = Smoke()
 
 // The seconds for which things have been moving, which unlike the night's clock include dusk.
 pub var time = 0.0
@@ -44,6 +46,7 @@ task keep_time {
 
 fn tick() {
   @night.tick()
+  @smoke.tick(@night)
   @time += tick_ms / 1000.0
 }
 

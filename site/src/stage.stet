@@ -7,7 +7,7 @@ fn animate(canvas: HTMLCanvasElement) {
   pen = canvas.get_context("2d") else return
   painter = Painter(pen, game.night.shape)
   loop {
-    painter.draw(game.night, game.time)
+    painter.draw(game.night, game.smoke, game.time)
     _ = await Window.next_frame()
   }
 }

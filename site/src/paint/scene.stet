@@ -2,27 +2,42 @@
 import browser
 import ../rules/night { Night }
 import ../rules/square { Shape }
+import ../rules/smoke { Smoke }
+import ./air
 import ./ground
+import ./light
 import ./props
 import ./shapes { Pen }
 
 // Beyond this many pixels a unit, more sharpness isn't worth its cost.
 const finest_density = 1.75
 
-pub type Painter { pen: Pen, shape: Shape, paving: Pen }
+// Light has no sharp edges, so a coarse layer does for it.
+const light_density = 0.25
+
+pub type Painter { pen: Pen, shape: Shape, paving: Pen, illumination: Pen, puff: Pen }
 
 pub fn Painter.new(pen: Pen, shape: Shape) -> Painter {
   shapes.fit(pen, shape.extent(), 1.0)
   paving = shapes.new_layer(shape.extent(), finest_density)
   ground.draw(paving, shape)
-  Painter { pen, shape, paving }
+  illumination = shapes.new_layer(shape.extent(), light_density)
+  Painter { pen, shape, paving, illumination, puff: air.new_puff() }
 }
 
 // `time` is in seconds, and moves only what doesn't matter to the game, such as a flicker.
-pub fn Painter.draw(self, night: Night, time: F64) {
+pub fn Painter.draw(self, night: Night, smoke: Smoke, time: F64) {
   @match_screen()
   @lay(@paving)
   props.draw(@pen, night, time)
+
+  light.draw_illumination(@illumination, night, time)
+  @pen.global_composite_operation = :multiply
+  @lay(@illumination)
+  @pen.global_composite_operation = :source_over
+
+  air.draw(@pen, smoke, @puff)
+  light.draw_candles(@pen, night, time)
 }
 
 fn Painter.match_screen(self) {
