@@ -24,6 +24,8 @@ button.primary { background: var(--ember); color: #2a1503 }
 #square { border-radius: 14px; touch-action: none; user-select: none; outline: none }
 .square-wide { width: min(100cqw, 100cqh * 5 / 3); aspect-ratio: 5 / 3 }
 .square-tall { width: min(100cqw, 100cqh * 3 / 5); aspect-ratio: 3 / 5 }
+.over-lantern { cursor: pointer }
+.over-screen { cursor: grab }
 
 /* The shrine shows through the gap between the welcome's two rows. */
 .welcome {
@@ -45,3 +47,8 @@ button.primary { background: var(--ember); color: #2a1503 }
 }
 .welcome p { max-width: 26em; margin: 0.8rem auto 0; font-size: 1.15em; color: var(--paper); text-wrap: balance }
 .welcome button { padding: 0.7em 1.6em; font-size: 1.15em; box-shadow: 0 0 40px #ff8a2a55; text-shadow: none }
+
+.help { width: 38rem; background: #151830; color: var(--paper) }
+.help h2 { font-size: 1.6rem; font-weight: 400 }
+.help :is(h2, strong) { color: var(--ember) }
+.help ul { display: grid; gap: 0.5rem; padding: 0; list-style: none }

@@ -1,15 +1,18 @@
 import site
 import ./game
+import ./help { Help }
+import ./keys
 import ./stage
 
 const config = site.Config { base: "./" }
 
 view Page() {
-  <main class="dark night">
+  <main class="dark night" on.keydown={keys.press(event)} on.keyup={keys.release(event)}>
     <div class="stage">
       <stage.Square/>
       if game.phase == :dusk { <Welcome/> }
     </div>
+    if game.is_paused { <Help/> }
   </main>
 }
 

@@ -1,7 +1,10 @@
 // The night that's being played, and the ways in which the page can change it.
 import router
 import ./rules/candle { ticks_a_second }
+import ./rules/chores
+import ./rules/geometry { Point }
 import ./rules/night { Night }
+import ./rules/pointing
 import ./rules/smoke { Smoke }
 import ./rules/square { Shape }
 
@@ -14,12 +17,14 @@ const longest_frame_ms = 250.0
 pub var number = router.query("night")?.to_int() else random_number()
 pub var night = Night(@number, fitting_shape())
 pub var smoke = Smoke()
+pub var is_paused = false
 
 // The seconds for which things have been moving, which unlike the night's clock include dusk.
 pub var time = 0.0
 
 pub live phase = @night.phase()
 pub live is_over = @phase is :dark | :dawn
+pub live is_playing = @phase == :burning and not @is_paused
 
 fn random_number() -> Int { 1 + Random.below(9999) }
 
@@ -29,7 +34,7 @@ fn fitting_shape() -> Shape {
 }
 
 task keep_time {
-  run while not @is_over
+  run while not @is_over and not @is_paused
 
   // Starting half a tick in keeps a 60 Hz screen's jitter from skipping or doubling ticks.
   var last_frame = await Window.next_frame(), owed_ms = tick_ms / 2.0
@@ -51,3 +56,36 @@ fn tick() {
 }
 
 pub fn strike_match() { @night.strike_match() }
+
+// Returns whether the press took hold of a screen.
+pub fn press(place: Point) -> Bool { @is_playing and pointing.press(edit @night, place) }
+
+pub fn drag_to(place: Point) { chores.drag_to(edit @night, place) }
+
+pub fn stop_dragging() {
+  if @night.lamplighter.grip is :dragging(_, _) { @night.lamplighter.grip = :free }
+}
+
+pub fn steer(heading: Point?) {
+  @night.lamplighter.errand = if heading is some(way) { :steer(way) } else { :rest }
+}
+
+pub fn tend_nearest() { chores.tend_nearest(edit @night) }
+pub fn lift_or_drop() { chores.lift_or_drop(edit @night) }
+pub fn pinch_taper() { chores.pinch_taper(edit @night) }
+
+// The page won't hear a key or a button being let go during a pause, so both count as let go now.
+pub fn pause() {
+  @is_paused = true
+  stop_dragging()
+  if @night.lamplighter.errand is :steer(_) { steer(none) }
+}
+
+pub fn resume() { @is_paused = false }
+
+task pause_when_away {
+  run while @is_playing
+
+  await Window.wait_for(["blur"])
+  pause()
+}

@@ -3,6 +3,8 @@ import test_tabs { BrowserTab, TestColor, css, open_blank_tab, wait }
 import ./rules/geometry { Point, point }
 
 pub const shrine = point(600.0, 360.0)
+pub const first_lantern = point(434.0, 201.0)
+pub const second_screen = point(430.0, 366.0)
 
 pub fn open_night() -> BrowserTab {
   tab = open_blank_tab()
@@ -26,4 +28,31 @@ pub fn color_at(tab: BrowserTab, place: Point) -> TestColor {
 pub fn shows_flame(tab: BrowserTab, place: Point) -> Bool {
   color = color_at(tab, place)
   color.r > 245 and color.g > 200
+}
+
+pub fn start_night() -> BrowserTab {
+  tab = open_night()
+  tab.click("Strike the match")
+  tab
+}
+
+pub fn point_at(tab: BrowserTab, place: Point) {
+  pixel = on_screen(tab, place)
+  tab.point_at(css("#square"), pixel.x, pixel.y)
+}
+
+// Clicks a place, and waits for the walk there.
+pub fn go_to(tab: BrowserTab, place: Point, time: Duration = 2s) {
+  point_at(tab, place)
+  tab.pointer_down()
+  tab.pointer_up()
+  wait(time)
+}
+
+// A screen's paper is far bluer than any paving, in any light. Its frame and folds aren't, so this
+// looks in several places.
+pub fn shows_screen(tab: BrowserTab, place: Point) -> Bool {
+  [-13.0, 13.0, -3.0, 3.0].any(
+    x => [-10.0, 10.0].any(y => color_at(tab, place + point(x, y)).b > 115)
+  )
 }

@@ -1,0 +1,36 @@
+// The pause dialog, which also explains the game.
+import widgets/dialog
+import widgets/shortcuts
+import ./game
+import ./keys
+
+pub view Help() {
+  <dialog.Dialog class="help" aria-label="How to play" on.close={game.resume()}>
+    <h2>"The wind holds its breath"</h2>
+    <ul>
+      <li>
+        <strong>"Click a lantern"</strong>
+        " to walk there and tend it. You pass the flame to it or take a light from it, trim its wick,"
+        " and swap a stub for a spare candle."
+      </li>
+      <li>
+        <strong>"Drag a screen"</strong>
+        " upwind of a flame. It turns to face the wind while you hold it."
+      </li>
+      <li>
+        <strong>"Read the smoke."</strong>
+        " It hangs where the air is calm, and tears into bright threads where a flame would gutter."
+      </li>
+      <li>
+        <strong>"Mind the wax."</strong>
+        " A long wick burns twice as fast and blows out sooner. Pinch out an idle taper to save it."
+      </li>
+      <li><strong>"Lit stalls pay you."</strong>" Those left in the dark pack up and go."</li>
+    </ul>
+    <p class="muted">"By keyboard, walk with the arrows or W, A, S and D."</p>
+    <shortcuts.Sheet commands={keys.commands}/>
+    <footer>
+      <button class="primary" autofocus on.click={game.resume()}>"Back to the square"</button>
+    </footer>
+  </dialog.Dialog>
+}

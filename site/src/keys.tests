@@ -1,0 +1,53 @@
+import test_tabs { BrowserTab, wait }
+import ./player { go_to, second_screen, shows_flame, shows_screen, start_night }
+
+with test_tabs
+
+const clearing = point(430.0, 440.0)
+
+// The lamplighter covers 174 units in a second.
+const a_second_east = point(604.0, 440.0)
+
+fn with_lit_taper() -> BrowserTab {
+  tab = start_night()
+  tab.press("e")
+  wait(1s)
+  go_to(tab, clearing)
+  tab
+}
+
+fn hold(tab: BrowserTab, key: Str) {
+  tab.key_down(key)
+  wait(1s)
+  tab.key_up(key)
+  wait(1s)
+}
+
+test "E takes a light, a held key walks, and X pinches the taper" {
+  tab = with_lit_taper()
+  hold(tab, each("right", "d"))
+  expect shows_flame(tab, a_second_east)
+  tab.press("x")
+  wait(500ms)
+  expect not shows_flame(tab, a_second_east)
+}
+
+test "F carries a screen away" {
+  tab = with_lit_taper()
+  expect shows_screen(tab, second_screen)
+  tab.press("f")
+  hold(tab, "right")
+  expect not shows_screen(tab, second_screen)
+}
+
+test "a key that's let go during a pause doesn't stick" {
+  tab = with_lit_taper()
+  tab.key_down("down")
+  tab.press("p")
+  tab.key_up("down")
+  tab.click("Back to the square")
+  wait(1s)
+  expect shows_flame(tab, clearing)
+  hold(tab, "right")
+  expect shows_flame(tab, a_second_east)
+}
