@@ -13,11 +13,14 @@ pub fn new_puff() -> Pen {
 }
 
 pub fn draw(pen: Pen, drifting: Smoke, puff: Pen) {
+  // A puff is soft already, and smoothing hundreds of them is slow without a GPU.
+  pen.image_smoothing_enabled = false
   for wisp in drifting.wisps {
     draw_wisp(pen, wisp, puff)
     if wisp.source == :haze { draw_thread(pen, wisp) }
   }
 
+  pen.image_smoothing_enabled = true
   pen.global_alpha = 1
 }
 

@@ -19,7 +19,7 @@ pub type Painter { pen: Pen, shape: Shape, paving: Pen, illumination: Pen, puff:
 
 pub fn Painter.new(pen: Pen, shape: Shape) -> Painter {
   shapes.fit(pen, shape.extent(), 1.0)
-  paving = shapes.new_layer(shape.extent(), finest_density)
+  paving = shapes.new_layer(shape.extent(), 1.0)
   ground.draw(paving, shape)
   illumination = shapes.new_layer(shape.extent(), light_density)
   Painter { pen, shape, paving, illumination, puff: air.new_puff() }
@@ -44,9 +44,17 @@ fn Painter.match_screen(self) {
   extent = @shape.extent()
   pixels = max(100.0, F64(@pen.canvas.client_width) * window.device_pixel_ratio)
   density = min(pixels / extent.x, finest_density)
-  if not @pen.get_transform().a.is_near(density, 1e-4) { shapes.fit(@pen, extent, density) }
+  if @pen.get_transform().a.is_near(density, 1e-4) { return }
+
+  shapes.fit(@pen, extent, density)
+  shapes.fit(@paving, extent, density)
+  ground.draw(@paving, @shape)
 }
 
+// This works in whole pixels, so that a layer of the same size is copied without being resampled.
 fn Painter.lay(self, layer: Pen) {
-  @pen.draw_image(layer.canvas, 0, 0, @shape.extent().x, @shape.extent().y)
+  @pen.save()
+  @pen.reset_transform()
+  @pen.draw_image(layer.canvas, 0, 0, @pen.canvas.width, @pen.canvas.height)
+  @pen.restore()
 }
