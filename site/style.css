@@ -52,3 +52,47 @@ button.primary { background: var(--ember); color: #2a1503 }
 .help h2 { font-size: 1.6rem; font-weight: 400 }
 .help :is(h2, strong) { color: var(--ember) }
 .help ul { display: grid; gap: 0.5rem; padding: 0; list-style: none }
+
+.bar {
+  display: flex;
+  align-items: center;
+  gap: 0.5rem;
+  width: min(100%, 72rem);
+  margin-inline: auto;
+  padding: 0.45rem 1rem;
+  transition: opacity 0.8s;
+}
+.bar.waiting { opacity: 0; visibility: hidden }
+button:not(.primary) { background: #191c38; border-color: #34395f; color: var(--paper) }
+
+.figures { flex: 1; display: grid; grid-template-columns: 2.4fr 1fr 1fr 1.6fr 1fr auto; gap: 0 1rem; margin: 0 }
+.figures dt { font-size: 0.85rem; line-height: 1.2; color: var(--ash); white-space: nowrap }
+.figures dt.turning { color: var(--ember) }
+.figures dd {
+  display: flex;
+  align-items: center;
+  gap: 0.5rem;
+  margin: 0;
+  font-size: 1.35rem;
+  line-height: 1.25;
+  font-variant-numeric: lining-nums tabular-nums;
+  white-space: nowrap;
+}
+.figures progress { width: 55%; margin-inline: auto 1.5rem }
+.vane span { display: grid }
+#coins { color: var(--ember) }
+
+#advice { flex: 1; margin: 0; font-size: 1.15rem; font-style: italic; line-height: 1.15 }
+#advice.urgent { color: #ff9b82 }
+
+@media (max-width: 56rem), (max-height: 30rem) {
+  .bar { padding-block: 0.25rem }
+  .figures dd, #advice { font-size: 1rem }
+  .figures progress { display: none }
+}
+
+@media (max-width: 40rem) {
+  .bar { flex-wrap: wrap; justify-content: center }
+  .figures { grid-template-columns: 1.3fr 1fr 1fr }
+  #advice { flex-basis: 100%; height: 2.3em; align-content: center; text-align: center }
+}

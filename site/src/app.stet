@@ -1,4 +1,5 @@
 import site
+import ./bars
 import ./game
 import ./help { Help }
 import ./keys
@@ -8,10 +9,12 @@ const config = site.Config { base: "./" }
 
 view Page() {
   <main class="dark night" on.keydown={keys.press(event)} on.keyup={keys.release(event)}>
+    <bars.TopBar/>
     <div class="stage">
       <stage.Square/>
       if game.phase == :dusk { <Welcome/> }
     </div>
+    <bars.BottomBar/>
     if game.is_paused { <Help/> }
   </main>
 }

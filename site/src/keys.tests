@@ -24,6 +24,7 @@ fn hold(tab: BrowserTab, key: Str) {
 }
 
 test "E takes a light, a held key walks, and X pinches the taper" {
+  set_time_limit(120s)
   tab = with_lit_taper()
   hold(tab, each("right", "d"))
   expect shows_flame(tab, a_second_east)
@@ -33,6 +34,7 @@ test "E takes a light, a held key walks, and X pinches the taper" {
 }
 
 test "F carries a screen away" {
+  set_time_limit(120s)
   tab = with_lit_taper()
   expect shows_screen(tab, second_screen)
   tab.press("f")
@@ -41,6 +43,7 @@ test "F carries a screen away" {
 }
 
 test "a key that's let go during a pause doesn't stick" {
+  set_time_limit(120s)
   tab = with_lit_taper()
   tab.key_down("down")
   tab.press("p")

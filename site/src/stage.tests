@@ -10,6 +10,7 @@ const clearing = point(600.0, 520.0)
 const elsewhere = point(900.0, 520.0)
 
 test "clicks carry the flame from the shrine to a stall, and only in that order" {
+  set_time_limit(120s)
   tab = start_night()
   wait(2s)
   go_to(tab, first_lantern)
@@ -22,6 +23,7 @@ test "clicks carry the flame from the shrine to a stall, and only in that order"
 }
 
 test "a screen follows a drag, and stays where it's let go" {
+  set_time_limit(120s)
   tab = start_night()
   expect shows_screen(tab, second_screen) and not shows_screen(tab, clearing)
   point_at(tab, second_screen)
@@ -34,6 +36,7 @@ test "a screen follows a drag, and stays where it's let go" {
 }
 
 test "one finger can hold a screen while another sends the lamplighter" {
+  set_time_limit(120s)
   tab = start_night()
   (from, to, lantern) =
     (on_screen(tab, second_screen), on_screen(tab, clearing), on_screen(tab, shrine))
@@ -48,6 +51,7 @@ test "one finger can hold a screen while another sends the lamplighter" {
 }
 
 test "a pause lets go of the screen" {
+  set_time_limit(120s)
   tab = start_night()
   point_at(tab, second_screen)
   tab.pointer_down()

@@ -8,6 +8,7 @@ import ./ground
 import ./light
 import ./props
 import ./shapes { Pen }
+import ./signs
 
 // Beyond this many pixels a unit, more sharpness isn't worth its cost.
 const finest_density = 1.75
@@ -38,6 +39,7 @@ pub fn Painter.draw(self, night: Night, smoke: Smoke, time: F64) {
 
   air.draw(@pen, smoke, @puff)
   light.draw_candles(@pen, night, time)
+  if night.phase() == :burning { signs.draw(@pen, night) }
 }
 
 fn Painter.match_screen(self) {

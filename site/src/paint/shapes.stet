@@ -5,7 +5,7 @@ import ../rules/geometry { Point }
 
 pub type Pen = CanvasRenderingContext2D
 
-pub const serif = "'Iowan Old Style', 'Palatino Linotype', Palatino, Georgia, serif"
+const serif = "'Iowan Old Style', 'Palatino Linotype', Palatino, Georgia, serif"
 
 pub fn disc(pen: Pen, center: Point, radius: F64, color: Str) {
   oval(pen, center, radius, radius, color)
@@ -77,6 +77,11 @@ pub fn write(
   pen.text_baseline = :middle
   pen.fill_style = color
   pen.fill_text(words, at.x, at.y)
+}
+
+pub fn width_of(pen: Pen, words: Str, size: F64) -> F64 {
+  pen.font = "{size}px {serif}"
+  pen.measure_text(words).width
 }
 
 // Gives the pen's canvas this many pixels for each unit of a picture, which also wipes it.

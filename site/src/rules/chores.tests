@@ -1,11 +1,4 @@
-import ./nights { first_stall, let_pass, struck, visit, with_one_stall_lit }
-import ./wind { Wind }
-
-// Burns the candles in still air, while nothing else happens.
-fn burn_calmly(edit night: Night, seconds: Int) {
-  still = Wind { heading: point(1.0, 0.0), speed: 0.0 }
-  for _ in 0..seconds * 60 { night.fire.burn(still) }
-}
+import ./nights { blow, first_stall, let_pass, struck, visit, with_one_stall_lit }
 
 test "the taper carries the shrine's flame to a stall" {
   night = with_one_stall_lit()
@@ -23,7 +16,7 @@ test "a dark taper lights nothing" {
 test "tending trims a long wick, and gives back no wax" {
   var night = struck()
   visit(edit night, :shrine)
-  burn_calmly(edit night, 60)
+  blow(edit night, speed: 0.0, ticks: 60 * 60)
   before = night.candle_of(:shrine)
   tend(edit night, :shrine)
   expect before.needs_trim() and not night.candle_of(:shrine).needs_trim()
@@ -32,7 +25,7 @@ test "tending trims a long wick, and gives back no wax" {
 
 test "a stub is replaced by a spare candle, which descends from it through the taper" {
   var night = struck()
-  burn_calmly(edit night, 110)
+  blow(edit night, speed: 0.0, ticks: 110 * 60)
   visit(edit night, :shrine)
   expect night.lamplighter.spare_candles == 5 and night.candle_of(:shrine).flame == 2
   expect night.fire.lineage(2) == [2, 1, 0] and night.fire.flames[0].death?.cause == :pinched
@@ -47,7 +40,7 @@ test "a stub is left burning if there's no spare, or no taper to light one" {
     visit(edit night, :shrine)
   }
 
-  burn_calmly(edit night, 110)
+  blow(edit night, speed: 0.0, ticks: 110 * 60)
   visit(edit night, :shrine)
   expect night.candle_of(:shrine).flame == 0
 }
@@ -55,7 +48,7 @@ test "a stub is left burning if there's no spare, or no taper to light one" {
 test "a spent taper is replaced by a dark one" {
   var night = struck()
   visit(edit night, :shrine)
-  burn_calmly(edit night, 45)
+  blow(edit night, speed: 0.0, ticks: 45 * 60)
   night.tick()
   taper = night.candle_of(:lamplighter)
   expect night.lamplighter.spare_tapers == 3 and taper.fullness() == 1.0 and not taper.is_lit()

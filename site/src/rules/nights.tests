@@ -1,5 +1,7 @@
 // Nights for other tests to start from.
+import ./geometry { point }
 import ./night { Night, Owner }
+import ./wind { Wind }
 
 pub fn struck(seed: Int = 1) -> Night {
   var night = Night(seed, :wide)
@@ -26,4 +28,10 @@ pub fn with_one_stall_lit() -> Night {
   visit(edit night, :shrine)
   visit(edit night, first_stall(night))
   night
+}
+
+// Burns the candles in an even wind, while nothing else happens.
+pub fn blow(edit night: Night, speed: F64 = 0.0, ticks: Int = 1) {
+  even = Wind { heading: point(1.0, 0.0), speed }
+  for _ in 0..ticks { night.fire.burn(even) }
 }

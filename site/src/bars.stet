@@ -1,0 +1,62 @@
+// The bars above and below the square.
+import icons { Icon }
+import ./game
+import ./rules/advice
+import ./rules/chores
+import ./rules/night { clock, dawn }
+import ./rules/weather { quarter }
+
+pub view TopBar() {
+  <header class="bar" class.waiting={game.phase == :dusk}>
+    <dl class="figures">
+      <div>
+        <dt>"Dawn is at six"</dt>
+        <dd id="clock">
+          {clock(game.night.fire.now)}
+          <progress aria-label="The night so far" max={dawn} value={game.night.fire.now}></progress>
+        </dd>
+      </div>
+      <div>
+        <dt>"Stalls lit"</dt>
+        <dd id="lit">"{game.night.lit_trades().size} of {game.night.market.stalls.size}"</dd>
+      </div>
+      <div><dt>"Coins"</dt><dd id="coins">{game.night.market.coins}</dd></div>
+      <Vane/>
+      <div><dt>"Spare tapers"</dt><dd id="tapers">{game.night.lamplighter.spare_tapers}</dd></div>
+      <div>
+        <dt>"Spare candles"</dt><dd id="candles">{game.night.lamplighter.spare_candles}</dd>
+      </div>
+    </dl>
+  </header>
+}
+
+view Vane() {
+  live heading = game.night.wind.heading
+  live forecast = game.night.weather.forecast(game.night.seconds())
+
+  <div class="vane">
+    <dt id="forecast" class.turning={@forecast is not none}>
+      if @forecast is some(next) { "Turning {quarter(next)}" } else { "Wind from the" }
+    </dt>
+    <dd id="wind">
+      <span style.rotate="{@heading.y.atan2(@heading.x).to_degrees().round()}deg">
+        <Icon name={icons.move_right}/>
+      </span>
+      {quarter(@heading)}
+    </dd>
+  </div>
+}
+
+pub view BottomBar() {
+  live counsel = advice.advise(game.night)
+
+  <footer class="bar" class.waiting={game.phase != :burning}>
+    <p id="advice" role="status" class.urgent={@counsel is :shelter | :last_flame}>
+      {@counsel.words}
+    </p>
+    <button disabled={not chores.can_pinch(game.night)} on.click={game.pinch_taper()}>
+      "Pinch taper"
+    </button>
+    <button on.click={game.pause()}><Icon name={icons.pause}/>"Pause and help"</button>
+  </footer>
+}

@@ -1,0 +1,100 @@
+// What's drawn over the scene to tell the player something.
+import browser
+import math { tau }
+import ../rules/advice { Need }
+import ../rules/candle { full_vigor }
+import ../rules/geometry { Point, direction, ease, point }
+import ../rules/night { Night, Owner }
+import ../rules/screens { Screen }
+import ./shapes { Pen, disc, oval, polygon, ring, slab, write }
+
+const paper = "#f6e8cd"
+const ember = "#ffc46b"
+const alarm = "#ff8266"
+const calm = "#9fe8dc"
+
+const spark_ticks = 36
+
+pub fn draw(pen: Pen, night: Night) {
+  if night.lamplighter.held_screen() is some(id) { draw_lee(pen, night, night.screens[id]) }
+  draw_errand(pen, night)
+  draw_sparks(pen, night)
+  draw_gauges(pen, night)
+  for owner in night.lantern_owners() {
+    if advice.need_of(night, owner) is some(need) { draw_need(pen, night, owner, need) }
+  }
+}
+
+// Dots show how calm it is behind the screen that's held. Each is a sample of the real wind.
+fn draw_lee(pen: Pen, night: Night, screen: Screen) {
+  for behind in 1..14 {
+    for across in -5..=5 {
+      spot = screen.center + point(F64(behind), F64(across)).rotate(night.wind.heading) * 15.0
+      exposure = night.wind.at(spot).length() / night.wind.open_speed_at(spot)
+      pen.global_alpha = 0.6 * (1.0 - ease(0.2, 0.8, exposure))
+      disc(pen, spot, 1.8, calm)
+    }
+  }
+
+  pen.global_alpha = 1
+}
+
+fn draw_errand(pen: Pen, night: Night) {
+  match night.lamplighter.errand {
+    :walk_to(place) => oval(pen, place, 8.0, 4.0, "{paper}70")
+    :tend(owner) => ring(pen, night.candle_of(owner).position, 29.0, 1.5, "{paper}a0")
+    :rest | :steer(_) => return
+  }
+}
+
+fn draw_sparks(pen: Pen, night: Night) {
+  for flame in night.fire.flames {
+    flight = F64(night.fire.now - flame.born) / F64(spark_ticks)
+    if flight >= 1.0 { continue }
+    for i in 0..11 {
+      throw = direction(F64(i) * tau / 11.0 + F64(flame.born)) * F64(34 + i % 3 * 11)
+      disc(
+        pen,
+        night.fire.candles[flame.candle].position + throw * flight.sqrt(),
+        2.6 * (1.0 - flight),
+        ember,
+      )
+    }
+  }
+}
+
+// A ring runs down round a flame that's guttering, and round a stallholder's patience.
+fn draw_gauges(pen: Pen, night: Night) {
+  for held in night.fire.candles {
+    if held.is_lit() and held.vigor < full_vigor {
+      ring(pen, held.position, 23.0, 3.0, alarm, share: F64(held.vigor) / F64(full_vigor))
+    }
+  }
+
+  for stall in night.market.stalls {
+    if night.candle_of(:stall(stall.trade)).is_lit() { continue }
+    color = if stall.patience_share() < 0.3 { alarm } else { "#9db4ff" }
+    ring(pen, stall.pitch.lantern, 23.0, 2.5, color, share: stall.patience_share())
+  }
+}
+
+fn draw_need(pen: Pen, night: Night, owner: Owner, need: Need) {
+  (words, color) = match (need, owner) {
+    (:light, :stall(trade)) => (trade.call, paper)
+    (:light, _) => return
+    (:shelter, _) => ("Guttering!", alarm)
+    (:new_candle, _) => ("Needs a candle", ember)
+    (:trim, _) => ("Trim", ember)
+  }
+
+  // The tall square is for phones, where everything is drawn at about half size.
+  size = if night.shape == :tall { 22.0 } else { 16.0 }
+  draw_bubble(pen, words, night.candle_of(owner).position - point(0.0, 26.0), size, color)
+}
+
+fn draw_bubble(pen: Pen, words: Str, tip: Point, size: F64, color: Str) {
+  middle = tip - point(0.0, 6.0 + 0.75 * size)
+  slab(pen, middle, shapes.width_of(pen, words, size) + size, 1.5 * size, color, corner: 0.6 * size)
+  polygon(pen, [tip, tip + point(-6.0, -7.0), tip + point(6.0, -7.0)], color)
+  write(pen, words, middle + point(0.0, 1.0), size, "#2a1503")
+}

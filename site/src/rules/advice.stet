@@ -1,0 +1,49 @@
+// What most needs the player's attention. Early in the night, this is also the tutorial.
+import ./candle { full_vigor }
+import ./chores
+import ./night { Night, Owner }
+
+pub type Need = light | shelter | new_candle | trim
+
+// A lantern asks for a new candle only while there's one to give it.
+pub fn need_of(night: Night, owner: Owner) -> Need? {
+  lantern = night.candle_of(owner)
+  has_spare = night.lamplighter.spare_candles > 0
+  if not lantern.is_lit() {
+    return if lantern.wax > 0 or has_spare { :light } else { none }
+  }
+
+  if lantern.vigor < full_vigor { return :shelter }
+  if chores.is_stub(lantern) and has_spare { return :new_candle }
+  if lantern.needs_trim() { :trim } else { none }
+}
+
+pub table Advice | words: Str {
+  take_light     | "Click a burning lantern to light your taper from it."
+  carry_light    | "Click a dark lantern to carry the flame to it."
+  shelter        | "A flame is guttering! Drag a screen to its windward side."
+  last_flame     | "Your taper is the last flame. Get it to a lantern!"
+  veering        | "The wind is turning. Move your screens to meet it."
+  new_candle     | "A candle is down to a stub. Click it to put in a spare."
+  trim           | "A long wick is wasting wax. Click its lantern to trim it."
+  no_tapers      | "Your tapers are spent. Shelter and trim what still burns."
+  all_well       | "All is alight. Drag screens upwind of the lanterns before the next gust."
+}
+
+pub fn advise(night: Night) -> Advice {
+  needs = night.lantern_owners().filter_map(owner => need_of(night, owner))
+  taper = night.candle_of(:lamplighter)
+
+  if taper.is_lit() and night.fire.living_count() == 1 { return :last_flame }
+  if needs.has(:shelter) { return :shelter }
+  if taper.wax == 0 and night.lamplighter.spare_tapers == 0 { return :no_tapers }
+
+  if needs.has(:light) {
+    return if taper.is_lit() { :carry_light } else { :take_light }
+  }
+
+  if needs.has(:new_candle) { return :new_candle }
+  if needs.has(:trim) { return :trim }
+  if night.fire.flames.size <= 1 { return :take_light }
+  if night.weather.forecast(night.seconds()) is none { :all_well } else { :veering }
+}

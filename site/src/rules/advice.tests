@@ -1,0 +1,32 @@
+import ./nights { blow, first_stall, let_pass, struck, visit, with_one_stall_lit }
+
+test "the advice leads a new player to a first lit stall" {
+  var night = struck()
+  expect advise(night) == :take_light
+  let_pass(edit night, 2)
+  visit(edit night, :shrine)
+  expect advise(night) == :carry_light
+  visit(edit night, first_stall(night))
+  expect advise(night) == :all_well
+}
+
+test "the advice follows a candle through its life" {
+  var night = with_one_stall_lit()
+  blow(edit night, speed: 0.0, ticks: 60 * 60)
+  expect advise(night) == :trim
+  blow(edit night, speed: 0.0, ticks: 50 * 60)
+  expect advise(night) == :new_candle
+  night.lamplighter.spare_candles = 0
+  expect advise(night) == :trim
+  night.lamplighter.spare_tapers = 0
+  expect advise(night) == :no_tapers
+  blow(edit night, speed: 200.0, ticks: 1)
+  expect advise(night) == :shelter
+}
+
+test "the player is told when the taper is the last flame" {
+  var night = struck()
+  visit(edit night, :shrine)
+  night.fire.pinch(night.candle_id(:shrine))
+  expect advise(night) == :last_flame
+}
