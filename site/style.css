@@ -16,7 +16,7 @@ body, main { background: var(--sky); color: var(--paper) }
 
 button.primary { background: var(--ember); color: #2a1503 }
 
-.night { display: flex; flex-direction: column; height: 100dvh }
+.night { display: flex; flex-direction: column; height: 100dvh; overflow-y: auto }
 
 /* The square is as large as fits, in its own proportions. */
 .stage { flex: 1; position: relative; display: grid; place-content: center; container-type: size }
@@ -95,4 +95,38 @@ button:not(.primary) { background: #191c38; border-color: #34395f; color: var(--
   .bar { flex-wrap: wrap; justify-content: center }
   .figures { grid-template-columns: 1.3fr 1fr 1fr }
   #advice { flex-basis: 100%; height: 2.3em; align-content: center; text-align: center }
+}
+
+.ending {
+  display: grid;
+  grid-template: "picture title" auto "picture account" 1fr / minmax(0, calc(120dvh - 2.4rem)) 21rem;
+  justify-content: center;
+  gap: 1.25rem 1.75rem;
+  height: 100dvh;
+  padding: 1rem;
+  animation: appear 1s;
+}
+@keyframes appear { from { opacity: 0 } }
+
+.ending hgroup { grid-area: title; padding-top: 1rem; outline: none }
+.ending h1 { font-size: 2.3rem; font-weight: 400; color: var(--ember) }
+.ending hgroup p { color: var(--paper) }
+
+.picture { grid-area: picture; place-self: start center; width: 100%; border-radius: 14px }
+#tree { display: block; width: 100% }
+
+.account { grid-area: account; display: grid; align-content: start; gap: 1.25rem; margin: -4px; padding: 4px; overflow-y: auto }
+.account p { margin: 0 }
+.account details { min-width: 0 }
+.account [role="tree"] { overflow-x: auto }
+
+.totals { display: flex; justify-content: space-between; margin: 0 }
+.totals dt { font-size: 0.85rem; color: var(--ash) }
+.totals dd { margin: 0; font-size: 2rem; line-height: 1.1 }
+
+#story { min-height: 6.5rem; padding: 0.7rem 1rem; border-radius: 10px; background: #151830 }
+#story h2 { font-size: 1.1rem; font-weight: 400; color: var(--ember) }
+
+@media (orientation: portrait) {
+  .ending { grid-template: "title" "picture" "account" / minmax(0, 34rem); height: auto }
 }

@@ -1,5 +1,6 @@
 import site
 import ./bars
+import ./ending { Ending }
 import ./game
 import ./help { Help }
 import ./keys
@@ -9,14 +10,18 @@ const config = site.Config { base: "./" }
 
 view Page() {
   <main class="dark night" on.keydown={keys.press(event)} on.keyup={keys.release(event)}>
-    <bars.TopBar/>
-    <div class="stage">
-      <stage.Square/>
-      if game.phase == :dusk { <Welcome/> }
-    </div>
-    <bars.BottomBar/>
-    if game.is_paused { <Help/> }
+    if game.shows_ending { <Ending/> } else { <Play/> }
   </main>
+}
+
+view Play() {
+  <bars.TopBar/>
+  <div class="stage">
+    <stage.Square/>
+    if game.phase == :dusk { <Welcome/> }
+  </div>
+  <bars.BottomBar/>
+  if game.is_paused { <Help/> }
 }
 
 view Welcome() {

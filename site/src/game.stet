@@ -18,12 +18,13 @@ pub var number = router.query("night")?.to_int() else random_number()
 pub var night = Night(@number, fitting_shape())
 pub var smoke = Smoke()
 pub var is_paused = false
+pub var shows_ending = false
 
 // The seconds for which things have been moving, which unlike the night's clock include dusk.
 pub var time = 0.0
 
 pub live phase = @night.phase()
-pub live is_over = @phase is :dark | :dawn
+live is_over = @phase is :dark | :dawn
 pub live is_playing = @phase == :burning and not @is_paused
 
 fn random_number() -> Int { 1 + Random.below(9999) }
@@ -34,7 +35,7 @@ fn fitting_shape() -> Shape {
 }
 
 task keep_time {
-  run while not @is_over and not @is_paused
+  run while not @shows_ending and not @is_paused
 
   // Starting half a tick in keeps a 60 Hz screen's jitter from skipping or doubling ticks.
   var last_frame = await Window.next_frame(), owed_ms = tick_ms / 2.0
@@ -88,4 +89,21 @@ task pause_when_away {
 
   await Window.wait_for(["blur"])
   pause()
+}
+
+pub fn begin(seed: Int) {
+  @number = seed
+  @night = Night(seed, fitting_shape())
+  @smoke = Smoke()
+  @shows_ending = false
+}
+
+pub fn begin_another() { begin(random_number()) }
+
+// The square stays in view for a moment, while the last smoke drifts off.
+task linger {
+  run while @is_over
+
+  await sleep(2s)
+  @shows_ending = true
 }

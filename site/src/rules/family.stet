@@ -1,16 +1,27 @@
-// The family tree of a night's flames. Time runs up it, and each flame has a lane across it.
+// The family tree of a night's flames. Time runs up it, and at each height the flames that were
+// burning stand side by side, so the tree is widest when the market was brightest.
 import ./fire { Flame }
+import ./geometry { ease }
 
-// A flame's lane stays taken for a while after it dies, to leave room for its name.
-const name_share = 0.1
+// These are shares of the tree's height. A branch peels away from its parent, keeps its room for a
+// while after it dies so that its name will fit, and then lets its neighbors close in.
+const peeling = 0.13
+const naming = 0.05
+const closing = 0.3
 
-pub data Branch { parent: Int?, born: Int, ended: Int, generation: Int, lane: F64 = 0.0 }
+pub data Branch { parent: Int?, born: Int, ended: Int, generation: Int }
 
-// There's a branch for each flame, in the same order.
-pub fn branches_of(flames: [Flame], now: Int) -> List<Branch> {
-  claim result.size == flames.size
+pub type Family {
+  // There's a branch for each flame, in the same order.
+  pub readonly branches: List<Branch>,
+  left_to_right: List<Int>,
+  ticks: F64,
+}
+
+pub fn Family.new(flames: [Flame], now: Int) -> Family {
+  claim result.branches.size == flames.size
   claim every id, flame in flames {
-    result[id].parent == flame.parent and result[id].born == flame.born
+    result.branches[id].parent == flame.parent and result.branches[id].born == flame.born
   }
 
   var branches = List<Branch>()
@@ -20,30 +31,13 @@ pub fn branches_of(flames: [Flame], now: Int) -> List<Branch> {
     branches.push(Branch { parent: flame.parent, born: flame.born, ended, generation })
   }
 
-  lanes = lanes_for(branches, F64(now) * name_share)
-  for id, edit branch in branches { branch.lane = lanes[id] }
-  branches
+  Family { left_to_right: arrange(branches), branches, ticks: F64(max(1, now)) }
 }
 
-// The flame that burned latest, and of several such, the one furthest from the match.
-pub fn heir(branches: [Branch]) -> Int? {
-  best = try branches.map(branch => (branch.ended, branch.generation)).max()
-  branches.find_where(branch => (branch.ended, branch.generation) == best)
-}
-
-// Packing the branches to the left and to the right, and splitting the difference, centers them.
-fn lanes_for(branches: [Branch], margin: F64) -> List<F64> {
-  order = left_to_right(branches)
-  from_left = pack(branches, order, margin)
-  from_right = pack(branches, order.reversed(), margin)
-  List.filled_by(branches.size, id => F64(from_left[id] - from_right[id]) / 2.0)
-}
-
-// Each flame is born right beside its parent, so the limb between them has nothing to cross. It
-// goes on whichever side has fewer of that parent's descendants so far.
-fn left_to_right(branches: [Branch]) -> List<Int> {
-  sizes = family_sizes(branches)
-  var order = List<Int>(), leans = List.filled(branches.size, 0)
+// Each flame is born right beside its parent, so that it has no other branch to cross. It goes on
+// the side that has fewer flames burning, which keeps the tree upright.
+fn arrange(branches: [Branch]) -> List<Int> {
+  var order = List<Int>()
   for id, branch in branches {
     parent = branch.parent else {
       order.push(id)
@@ -51,35 +45,48 @@ fn left_to_right(branches: [Branch]) -> List<Int> {
     }
 
     at = order.find(parent) else panic("a parent is older than its child")
-    goes_right = if leans[parent] == 0 { at * 2 >= order.size } else { leans[parent] < 0 }
-    order.insert(if goes_right { at + 1 } else { at }, id)
-    leans[parent] += if goes_right { sizes[id] } else { -sizes[id] }
+    on_left = order[..at].count(other => branches[other].ended >= branch.born)
+    on_right = order[at + 1..].count(other => branches[other].ended >= branch.born)
+    order.insert(if on_right < on_left { at + 1 } else { at }, id)
   }
 
   order
 }
 
-// How many flames descend from each one, counting itself.
-fn family_sizes(branches: [Branch]) -> List<Int> {
-  var sizes = List.filled(branches.size, 1)
-  for id, branch in reverse branches {
-    if branch.parent is some(parent) { sizes[parent] += sizes[id] }
-  }
+pub fn Family.generations(self) -> Int { @branches.map(branch => branch.generation).max() else 0 }
 
-  sizes
+// The flame that burned latest, and of several such, the one furthest from the match.
+pub fn Family.heir(self) -> Int? {
+  ranks = @branches.map(branch => (branch.ended, branch.generation))
+  ranks.find(try ranks.max())
 }
 
-// Gives each branch the first lane past those that come before it and burned at the same time.
-fn pack(branches: [Branch], order: [Int], margin: F64) -> List<Int> {
-  var lanes = List.filled(branches.size, 0)
-  for at, id in order {
-    for other in order[..at] {
-      (a, b) = (branches[id], branches[other])
-      if F64(max(a.born, b.born) - min(a.ended, b.ended)) <= margin {
-        lanes[id] = max(lanes[id], lanes[other] + 1)
-      }
-    }
+// How far each branch is from the tree's middle at a tick, where grown branches stand 1 apart.
+pub fn Family.lanes_at(self, tick: Int) -> List<F64> {
+  widths =
+    @branches.map(branch => growth(branch, tick, peeling * @ticks) * (1.0 - @decay(branch, tick)))
+  var lanes = List.filled(widths.size, 0.0), edge = -widths.sum() / 2.0
+  for id in @left_to_right {
+    lanes[id] = edge + widths[id] / 2.0
+    edge += widths[id]
+  }
+
+  for id, branch in @branches {
+    parent = branch.parent else continue
+
+    // A brief flame peels away faster, or its parent would hide it.
+    span = min(peeling * @ticks, F64(max(1, branch.ended - branch.born)))
+    lanes[id] = lanes[parent] + (lanes[id] - lanes[parent]) * growth(branch, tick, span)
   }
 
   lanes
+}
+
+fn growth(branch: Branch, tick: Int, span: F64) -> F64 {
+  youth = (1.0 - F64(tick - branch.born) / span).clamp(0.0, 1.0)
+  1.0 - youth * youth * youth
+}
+
+fn Family.decay(self, branch: Branch, tick: Int) -> F64 {
+  ease(naming, naming + closing, F64(tick - branch.ended) / @ticks)
 }

@@ -5,22 +5,18 @@ fn flame(parent: Int?, born: Int, died: Int?) -> Flame {
 }
 
 test "a small family has its generations, its spans and its heir" {
-  branches =
-    branches_of([flame(none, 0, none), flame(0, 10, 40), flame(1, 20, none), flame(2, 30, 90)], 100)
-  expect branches.map(branch => (branch.generation, branch.ended))
-    == [(1, 100), (2, 40), (3, 100), (4, 90)]
-  expect heir(branches) == 2
+  kin = Family([flame(none, 0, none), flame(0, 10, 40), flame(1, 20, none), flame(2, 30, 90)], 100)
+  expect kin.branches.map(branch => branch.ended) == [100, 40, 100, 90]
+  expect kin.generations() == 4 and kin.heir() == 2
 }
 
 test "a lone flame stands in the middle, and its children go to either side" {
-  expect branches_of([flame(none, 0, 5)], 5)[0].lane == 0.0
-  twins = branches_of([flame(none, 0, none), flame(0, 1, none), flame(0, 1, none)], 9)
-  expect twins.map(branch => branch.lane) == [0.0, -1.0, 1.0]
+  kin = Family([flame(none, 0, none), flame(0, 50, none), flame(0, 50, none)], 100)
+  expect kin.lanes_at(50) == [0.0, 0.0, 0.0]
+  expect kin.lanes_at(100) == [0.0, -1.0, 1.0]
 }
 
-test "flames that burn together never share a lane, and no limb crosses one" (
-  births: List<(u8, u8)>,
-) {
+test "a branch starts on its parent, and grown branches keep apart" (births: List<(u8, u8)>) {
   var flames: List<Flame> = [flame(none, 0, none)]
   for at, (choice, life) in births {
     born = 10 * at
@@ -29,12 +25,14 @@ test "flames that burn together never share a lane, and no limb crosses one" (
     flames.push(flame(living[Int(choice) % living.size], born, born + Int(life)))
   }
 
-  branches = branches_of(flames, 10 * births.size + 255)
-  for id, child in branches {
-    parent = branches[child.parent else continue]
-    for elder in branches[..id].filter(other => other.ended >= child.born) {
-      expect (elder.lane - child.lane).abs() >= 1.0
-      expect not (min(parent.lane, child.lane) < elder.lane < max(parent.lane, child.lane))
+  kin = Family(flames, 10 * births.size + 255)
+  for id, child in kin.branches {
+    parent = child.parent else continue
+    (at_birth, at_end) = (kin.lanes_at(child.born), kin.lanes_at(child.ended))
+    expect at_birth[id] == at_birth[parent]
+    if F64(child.ended - child.born) < peeling * kin.ticks { continue }
+    for elder in 0..id {
+      expect kin.branches[elder].ended < child.ended or (at_end[elder] - at_end[id]).abs() > 0.999
     }
   }
 }

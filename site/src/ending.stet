@@ -1,0 +1,115 @@
+// The end of a night: how it went, and the family tree of its flames.
+import browser
+import extra/tree_view
+import extra/zoomable { Zoomable }
+import ./game
+import ./paint/shapes
+import ./paint/tree { Tree }
+import ./rules/family { Family }
+import ./rules/geometry { ease, point }
+import ./rules/night { clock }
+import ./rules/story
+
+const growing_ms = 2500.0
+
+// The picture has pixels to spare, for zooming in and for saving.
+const picture_density = 2.5
+
+pub view Ending() {
+  live kin = Family(game.night.fire.flames, game.night.fire.now)
+  var chosen = @kin.heir() else 0
+
+  <div class="ending">
+    <hgroup tabindex="-1" autofocus>
+      <h1>
+        if game.phase == :dawn { "Dawn" } else { "The square goes dark" }
+      </h1>
+      <p>{story.of_night(game.night)}</p>
+    </hgroup>
+    <Picture kin={@kin} chosen={edit @chosen}/>
+    <div class="account">
+      <Totals kin={@kin}/>
+      <div class="row">
+        <button class="primary" on.click={game.begin_another()}>"Another night"</button>
+        <button on.click={game.begin(game.number)}>"Same wind again"</button>
+      </div>
+      <div id="story" role="status">
+        <h2>"Generation {@kin.branches[@chosen].generation}"</h2>
+        <p>{story.of_flame(game.night, @chosen)}</p>
+      </div>
+      <p class="muted">"Point at any branch to trace it back to the match."</p>
+      <details>
+        <summary>"Every flame, as a list"</summary>
+        <tree_view.Tree
+          items={descendants(none)}
+          label="Flames"
+          selected="{@chosen}"
+          selects_branches={true}
+          on.select={@chosen = value.to_int() else panic("an item's id is its flame's number")}
+        />
+      </details>
+    </div>
+  </div>
+}
+
+fn descendants(parent: Int?) -> List<tree_view.Item> {
+  var items = List<tree_view.Item>()
+  for id, flame in game.night.fire.flames {
+    if flame.parent != parent { continue }
+    label = game.night.owner_of_flame(id).title()
+    items.push(tree_view.Item {
+      id: "{id}",
+      label,
+      detail: clock(flame.born),
+      children: descendants(id),
+    })
+  }
+
+  items
+}
+
+view Totals(kin: Family) {
+  <dl class="totals">
+    <div><dt>"Coins"</dt><dd>{game.night.market.coins}</dd></div>
+    <div><dt>"Flames"</dt><dd>{kin.branches.size}</dd></div>
+    <div><dt>"Generations"</dt><dd>{kin.generations()}</dd></div>
+    <div><dt>"Stalls lost"</dt><dd>{game.night.market.walkouts}</dd></div>
+  </dl>
+}
+
+view Picture(kin: Family, edit chosen: Int) {
+  var growth = if Window.matches_media("(prefers-reduced-motion: reduce)") { 1.0 } else { 0.0 }
+  live drawing = Tree(game.night, kin)
+
+  task grow {
+    start = await Window.next_frame()
+    while @growth < 1.0 {
+      now = await Window.next_frame()
+      @growth = ease(0.0, growing_ms, now - start)
+    }
+  }
+
+  task paint {
+    restart on @chosen, @growth
+
+    await next_draw()
+    pen = document.element("canvas#tree").get_context("2d") else return
+    shapes.fit(pen, @drawing.extent, picture_density)
+    @drawing.draw(pen, game.night.fire.lineage(@chosen), @growth)
+  }
+
+  fn choose(event: PointerEvent) {
+    place = point(event.x, event.y) * (@drawing.extent.x / event.width)
+    @chosen = @drawing.flame_at(place) else return
+  }
+
+  <Zoomable class="picture picture-{game.night.shape.name}" label="The family tree" most={4.0}>
+    <canvas
+      id="tree"
+      role="img"
+      aria-label="Every flame of the night, branching from the match"
+      on.pointermove={choose(event)}
+      on.pointerdown={choose(event)}
+    ></canvas>
+  </Zoomable>
+}

@@ -1,0 +1,78 @@
+import test_tabs { BrowserTab, css, role, wait }
+import ./player { first_lantern, go_to, point_at, second_screen, shrine, start_night }
+import ./rules/night { Night }
+
+with test_tabs
+
+// Whole nights are played in a small window, where a frame is quick to paint.
+fn start_small() -> BrowserTab {
+  tab = start_night()
+  tab.resize(660, 400)
+  tab
+}
+
+// Where a place in the tree's picture is on the screen.
+fn on_tree(tab: BrowserTab, x: F64, y: F64) -> (F64, F64) {
+  scale = tab.bounding_box(css("#tree")).width / 920.0
+  (x * scale, y * scale)
+}
+
+fn is_gilded(tab: BrowserTab, across: F64, down: F64) -> Bool {
+  (x, y) = on_tree(tab, across, down)
+  color = tab.color_at(css("#tree"), x, y)
+  color.r > 240 and color.g > 220
+}
+
+test "a neglected market goes dark, and its three flames are drawn and listed" {
+  set_time_limit(10m)
+  tab = start_small()
+  go_to(tab, shrine)
+  go_to(tab, first_lantern, time: 80s)
+  tab.resize(1280, 800)
+  expect tab.texts(css("hgroup > *"))
+    == ["The square goes dark", "The last flame died at 12:29 am."]
+
+  // One stall was lit for 50 seconds. The next two waited 35 seconds each, and left.
+  expect tab.texts(css(".totals dd")) == ["16", "3", "3", "2"]
+
+  // From the left stand the plum stall, the taper and the shrine, which lasted longest.
+  expect is_gilded(tab, 610.0, 460.0) and not is_gilded(tab, 370.0, 460.0)
+  (x, y) = on_tree(tab, 370.0, 460.0)
+  tab.point_at(css("#tree"), x, y)
+  wait(500ms)
+  expect tab.texts(css("#story > *"))
+    == ["Generation 3", "At 10:06 pm, your taper lit the plums stall. It blew out at 11:47 pm."]
+  expect is_gilded(tab, 370.0, 460.0) and not is_gilded(tab, 610.0, 460.0)
+
+  tab.click("Every flame, as a list")
+  expect tab.texts(role(:treeitem)) == ["Shrine 10:00 pm", "Taper 10:00 pm", "Plums 10:06 pm"]
+  tab.click(css("[role=treeitem]", text: "Taper 10:00 pm"))
+  expect tab.is_visible("At 10:00 pm, the shrine lit your taper. It burned down at 11:30 pm.")
+
+  tab.click("Same wind again")
+  tab.click("Strike the match")
+  wait(1250ms)
+  expect tab.texts(css(".figures dd")) == ["10:02 pm", "0 of 1", "0", "south", "4", "6"]
+}
+
+test "a candle that's sheltered, trimmed and replaced sees the dawn" {
+  set_time_limit(10m)
+  tab = start_small()
+  weather = Night(1, :wide).weather
+  point_at(tab, second_screen)
+  tab.pointer_down()
+  for second in 0..240 by 5 {
+    point_at(tab, shrine - weather.open_wind(F64(second) + 2.5).heading * 30.0)
+    if second % 20 == 10 { tab.press("e") }
+    if second % 20 == 15 { tab.press("x") }
+    wait(5s)
+  }
+
+  wait(3s)
+  expect tab.texts(css("hgroup > *"))
+    == ["Dawn", "One match lasted the night, and left 1 flame burning."]
+
+  // The taper was lit twelve times, and once it passed the flame to a second candle.
+  expect tab.texts(css(".totals dd")) == ["0", "14", "4", "16"]
+  expect tab.is_visible("At 3:40 am, your taper lit the shrine. It saw the dawn.")
+}
