@@ -1,10 +1,12 @@
 // The end of a night: how it went, and the family tree of its flames.
 import browser
+import icons { Icon }
 import extra/tree_view
 import extra/zoomable { Zoomable }
 import ./game
 import ./paint/shapes
 import ./paint/tree { Tree }
+import ./record
 import ./rules/family { Family }
 import ./rules/geometry { ease, point }
 import ./rules/night { clock }
@@ -38,6 +40,14 @@ pub view Ending() {
         <p>{story.of_flame(game.night, @chosen)}</p>
       </div>
       <p class="muted">"Point at any branch to trace it back to the match."</p>
+      <div class="row">
+        <button on.click={await save_picture()}>
+          <Icon name={icons.download}/>"Save the tree"
+        </button>
+        <small id="record" class="muted">
+          "Your best is {record.most_coins.with_noun("coin", "coins")}."
+        </small>
+      </div>
       <details>
         <summary>"Every flame, as a list"</summary>
         <tree_view.Tree
@@ -50,6 +60,12 @@ pub view Ending() {
       </details>
     </div>
   </div>
+}
+
+fn save_picture() {
+  picture =
+    await document.element("canvas#tree").blob("image/png") else panic("the tree has pixels")
+  Files.download(File([picture], "night-{game.number}.png"))
 }
 
 fn descendants(parent: Int?) -> List<tree_view.Item> {
@@ -79,7 +95,7 @@ view Totals(kin: Family) {
 
 view Picture(kin: Family, edit chosen: Int) {
   var growth = if Window.matches_media("(prefers-reduced-motion: reduce)") { 1.0 } else { 0.0 }
-  live drawing = Tree(game.night, kin)
+  live drawing = Tree(game.night, kin, "From a Single Match, night {game.number}")
 
   task grow {
     start = await Window.next_frame()

@@ -49,6 +49,13 @@ test "a neglected market goes dark, and its three flames are drawn and listed" {
   tab.click(css("[role=treeitem]", text: "Taper 10:00 pm"))
   expect tab.is_visible("At 10:00 pm, the shrine lit your taper. It burned down at 11:30 pm.")
 
+  // The browser encodes the picture in real time, which the test's clock doesn't wait for.
+  tab.click("Save the tree")
+  while tab.downloads().is_empty() { wait(250ms) }
+  expect tab.downloads().map(file => file.name) == ["night-1.png"]
+  expect tab.downloads()[0].body[1..].starts_with("PNG")
+  expect tab.is_visible("Your best is 16 coins.") and tab.stored(:local, "most-coins") == "16"
+
   tab.click("Same wind again")
   tab.click("Strike the match")
   wait(1250ms)
@@ -58,6 +65,7 @@ test "a neglected market goes dark, and its three flames are drawn and listed" {
 test "a candle that's sheltered, trimmed and replaced sees the dawn" {
   set_time_limit(10m)
   tab = start_small()
+  tab.store(:local, "most-coins", "120")
   weather = Night(1, :wide).weather
   point_at(tab, second_screen)
   tab.pointer_down()
@@ -75,4 +83,10 @@ test "a candle that's sheltered, trimmed and replaced sees the dawn" {
   // The taper was lit twelve times, and once it passed the flame to a second candle.
   expect tab.texts(css(".totals dd")) == ["0", "14", "4", "16"]
   expect tab.is_visible("At 3:40 am, your taper lit the shrine. It saw the dawn.")
+  expect tab.is_visible("Your best is 120 coins.")
+
+  // The button that held the screen is let go only now.
+  tab.pointer_up()
+  tab.click("Another night")
+  expect tab.is_visible("Strike the match")
 }

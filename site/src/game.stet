@@ -1,5 +1,6 @@
 // The night that's being played, and the ways in which the page can change it.
 import router
+import ./record
 import ./rules/candle { ticks_a_second }
 import ./rules/chores
 import ./rules/geometry { Point }
@@ -104,6 +105,7 @@ pub fn begin_another() { begin(random_number()) }
 task linger {
   run while @is_over
 
+  record.offer(@night.market.coins)
   await sleep(2s)
   @shows_ending = true
 }

@@ -21,9 +21,9 @@ data Limb { owner: Owner, is_alive: Bool, path: List<Point> = [], tag: Tag? = no
 
 fn Limb.tip(self) -> Point { @path[@path.size - 1] }
 
-pub type Tree { pub readonly extent: Point, limbs: List<Limb>, last_tick: Int }
+pub type Tree { pub readonly extent: Point, limbs: List<Limb>, last_tick: Int, title: Text }
 
-pub fn Tree.new(night: Night, kin: Family) -> Tree {
+pub fn Tree.new(night: Night, kin: Family, title: Str) -> Tree {
   extent = if night.shape == :wide { point(920.0, 800.0) } else { point(640.0, 820.0) }
   last_tick = max(1, night.fire.now)
 
@@ -35,7 +35,7 @@ pub fn Tree.new(night: Night, kin: Family) -> Tree {
   room = extent.x - left_margin - right_margin
   lane_width = min(widest_lane, room / (2.0 * half_span + 1.0))
 
-  var tree = Tree { extent, limbs: [], last_tick }
+  var tree = Tree { extent, limbs: [], last_tick, title }
   for id, branch in kin.branches {
     var limb = Limb {
       owner: night.owner_of_flame(id),
@@ -115,7 +115,7 @@ fn Tree.draw_hours(self, pen: Pen) {
     write(pen, clock(tick), point(left_margin - 22.0, y), 15.0, "#cfc8dc", align: :right)
   }
 
-  write(pen, "From a Single Match", point(24.0, @extent.y - 28.0), 19.0, "#ffc46b", align: :left)
+  write(pen, @title, point(24.0, @extent.y - 28.0), 19.0, "#ffc46b", align: :left)
 }
 
 // Each ancestor is gilded only up to where the flame left it.
