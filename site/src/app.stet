@@ -4,6 +4,7 @@ import ./ending { Ending }
 import ./game
 import ./help { Help }
 import ./keys
+import ./sound
 import ./stage
 
 const config = site.Config { base: "./" }
@@ -25,13 +26,18 @@ view Play() {
 }
 
 view Welcome() {
+  fn strike() {
+    sound.wake()
+    game.strike_match()
+  }
+
   <section class="welcome">
     <hgroup>
       <h1>"From a Single Match"</h1>
       <p>"It's your last one. Every flame in the market tonight must descend from it."</p>
     </hgroup>
     <div>
-      <button class="primary" autofocus on.click={game.strike_match()}>"Strike the match"</button>
+      <button class="primary" autofocus on.click={strike()}>"Strike the match"</button>
       <p>
         "Carry light to the stalls, shelter it from the wind, and keep one flame alive until dawn."
       </p>

@@ -5,6 +5,7 @@ import ./rules/advice
 import ./rules/chores
 import ./rules/night { clock, dawn }
 import ./rules/weather { quarter }
+import ./sound
 
 pub view TopBar() {
   <header class="bar" class.waiting={game.phase == :dusk}>
@@ -58,5 +59,8 @@ pub view BottomBar() {
       "Pinch taper"
     </button>
     <button on.click={game.pause()}><Icon name={icons.pause}/>"Pause and help"</button>
+    <button class="icon" aria-label="Sound" aria-pressed={sound.is_on} on.click={sound.toggle()}>
+      <Icon name={if sound.is_on { icons.volume_2 } else { icons.volume_x }}/>
+    </button>
   </footer>
 }

@@ -45,3 +45,13 @@ test "the clock stops for a pause" {
   wait(1250ms)
   expect tab.texts(css("#clock")) == ["10:04 pm"]
 }
+
+test "the sound stays off after a reload" {
+  set_time_limit(120s)
+  tab = start_night()
+  expect tab.attribute("Sound", "aria-pressed") == "true"
+  tab.click("Sound")
+  tab.reload()
+  tab.click("Strike the match")
+  expect tab.attribute("Sound", "aria-pressed") == "false"
+}
