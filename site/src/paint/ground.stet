@@ -23,12 +23,12 @@ fn lay_course(pen: Pen, center: Point, course: Int, edit rng: Rng) {
   radius = F64(course) * course_width
   count = (radius * tau / stone_length).to_int_clamped(1, 1000)
   start = rng.float()
-  tint = if course % 6 == 5 { "14 22%" } else { "28 8%" }
+  tint = if course % 6 == 5 { "14 22%" } else { "22 11%" }
   for stone in 0..count {
     pen.save()
     pen.translate(center.x, center.y)
     pen.rotate((F64(stone) + start) / F64(count) * tau)
-    color = "hsl({tint} {40 + rng.below(10)}%)"
+    color = "hsl({tint} {44 + rng.below(10)}%)"
     slab(pen, point(radius, 0.0), course_width - 2.0, stone_length - 2.0, color, corner: 5.0)
     pen.restore()
   }

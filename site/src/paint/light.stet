@@ -18,13 +18,13 @@ pub fn draw_illumination(pen: Pen, night: Night, time: F64) {
   pen.fill_rect(0, 0, night.shape.extent().x, night.shape.extent().y)
 
   // What the player can move is never quite lost in the dark.
-  pen.global_composite_operation = :lighter
+  pen.global_composite_operation = :screen
   glow(pen, night.lamplighter.position + point(0.0, 14.0), 70.0, "150 140 130", 0.5)
   for screen in night.screens { glow(pen, screen.center, 100.0, "150 140 120", 0.4) }
 
   for stall in night.market.stalls {
     if night.candle_of(:stall(stall.trade)).is_lit() {
-      glow(pen, stall.pitch.center, 140.0, "255 200 110", 0.7)
+      glow(pen, stall.pitch.center, 140.0, "255 205 120", 0.9)
     }
   }
 
@@ -32,7 +32,7 @@ pub fn draw_illumination(pen: Pen, night: Night, time: F64) {
     flame = held.flame else continue
     growth = ease(0.0, 25.0, F64(night.fire.now - night.fire.flames[flame].born))
     radius = if held.kind == :taper { 150.0 } else { 270.0 }
-    glow(pen, held.position, radius * growth * brightness(held, time), "255 180 70", 1.0)
+    glow(pen, held.position, radius * growth * brightness(held, time), "255 168 52", 1.0)
   }
 }
 
@@ -63,7 +63,7 @@ fn draw_lantern(pen: Pen, held: Candle, hue: Int) {
   slab(pen, at + point(0.0, 35.0 - height / 2.0), 7.0, height, wax_color, corner: 1.0)
 
   if held.is_lit() {
-    oval(pen, at, 15.0, 16.0, "hsl({hue} 85% 56%)")
+    oval(pen, at, 15.0, 16.0, "hsl({hue} 70% 42%)")
     oval(pen, at, 10.0, 15.0, "#f08a2cb0")
   } else {
     oval(pen, at, 15.0, 16.0, "hsl({hue} 24% 42%)")
