@@ -48,6 +48,11 @@ button.primary { background: var(--ember); color: #2a1503 }
 .welcome p { max-width: 26em; margin: 0.8rem auto 0; font-size: 1.15em; color: var(--paper); text-wrap: balance }
 .welcome button { padding: 0.7em 1.6em; font-size: 1.15em; box-shadow: 0 0 40px #ff8a2a55; text-shadow: none }
 
+/* In the tall square the words lie over the screens, which have to be dimmed. */
+@media (orientation: portrait) {
+  .welcome { background: linear-gradient(#0b0d1c00, #0b0d1ce0 22% 38%, #0b0d1c00 50%, #0b0d1ce0 62% 80%, #0b0d1c00) }
+}
+
 .help { width: 38rem; background: #151830; color: var(--paper) }
 .help h2 { font-size: 1.6rem; font-weight: 400 }
 .help :is(h2, strong) { color: var(--ember) }

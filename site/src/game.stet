@@ -11,7 +11,7 @@ import ./rules/square { Shape }
 
 const tick_ms = 1000.0 / F64(ticks_a_second)
 
-// A longer gap between frames counts as this much, so that a stall can't cost the player a flame.
+// A longer gap between frames counts as this much, so that a hiccup can't cost the player a flame.
 const longest_frame_ms = 250.0
 
 // The same number gives the same weather and stallholders.
@@ -100,6 +100,16 @@ pub fn begin(seed: Int) {
 }
 
 pub fn begin_another() { begin(random_number()) }
+
+// Until the match is struck, the square is laid out afresh if a phone is turned.
+task follow_window {
+  run while @phase == :dusk
+
+  loop {
+    await Window.wait_for(["resize"])
+    if fitting_shape() != @night.shape { begin(@number) }
+  }
+}
 
 // The square stays in view for a moment, while the last smoke drifts off.
 task linger {

@@ -41,6 +41,7 @@ fn release(event: PointerEvent) {
 pub view Square() {
   <canvas
     id="square"
+    key={game.night.shape}
     class="square-{game.night.shape.name}"
     class.over-lantern={@hovered is :lantern(_)}
     class.over-screen={@hovered is :screen(_)}
