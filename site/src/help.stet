@@ -5,7 +5,12 @@ import ./game
 import ./keys
 
 pub view Help() {
-  <dialog.Dialog class="help" aria-label="How to play" on.close={game.resume()}>
+  <dialog.Dialog
+    class="help"
+    aria-label="How to play"
+    on.close={game.resume()}
+    on.keydown={if event.key == "p" and not event.repeat { game.resume() }}
+  >
     <h2>"The wind holds its breath"</h2>
     <ul>
       <li>

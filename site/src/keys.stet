@@ -9,7 +9,7 @@ pub const commands: List<Command<Deed>> = [
   Command { id: :tend, label: "Tend the lantern beside you", keys: "e" },
   Command { id: :lift, label: "Pick up or put down a screen", keys: "f" },
   Command { id: :pinch, label: "Pinch out your taper", keys: "x" },
-  Command { id: :pause, label: "Pause", keys: "p" },
+  Command { id: :pause, label: "Pause, or carry on", keys: "p" },
 ]
 
 var listener = shortcuts.Listener()

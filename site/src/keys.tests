@@ -54,3 +54,12 @@ test "a key that's let go during a pause doesn't stick" {
   hold(tab, "right")
   expect shows_flame(tab, a_second_east)
 }
+
+test "P pauses, and P again carries on" {
+  set_time_limit(120s)
+  tab = start_night()
+  tab.press("p")
+  expect tab.is_visible("Back to the square")
+  tab.press("p")
+  expect not tab.is_visible("Back to the square")
+}

@@ -1,7 +1,7 @@
-import test_tabs { css, wait }
+import test_tabs { TestColor, css, wait }
 import ./player {
-  first_lantern, go_to, on_screen, point_at, second_screen, shows_flame, shows_screen, shrine,
-  start_night,
+  color_at, first_lantern, go_to, on_screen, point_at, second_screen, shows_flame, shows_screen,
+  shrine, start_night,
 }
 
 with test_tabs
@@ -9,15 +9,19 @@ with test_tabs
 const clearing = point(600.0, 520.0)
 const elsewhere = point(900.0, 520.0)
 
+// This is on the pale paper of the first stallholder's call for light.
+const bubble = point(434.0, 147.0)
+const paper = TestColor { r: 246, g: 232, b: 205, a: 255 }
+
 test "clicks carry the flame from the shrine to a stall, and only in that order" {
   set_time_limit(120s)
   tab = start_night()
   wait(2s)
   go_to(tab, first_lantern)
-  expect not shows_flame(tab, first_lantern)
+  expect not shows_flame(tab, first_lantern) and color_at(tab, bubble) == paper
   go_to(tab, shrine)
   go_to(tab, first_lantern)
-  expect shows_flame(tab, first_lantern)
+  expect shows_flame(tab, first_lantern) and color_at(tab, bubble) != paper
   go_to(tab, clearing, time: 3s)
   expect shows_flame(tab, clearing)
 }

@@ -6,8 +6,10 @@ import ./screens
 import ./square { stall_radius }
 
 const shade_radius = 19.0
-const near_lantern = 46.0
 const near_screen = 32.0
+
+// This takes in most of the speech bubble above a lantern, which people will click too.
+const near_lantern = 68.0
 
 pub type Target = lantern(Owner) | screen(Int) | ground
 

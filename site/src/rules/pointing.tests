@@ -9,6 +9,10 @@ test "a lantern and a screen that crowds it can each be chosen" {
   expect target_at(night, point(565.0, 360.0)) == :lantern(:shrine)
 }
 
+test "the bubble over a lantern stands for it" {
+  expect target_at(struck(), point(630.0, 310.0)) == :lantern(:shrine)
+}
+
 test "a stall stands for its lantern, and an empty pitch is just ground" {
   night = with_one_stall_lit()
   expect target_at(night, point(420.0, 100.0)) == :lantern(first_stall(night))
