@@ -44,12 +44,12 @@ spec fn was_alive(flame: Flame, tick: Int) -> Bool {
   flame.born <= tick and (if flame.death is some(death) { tick <= death.tick } else { true })
 }
 
-spec fn no_wax_returns(before: [Candle], after: [Candle]) -> Bool {
+pub spec fn no_wax_returns(before: [Candle], after: [Candle]) -> Bool {
   before.size <= after.size and every id in 0..before.size { after[id].wax <= before[id].wax }
 }
 
 // No flame is forgotten or given another parent, and none that has died comes back.
-spec fn keeps_history(before: [Flame], after: [Flame]) -> Bool {
+pub spec fn keeps_history(before: [Flame], after: [Flame]) -> Bool {
   before.size <= after.size and every id, was in before {
     after[id] == Flame { ..was, death: after[id].death } and (was.death is none or after[id] == was)
   }

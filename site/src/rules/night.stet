@@ -3,7 +3,7 @@
 import random
 import ./candle { Candle, Kind, ticks_a_second }
 import ./chores { Lamplighter }
-import ./fire { Fire }
+import ./fire { Fire, keeps_history, no_wax_returns }
 import ./geometry { Point }
 import ./market { Market, Trade }
 import ./screens { Screen }
@@ -102,6 +102,9 @@ pub fn Night.strike_match(edit self) { _ = @fire.strike_match(@candle_id(:shrine
 
 // Lets one tick pass. Time stands still before the match, and after the end.
 pub fn Night.tick(edit self) {
+  claim no_wax_returns(old @fire.candles, @fire.candles)
+  claim keeps_history(old @fire.flames, @fire.flames)
+
   if @phase() != :burning { return }
 
   @run_market()
