@@ -1,5 +1,5 @@
 import ./geometry { point }
-import ./nights { first_stall, struck, with_one_stall_lit }
+import ./nights { first_stall, let_pass, struck, with_one_stall_lit }
 
 test "a lantern and a screen that crowds it can each be chosen" {
   var night = struck()
@@ -26,4 +26,28 @@ test "a screen that's taken by one end doesn't jump, or interrupt an errand" {
   chores.drag_to(edit night, point(460.0, 300.0))
   expect night.screens[1].center == point(440.0, 326.0)
   expect night.lamplighter.errand == :tend(:shrine)
+}
+
+type Move = click(u8, u8) | drag(u8, u8) | tend(u8) | lift | pinch
+
+fn anywhere(x: u8, y: u8) -> Point { point(F64(x), F64(y)) * 5.0 - point(30.0, 30.0) }
+
+test "whatever the player does, no flame burns unseen" (seed: u8, moves: List<Move>) {
+  set_time_limit(120s)
+  var night = struck(seed: seed)
+  for move in moves {
+    owners = night.lantern_owners()
+    match move {
+      :click(x, y) => _ = press(edit night, anywhere(x, y))
+      :drag(x, y) => chores.drag_to(edit night, anywhere(x, y))
+      :tend(choice) => night.lamplighter.errand = :tend(owners[Int(choice) % owners.size])
+      :lift => chores.lift_or_drop(edit night)
+      :pinch => chores.pinch_taper(edit night)
+    }
+
+    let_pass(edit night, 2)
+    in_view = night.lantern_owners() + [Owner.lamplighter]
+    expect in_view.count(owner => night.candle_of(owner).is_lit()) == night.fire.living_count()
+    expect night.candle_of(:lamplighter).position == night.lamplighter.position
+  }
 }
