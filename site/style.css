@@ -104,7 +104,7 @@ button:not(.primary) { background: #191c38; border-color: #34395f; color: var(--
 
 .ending {
   display: grid;
-  grid-template: "picture title" auto "picture account" 1fr / minmax(0, calc(120dvh - 2.4rem)) 21rem;
+  grid-template: "picture title" auto "picture account" 1fr / minmax(0, calc(115dvh - 2.3rem)) 21rem;
   justify-content: center;
   gap: 1.25rem 1.75rem;
   height: 100dvh;
@@ -118,12 +118,14 @@ button:not(.primary) { background: #191c38; border-color: #34395f; color: var(--
 .ending hgroup p { color: var(--paper) }
 
 .picture { grid-area: picture; place-self: start center; width: 100%; border-radius: 14px }
+@media (orientation: landscape) { .picture-tall { max-width: 72dvh } }
 #tree { display: block; width: 100% }
 
 .account { grid-area: account; display: grid; align-content: start; gap: 1.25rem; margin: -4px; padding: 4px; overflow-y: auto }
 .account p { margin: 0 }
 .account details { min-width: 0 }
 .account [role="tree"] { overflow-x: auto }
+.account [role="treeitem"] { min-width: max-content }
 
 .totals { display: flex; justify-content: space-between; margin: 0 }
 .totals dt { font-size: 0.85rem; color: var(--ash) }

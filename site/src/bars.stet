@@ -37,7 +37,7 @@ view Vane() {
 
   <div class="vane">
     <dt id="forecast" class.turning={@forecast is not none}>
-      if @forecast is some(next) { "Turning {quarter(next)}" } else { "Wind from the" }
+      if @forecast is some(next) { "Soon {quarter(next)}, now" } else { "Wind from the" }
     </dt>
     <dd id="wind">
       <span style.rotate="{@heading.y.atan2(@heading.x).to_degrees().round()}deg">

@@ -27,7 +27,7 @@ pub fn draw(pen: Pen, drifting: Smoke, puff: Pen) {
 fn draw_wisp(pen: Pen, wisp: Wisp, puff: Pen) {
   speed = wisp.velocity.length()
   (radius, thickness) = match wisp.source {
-    :haze => (24.0 - 13.0 * ease(10.0, 70.0, speed), 0.1)
+    :haze => (24.0 - 13.0 * ease(10.0, 70.0, speed), 0.13)
     :flame => (4.0 + 16.0 * wisp.progress(), 0.12)
     :soot => (6.0 + 22.0 * wisp.progress(), 0.17)
   }
@@ -45,6 +45,6 @@ fn draw_wisp(pen: Pen, wisp: Wisp, puff: Pen) {
 fn draw_thread(pen: Pen, wisp: Wisp) {
   danger = ease(0.75, 1.15, wisp.velocity.length() / F64(Kind.lantern.bears))
   if danger == 0.0 { return }
-  pen.global_alpha = 0.3 * danger * wisp.opacity()
+  pen.global_alpha = 0.4 * danger * wisp.opacity()
   line(pen, wisp.trail + [wisp.position], 1.2, "#c4d6ff")
 }
