@@ -125,7 +125,10 @@ button:not(.primary) { background: #191c38; border-color: #34395f; color: var(--
 .account p { margin: 0 }
 .account details { min-width: 0 }
 .account [role="tree"] { overflow-x: auto }
-.account [role="treeitem"] { min-width: max-content }
+
+/* A family can be thirty generations deep, so each is indented only a little. */
+.account [role="treeitem"] { padding-inline-start: min(var(--depth) * 5px, 9rem) }
+.account [role="treeitem"] > *, .account [role="treeitem"]::before { --depth: 0 }
 
 .totals { display: flex; justify-content: space-between; margin: 0 }
 .totals dt { font-size: 0.85rem; color: var(--ash) }

@@ -50,19 +50,23 @@ pub fn Tree.new(night: Night, kin: Family, title: Str) -> Tree {
     tree.limbs.push(limb)
   }
 
-  tree.name_lanterns()
+  tree.name_limbs()
   tree
 }
 
-fn Tree.name_lanterns(edit self) {
+fn Tree.name_limbs(edit self) {
   var taken = @limbs.flat_map(limb => limb.path)
+
+  // The survivors come first, since their names have only one place to go.
   for edit limb in @limbs {
-    if limb.owner == :lamplighter { continue }
-    limb.tag = if limb.is_alive {
-      name_tags.above_flame(limb.owner.title(), limb.tip())
-    } else {
-      name_tags.place(limb.owner.title(), limb.tip(), edit taken)
+    if limb.is_alive {
+      limb.tag = name_tags.above_flame(limb.owner.title(), limb.tip(), edit taken)
     }
+  }
+
+  for edit limb in @limbs {
+    if limb.is_alive or limb.owner == :lamplighter { continue }
+    limb.tag = name_tags.place(limb.owner.title(), limb.tip(), edit taken)
   }
 }
 
