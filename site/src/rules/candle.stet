@@ -47,6 +47,13 @@ pub fn Candle.bears(self) -> Int {
 // The share of its wax that's left.
 pub fn Candle.fullness(self) -> F64 { F64(@wax) / F64(@kind.wax) }
 
+// The claims state these figures for themselves, so that a slip in the code's own would show.
+spec fn has_long_wick(held: Candle) -> Bool { held.kind == :lantern and held.wick >= 50 * 60 }
+
+spec fn most_wind_borne(held: Candle) -> Int {
+  if held.kind == :taper { 85 } else if has_long_wick(held) { 75 } else { 100 }
+}
+
 // The candle after a tick in a wind of this force.
 pub fn Candle.after_tick(self, force: Int) -> Candle {
   claim result.kind == @kind and identical(result.position, @position)
@@ -65,6 +72,24 @@ pub fn Candle.after_tick(self, force: Int) -> Candle {
   // No flame dies without guttering first.
   claim if @vigor > 30 and @wax > 2 { result.flame == @flame }
 
+  // A flame loses as much vigor as the wind is too strong for it, up to 30, and otherwise recovers.
+  spec excess = force - most_wind_borne(self)
+  claim if @flame is not none {
+    result.vigor
+      == if excess > 0 { max(0, @vigor - min(excess, 30)) } else { min(2000, @vigor + 14) }
+  }
+
+  // It goes out just when it has no vigor or no wax left.
+  claim if @flame is not none {
+    (result.flame is none) == (result.vigor == 0 or result.wax == 0)
+  }
+
+  // Its wick grows until it's long, and then uses wax twice as fast.
+  claim if @flame is not none {
+    result.wick == min(@wick + 1, 50 * 60)
+      and result.wax == max(0, @wax - (if has_long_wick(self) { 2 } else { 1 }))
+  }
+
   if not @is_lit() { return self }
 
   wax = max(0, @wax - (if @needs_trim() { 2 } else { 1 }))
@@ -76,4 +101,15 @@ pub fn Candle.after_tick(self, force: Int) -> Candle {
 
   flame = if wax > 0 and vigor > 0 { @flame } else { none }
   Candle { ..self, wax, vigor, flame, wick: min(@wick, long_wick - 1) + 1 }
+}
+
+spec fn is_no_worse(held: Candle, other: Candle) -> Bool {
+  held.vigor >= other.vigor and held.wax >= other.wax and (held.is_lit() or not other.is_lit())
+}
+
+// The player is never punished for sheltering a flame, or for trimming it.
+pub proof fn care_never_harms(held: Candle, sheltered: Int, force: Int) {
+  require sheltered <= force
+  claim is_no_worse(held.after_tick(sheltered), held.after_tick(force))
+  claim is_no_worse(Candle { ..held, wick: 0 }.after_tick(force), held.after_tick(force))
 }

@@ -32,6 +32,20 @@ test "a wind that a trimmed lantern bears puts out a long wick or a taper" {
   expect ticks_until_out(lit(:taper), 100) == 134
 }
 
+test "a long wick starts to gutter above 75, a taper above 85, and a trimmed lantern above 100" {
+  flames = [Candle { ..lit(:lantern), wick: long_wick }, lit(:taper), lit(:lantern)]
+  for (force, losses) in [
+    (75, [0, 0, 0]),
+    (76, [1, 0, 0]),
+    (85, [10, 0, 0]),
+    (86, [11, 1, 0]),
+    (100, [25, 15, 0]),
+    (101, [26, 16, 1]),
+  ] {
+    expect flames.map(held => full_vigor - held.after_tick(force).vigor) == losses
+  }
+}
+
 test "a guttering flame recovers in shelter" {
   expect Candle { ..lit(:lantern), vigor: 1 }.after_tick(20).vigor == 15
 }
