@@ -52,6 +52,10 @@ task keep_time {
 }
 
 fn tick() {
+  // The smoke keeps step with the flames, and follows the wind that they have just met.
+  claim Night.tick.calls.size == 1 and Smoke.tick.calls.size == 1
+  claim before Smoke.tick { Night.tick called }
+
   @night.tick()
   @smoke.tick(@night)
   @time += tick_ms / 1000.0

@@ -31,9 +31,18 @@ pub fn Wisp.opacity(self) -> F64 {
   ease(0.0, 0.1, @progress()) * (1.0 - ease(0.5, 1.0, @progress()))
 }
 
+// In one tick, the wind at a wisp's own position has carried it along, and nothing else has.
+spec fn has_drifted(was: Wisp, wisp: Wisp, air: Wind) -> Bool {
+  identical(wisp.velocity, air.at(was.position))
+    and identical(wisp.position, was.position + wisp.velocity * (1.0 / 60.0))
+    and wisp.age == was.age + 1
+    and wisp.source == was.source
+}
+
 fn Wisp.drift(edit self, air: Wind) {
   claim identical(@velocity, air.at(old @position))
   claim identical(@position, (old @position) + @velocity * tick_seconds)
+  claim @age == old @age + 1 and @source == old @source
 
   if @age % ticks_a_trail_point == 0 { @trail.push(@position) }
   if @trail.size > trail_points { _ = @trail.remove(0) }
@@ -47,13 +56,29 @@ pub type Smoke { pub readonly wisps: List<Wisp> = [], rng: Rng }
 pub fn Smoke.new() -> Smoke { Smoke { rng: random.new(0) } }
 
 pub fn Smoke.tick(edit self, night: Night) {
+  // Every wisp that isn't too old drifts once, on the wind that the night's flames met.
+  spec lasting = (old @wisps).filter(wisp => wisp.age + 1 < life_ticks)
+  claim @wisps.size > lasting.size
+  claim every at, was in lasting { has_drifted(was, @wisps[at], night.wind) }
+
+  // The rest are new, and there always are some.
+  claim every at in lasting.size..@wisps.size { @wisps[at].age == 0 }
+
+  @wisps.retain(wisp => wisp.age + 1 < life_ticks)
   for edit wisp in @wisps { wisp.drift(night.wind) }
-  @wisps.retain(wisp => wisp.age < life_ticks)
   @add_haze(night)
   @add_wick_smoke(night)
 }
 
+spec fn only_adds(before: [Wisp], after: [Wisp]) -> Bool {
+  before.size <= after.size and every at, wisp in after {
+    if at < before.size { identical(wisp, before[at]) } else { wisp.age == 0 }
+  }
+}
+
 fn Smoke.add_haze(edit self, night: Night) {
+  claim only_adds(old @wisps, @wisps) and @wisps.size > old @wisps.size
+
   for _ in 0..haze_a_tick {
     // It starts a little upwind, or the windward edge would have none.
     anywhere = night.shape.extent().times(point(@rng.float(), @rng.float()))
@@ -62,6 +87,8 @@ fn Smoke.add_haze(edit self, night: Night) {
 }
 
 fn Smoke.add_wick_smoke(edit self, night: Night) {
+  claim only_adds(old @wisps, @wisps)
+
   for flame in night.fire.flames {
     holder = night.fire.candles[flame.candle]
     if flame.death is some(death) and night.fire.now - death.tick > candle.ticks_a_second {

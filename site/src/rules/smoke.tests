@@ -18,6 +18,31 @@ test "each wisp moves as fast as the wind that a flame would meet in its place" 
   }
 }
 
+test "each wisp goes the way that the wind does in its place, even where a stall bends it" {
+  var night = with_one_stall_lit(), bent = 0
+  let_pass(edit night, 20)
+  for wisp in smoke_after(night, 100).wisps {
+    var alone = Smoke { wisps: [wisp], rng: random.new(0) }
+    alone.tick(night)
+    way = (alone.wisps[0].position - wisp.position).normalize_or_zero()
+    expect distance(way, night.wind.at(wisp.position).normalize_or_zero()) < 1e-6
+    if distance(way, night.wind.heading) > 0.1 { bent += 1 }
+  }
+
+  expect bent > 10
+}
+
+test "a wisp's trail is the way that it came" {
+  night = Night(1, :wide)
+  var smoke = smoke_after(night, 1), path = List<Point>()
+  for _ in 0..60 {
+    path.push(smoke.wisps[0].position)
+    smoke.tick(night)
+  }
+
+  expect smoke.wisps[0].trail == [16, 24, 32, 40, 48, 56].map(age => path[age])
+}
+
 test "a wick that goes out gives soot for a moment" {
   var night = with_one_stall_lit()
   expect not smoke_after(night, 60).wisps.any(wisp => wisp.source == :soot)
