@@ -2,7 +2,6 @@
 import icons { Icon }
 import ./game
 import ./rules/advice
-import ./rules/chores
 import ./rules/night { clock, dawn }
 import ./rules/weather { quarter }
 import ./sound
@@ -55,7 +54,7 @@ pub view BottomBar() {
     <p id="advice" role="status" class.urgent={@counsel is :shelter | :last_flame}>
       {@counsel.words}
     </p>
-    <button disabled={not chores.can_pinch(game.night)} on.click={game.pinch_taper()}>
+    <button disabled={not game.night.can_pinch()} on.click={game.pinch_taper()}>
       "Pinch taper"
     </button>
     <button on.click={game.pause()}><Icon name={icons.pause}/>"Pause and help"</button>

@@ -69,16 +69,16 @@ pub fn press(place: Point) -> Bool { @is_playing and pointing.press(edit @night,
 pub fn drag_to(place: Point) { chores.drag_to(edit @night, place) }
 
 pub fn stop_dragging() {
-  if @night.lamplighter.grip is :dragging(_, _) { @night.lamplighter.grip = :free }
+  if @night.lamplighter.grip is :dragging(_, _) { @night.set_grip(:free) }
 }
 
 pub fn steer(heading: Point?) {
-  @night.lamplighter.errand = if heading is some(way) { :steer(way) } else { :rest }
+  @night.set_errand(if heading is some(way) { :steer(way) } else { :rest })
 }
 
 pub fn tend_nearest() { chores.tend_nearest(edit @night) }
 pub fn lift_or_drop() { chores.lift_or_drop(edit @night) }
-pub fn pinch_taper() { chores.pinch_taper(edit @night) }
+pub fn pinch_taper() { @night.pinch_taper() }
 
 // The page won't hear a key or a button being let go during a pause, so both count as let go now.
 pub fn pause() {

@@ -6,10 +6,16 @@ pub const shrine = point(600.0, 360.0)
 pub const first_lantern = point(434.0, 201.0)
 pub const second_screen = point(430.0, 366.0)
 
-pub fn open_night() -> BrowserTab {
+// The page has been painted once, but no time has passed in it.
+pub fn load_night() -> BrowserTab {
   tab = open_blank_tab()
   tab.set_frame_rate(4)
   tab.visit("/?night=1")
+  tab
+}
+
+pub fn open_night() -> BrowserTab {
+  tab = load_night()
   wait(500ms)
   tab
 }

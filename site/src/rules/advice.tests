@@ -1,4 +1,5 @@
-import ./nights { blow, first_stall, let_pass, struck, visit, with_one_stall_lit }
+import ./night { blow, lose_spare_candles, lose_spare_tapers, put_out }
+import ./nights { first_stall, let_pass, struck, visit, with_one_stall_lit }
 
 test "the advice leads a new player to a first lit stall" {
   var night = struck()
@@ -16,9 +17,9 @@ test "the advice follows a candle through its life" {
   expect advise(night) == :trim
   blow(edit night, speed: 0.0, ticks: 50 * 60)
   expect advise(night) == :new_candle
-  night.lamplighter.spare_candles = 0
+  lose_spare_candles(edit night)
   expect advise(night) == :trim
-  night.lamplighter.spare_tapers = 0
+  lose_spare_tapers(edit night)
   expect advise(night) == :no_tapers
   blow(edit night, speed: 200.0, ticks: 1)
   expect advise(night) == :shelter
@@ -27,6 +28,6 @@ test "the advice follows a candle through its life" {
 test "the player is told when the taper is the last flame" {
   var night = struck()
   visit(edit night, :shrine)
-  night.fire.pinch(night.candle_id(:shrine))
+  put_out(edit night, :shrine)
   expect advise(night) == :last_flame
 }

@@ -11,9 +11,9 @@ pub fn play(seed: Int, uses_screens: Bool) -> Night {
     if uses_screens and second % 2 == 1 {
       shelter(edit night, second / 2 % night.screens.size)
     } else if next_stop(night) is some(owner) {
-      night.lamplighter.errand = :tend(owner)
+      night.set_errand(:tend(owner))
     } else {
-      chores.pinch_taper(edit night)
+      night.pinch_taper()
     }
 
     let_pass(edit night, 1)
@@ -35,7 +35,7 @@ fn next_stop(night: Night) -> Owner? {
 
 fn shelter(edit night: Night, screen: Int) {
   owner = night.lantern_owners().get(screen) else return
-  night.lamplighter.grip = :dragging(screen, point(0.0, 0.0))
+  night.set_grip(:dragging(screen, point(0.0, 0.0)))
   chores.drag_to(edit night, night.candle_of(owner).position - night.wind.heading * 30.0)
 }
 

@@ -5,7 +5,7 @@ import ./night { Night, Owner }
 import ./screens
 import ./walking
 
-const stride = 2.9
+pub const stride = 2.9
 
 // The lamplighter stops this far from a lantern, which is close enough for the wicks to touch.
 const tending_distance = 18.0
@@ -57,15 +57,15 @@ pub fn lantern_near(night: Night, place: Point, within: F64) -> Owner? {
 
 pub fn tend_nearest(edit night: Night) {
   owner = lantern_near(night, night.lamplighter.position, arms_length) else return
-  night.lamplighter.errand = :tend(owner)
+  night.set_errand(:tend(owner))
 }
 
 // Picks up the screen that's at hand, or puts down the one that's held.
 pub fn lift_or_drop(edit night: Night) {
   at_hand = screens.nearest(night.screens, night.lamplighter.position, arms_length)
-  night.lamplighter.grip = match (night.lamplighter.grip, at_hand) {
-    (:free, some(screen)) => :carrying(screen)
-    else => :free
+  match (night.lamplighter.grip, at_hand) {
+    (:free, some(screen)) => night.set_grip(:carrying(screen))
+    else => night.set_grip(:free)
   }
 }
 
@@ -74,78 +74,35 @@ pub fn drag_to(edit night: Night, place: Point) {
   night.screens[screen].move_to(place + offset, night.wind, night.shape)
 }
 
-// The last flame can't be pinched out, since that would end the night by a slip of the hand.
-pub fn can_pinch(night: Night) -> Bool {
-  night.candle_of(:lamplighter).is_lit() and night.fire.living_count() > 1
-}
-
-pub fn pinch_taper(edit night: Night) {
-  claim if old night.fire.living_count() > 0 { night.fire.living_count() > 0 }
-
-  if can_pinch(night) { night.fire.pinch(night.candle_id(:lamplighter)) }
-}
-
 // Does one tick of the lamplighter's work.
 pub fn work(edit night: Night) {
-  replace_spent_taper(edit night)
+  night.replace_spent_taper()
   run_errand(edit night)
   settle_screens(edit night)
-}
-
-fn replace_spent_taper(edit night: Night) {
-  if night.candle_of(:lamplighter).wax > 0 or night.lamplighter.spare_tapers == 0 { return }
-  night.lamplighter.spare_tapers -= 1
-  night.give_candle(:lamplighter, :taper, night.lamplighter.position)
 }
 
 fn run_errand(edit night: Night) {
   here = night.lamplighter.position
   match night.lamplighter.errand {
     // Even at rest, the lamplighter steps out of a cart's way.
-    :rest => walk(edit night, here)
-    :steer(heading) => walk(edit night, here + heading * (2.0 * stride))
+    :rest => night.walk(here)
+    :steer(heading) => night.walk(here + heading * (2.0 * stride))
     :walk_to(place) => {
       goal = walking.beside(night.wind.obstacles, night.shape.confine(place))
-      if distance(here, goal) <= 2.0 * stride { night.lamplighter.errand = :rest }
-      walk(edit night, goal)
+      if distance(here, goal) <= 2.0 * stride { night.set_errand(:rest) }
+      night.walk(goal)
     }
-    :tend(owner) if not night.lantern_owners().has(owner) => night.lamplighter.errand = :rest
+    :tend(owner) if not night.lantern_owners().has(owner) => night.set_errand(:rest)
     :tend(owner) => {
       lantern = night.candle_of(owner).position
       if distance(here, lantern) > tending_distance {
-        walk(edit night, lantern)
+        night.walk(lantern)
       } else {
-        tend(edit night, owner)
-        night.lamplighter.errand = :rest
+        night.tend(owner)
+        night.set_errand(:rest)
       }
     }
   }
-}
-
-fn walk(edit night: Night, goal: Point) {
-  here = night.lamplighter.position
-  next = night.shape.confine(walking.step(here, goal, stride, night.wind.obstacles))
-  if (goal.x - here.x).abs() > 1.0 { night.lamplighter.faces_east = goal.x > here.x }
-  night.lamplighter.position = next
-  night.fire.carry(night.candle_id(:lamplighter), next)
-}
-
-// Does all that a lantern needs. The taper takes a light first, so that a stub's flame lives on in
-// the candle that replaces it.
-fn tend(edit night: Night, owner: Owner) {
-  taper = night.candle_id(:lamplighter)
-  lantern = night.candle_id(owner)
-  _ = night.fire.pass_flame(lantern, taper)
-
-  has_light = night.fire.candles[taper].is_lit()
-  if has_light and is_stub(night.candle_of(owner)) and night.lamplighter.spare_candles > 0 {
-    night.lamplighter.spare_candles -= 1
-    night.fire.pinch(lantern)
-    night.give_candle(owner, :lantern, night.candle_of(owner).position)
-  }
-
-  _ = night.fire.pass_flame(taper, night.candle_id(owner))
-  night.fire.trim(night.candle_id(owner))
 }
 
 // Turns the screen that's held to face the wind, and lets the carts shove the others aside.

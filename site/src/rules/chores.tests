@@ -1,4 +1,5 @@
-import ./nights { blow, first_stall, let_pass, struck, visit, with_one_stall_lit }
+import ./night { blow, lose_spare_candles, lose_spare_tapers, put_out, stand_at }
+import ./nights { first_stall, let_pass, struck, visit, with_one_stall_lit }
 
 test "the taper carries the shrine's flame to a stall" {
   night = with_one_stall_lit()
@@ -18,7 +19,7 @@ test "tending trims a long wick, and gives back no wax" {
   visit(edit night, :shrine)
   blow(edit night, speed: 0.0, ticks: 60 * 60)
   before = night.candle_of(:shrine)
-  tend(edit night, :shrine)
+  night.tend(:shrine)
   expect before.needs_trim() and not night.candle_of(:shrine).needs_trim()
   expect night.candle_of(:shrine).wax == before.wax and night.lamplighter.spare_candles == 6
 }
@@ -34,9 +35,9 @@ test "a stub is replaced by a spare candle, which descends from it through the t
 test "a stub is left burning if there's no spare, or no taper to light one" {
   var night = struck()
   if each(true, false) {
-    night.lamplighter.spare_candles = 0
+    lose_spare_candles(edit night)
   } else {
-    night.lamplighter.spare_tapers = 0
+    lose_spare_tapers(edit night)
     visit(edit night, :shrine)
   }
 
@@ -57,13 +58,13 @@ test "a spent taper is replaced by a dark one" {
 test "pinching the taper saves its wax, unless it's the last flame" {
   var night = struck()
   visit(edit night, :shrine)
-  pinch_taper(edit night)
+  night.pinch_taper()
   let_pass(edit night, 5)
   expect night.candle_of(:lamplighter).wax == 45 * 60 - 1
 
   visit(edit night, :shrine)
-  night.fire.pinch(night.candle_id(:shrine))
-  pinch_taper(edit night)
+  put_out(edit night, :shrine)
+  night.pinch_taper()
   expect night.candle_of(:lamplighter).is_lit()
 }
 
@@ -77,7 +78,7 @@ test "an errand is dropped if its stallholder packs up on the way" {
 
 test "a walk ends, wherever it's sent" (x: i16, y: i16) {
   var night = with_one_stall_lit()
-  night.lamplighter.errand = :walk_to(point(420.0 + F64(x), 120.0 + F64(y)))
+  night.set_errand(:walk_to(point(420.0 + F64(x), 120.0 + F64(y))))
   let_pass(edit night, 8)
   expect night.lamplighter.errand == :rest
   expect night.candle_of(:lamplighter).position == night.lamplighter.position
@@ -88,9 +89,9 @@ test "a carried screen shelters the taper, and stays where it's put down" {
   lift_or_drop(edit night)
   expect night.lamplighter.grip == :free
 
-  night.lamplighter.position = night.screens[1].center
+  stand_at(edit night, night.screens[1].center)
   lift_or_drop(edit night)
-  night.lamplighter.errand = :walk_to(point(600.0, 500.0))
+  night.set_errand(:walk_to(point(600.0, 500.0)))
   let_pass(edit night, 3)
   expect night.wind.force_at(point(600.0, 500.0)) < 10
 

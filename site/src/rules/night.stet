@@ -1,13 +1,14 @@
-// One night in the square, from the match to the last flame or the dawn. What the player does in
-// it is in chores.stet.
+// One night in the square, from the match to the last flame or the dawn. Other files may move
+// its screens, but change the rest only by the methods here. chores.stet decides when to call them.
 import random
 import ./candle { Candle, Kind, ticks_a_second }
-import ./chores { Lamplighter }
+import ./chores { Errand, Grip, Lamplighter }
 import ./fire { Fire, keeps_history, no_wax_returns }
 import ./geometry { Point }
 import ./market { Market, Trade }
 import ./screens { Screen }
 import ./square { Cart, Shape, cart_radius, stall_radius }
+import ./walking
 import ./weather { Weather, night_seconds }
 import ./wind { Wind }
 
@@ -28,17 +29,17 @@ pub fn Owner.title(self) -> Str {
   }
 }
 
-pub data Night {
-  shape: Shape,
-  weather: Weather,
-  market: Market,
-  screens: List<Screen>,
-  lamplighter: Lamplighter,
+pub type Night {
+  pub readonly shape: Shape,
+  pub readonly weather: Weather,
+  pub readonly market: Market,
+  pub screens: List<Screen>,
+  pub readonly lamplighter: Lamplighter,
   // The wind that the flames met in the latest tick.
-  wind: Wind,
-  fire: Fire = Fire(),
+  pub readonly wind: Wind,
+  pub readonly fire: Fire = Fire(),
   // Whose each of the fire's candles is. An owner's latest candle is the one that's in use.
-  owners: List<Owner> = [],
+  pub readonly owners: List<Owner> = [],
 }
 
 pub fn Night.new(seed: Int, shape: Shape) -> Night {
@@ -76,7 +77,7 @@ pub fn clock(tick: Int) -> Text {
   "{(hour + 11) % 12 + 1}:{(minutes % 60).zero_pad(2)} {if hour < 12 { "am" } else { "pm" }}"
 }
 
-pub fn Night.give_candle(edit self, owner: Owner, kind: Kind, position: Point) {
+fn Night.give_candle(edit self, owner: Owner, kind: Kind, position: Point) {
   _ = @fire.add_candle(kind, position)
   @owners.push(owner)
 }
@@ -98,7 +99,55 @@ pub fn Night.lit_trades(self) -> List<Trade> {
   @market.stalls.map(stall => stall.trade).filter(trade => @candle_of(:stall(trade)).is_lit())
 }
 
+pub fn Night.set_errand(edit self, errand: Errand) { @lamplighter.errand = errand }
+
+pub fn Night.set_grip(edit self, grip: Grip) { @lamplighter.grip = grip }
+
 pub fn Night.strike_match(edit self) { _ = @fire.strike_match(@candle_id(:shrine)) }
+
+// Takes one stride toward a goal, taper in hand.
+pub fn Night.walk(edit self, goal: Point) {
+  here = @lamplighter.position
+  next = @shape.confine(walking.step(here, goal, chores.stride, @wind.obstacles))
+  if (goal.x - here.x).abs() > 1.0 { @lamplighter.faces_east = goal.x > here.x }
+  @lamplighter.position = next
+  @fire.carry(@candle_id(:lamplighter), next)
+}
+
+// Does all that a lantern needs. The taper takes a light first, so that a stub's flame lives on in
+// the candle that replaces it.
+pub fn Night.tend(edit self, owner: Owner) {
+  taper = @candle_id(:lamplighter)
+  lantern = @candle_id(owner)
+  _ = @fire.pass_flame(lantern, taper)
+
+  has_light = @fire.candles[taper].is_lit()
+  if has_light and chores.is_stub(@candle_of(owner)) and @lamplighter.spare_candles > 0 {
+    @lamplighter.spare_candles -= 1
+    @fire.pinch(lantern)
+    @give_candle(owner, :lantern, @candle_of(owner).position)
+  }
+
+  _ = @fire.pass_flame(taper, @candle_id(owner))
+  @fire.trim(@candle_id(owner))
+}
+
+pub fn Night.replace_spent_taper(edit self) {
+  if @candle_of(:lamplighter).wax > 0 or @lamplighter.spare_tapers == 0 { return }
+  @lamplighter.spare_tapers -= 1
+  @give_candle(:lamplighter, :taper, @lamplighter.position)
+}
+
+// The last flame can't be pinched out, since that would end the night by a slip of the hand.
+pub fn Night.can_pinch(self) -> Bool {
+  @candle_of(:lamplighter).is_lit() and @fire.living_count() > 1
+}
+
+pub fn Night.pinch_taper(edit self) {
+  claim if old @fire.living_count() > 0 { @fire.living_count() > 0 }
+
+  if @can_pinch() { @fire.pinch(@candle_id(:lamplighter)) }
+}
 
 // Lets one tick pass. Time stands still before the match, and after the end.
 pub fn Night.tick(edit self) {

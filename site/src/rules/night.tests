@@ -1,4 +1,24 @@
+import ./geometry { point }
 import ./nights { let_pass, struck }
+
+// These five set a scene for other files' tests, which can't write a Night's fields.
+
+// Burns the candles in an even wind, while nothing else happens.
+pub fn blow(edit night: Night, speed: F64 = 0.0, ticks: Int = 1) {
+  even = Wind { heading: point(1.0, 0.0), speed }
+  for _ in 0..ticks { night.fire.burn(even) }
+}
+
+pub fn put_out(edit night: Night, owner: Owner) { night.fire.pinch(night.candle_id(owner)) }
+
+pub fn lose_spare_candles(edit night: Night) { night.lamplighter.spare_candles = 0 }
+
+pub fn lose_spare_tapers(edit night: Night) { night.lamplighter.spare_tapers = 0 }
+
+pub fn stand_at(edit night: Night, place: Point) {
+  night.fire.carry(night.candle_id(:lamplighter), place)
+  night.lamplighter.position = place
+}
 
 expect clock(0) == "10:00 pm" and clock(3600) == "12:00 am"
 expect clock(5550) == "1:05 am" and clock(dawn) == "6:00 am"

@@ -1,7 +1,5 @@
 // Nights for other tests to start from.
-import ./geometry { point }
 import ./night { Night, Owner }
-import ./wind { Wind }
 
 pub fn struck(seed: Int = 1) -> Night {
   var night = Night(seed, :wide)
@@ -15,7 +13,7 @@ pub fn let_pass(edit night: Night, seconds: Int) {
 
 // Sends the lamplighter to a lantern, and waits until it has been tended.
 pub fn visit(edit night: Night, owner: Owner) {
-  night.lamplighter.errand = :tend(owner)
+  night.set_errand(:tend(owner))
   while night.phase() == :burning and night.lamplighter.errand != :rest { night.tick() }
 }
 
@@ -28,10 +26,4 @@ pub fn with_one_stall_lit() -> Night {
   visit(edit night, :shrine)
   visit(edit night, first_stall(night))
   night
-}
-
-// Burns the candles in an even wind, while nothing else happens.
-pub fn blow(edit night: Night, speed: F64 = 0.0, ticks: Int = 1) {
-  even = Wind { heading: point(1.0, 0.0), speed }
-  for _ in 0..ticks { night.fire.burn(even) }
 }

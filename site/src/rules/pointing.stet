@@ -29,9 +29,9 @@ pub fn target_at(night: Night, place: Point) -> Target {
 pub fn press(edit night: Night, place: Point) -> Bool {
   target = target_at(night, place)
   match target {
-    :lantern(owner) => night.lamplighter.errand = :tend(owner)
-    :screen(id) => night.lamplighter.grip = :dragging(id, night.screens[id].center - place)
-    :ground => night.lamplighter.errand = :walk_to(place)
+    :lantern(owner) => night.set_errand(:tend(owner))
+    :screen(id) => night.set_grip(:dragging(id, night.screens[id].center - place))
+    :ground => night.set_errand(:walk_to(place))
   }
 
   target is :screen(_)

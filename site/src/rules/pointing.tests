@@ -40,9 +40,9 @@ test "whatever the player does, no flame burns unseen" (seed: u8, moves: List<Mo
     match move {
       :click(x, y) => _ = press(edit night, anywhere(x, y))
       :drag(x, y) => chores.drag_to(edit night, anywhere(x, y))
-      :tend(choice) => night.lamplighter.errand = :tend(owners[Int(choice) % owners.size])
+      :tend(choice) => night.set_errand(:tend(owners[Int(choice) % owners.size]))
       :lift => chores.lift_or_drop(edit night)
-      :pinch => chores.pinch_taper(edit night)
+      :pinch => night.pinch_taper()
     }
 
     let_pass(edit night, 2)

@@ -1,4 +1,5 @@
 import ./geometry { distance }
+import ./night { put_out }
 import ./nights { let_pass, with_one_stall_lit }
 
 fn smoke_after(night: Night, ticks: Int) -> Smoke {
@@ -46,7 +47,7 @@ test "a wisp's trail is the way that it came" {
 test "a wick that goes out gives soot for a moment" {
   var night = with_one_stall_lit()
   expect not smoke_after(night, 60).wisps.any(wisp => wisp.source == :soot)
-  night.fire.pinch(night.candle_id(:shrine))
+  put_out(edit night, :shrine)
   expect smoke_after(night, 60).wisps.any(wisp => wisp.source == :soot)
   let_pass(edit night, 2)
   expect not smoke_after(night, 60).wisps.any(wisp => wisp.source == :soot)

@@ -1,4 +1,5 @@
-import ./nights { blow, with_one_stall_lit }
+import ./night { blow }
+import ./nights { with_one_stall_lit }
 
 test "each flame's story has its parent and its end" {
   var night = with_one_stall_lit()

@@ -1,0 +1,97 @@
+// These tests play the same night on the page and by the rules alone. The rules say where the wind
+// has carried the smoke, and the canvas has to show it there.
+import test_tabs { wait }
+import ../player { color_at, load_night, shrine }
+import ../rules/geometry { Point, distance, point }
+import ../rules/night { Night }
+import ../rules/nights { struck }
+
+with test_tabs
+
+// These are seconds into the night. The wind veers between the first two.
+const southerly = 8
+const southwesterly = 30
+const gust = 35
+
+fn night_after(seconds: Int) -> (Night, Smoke) {
+  var night = struck(), drifting = Smoke()
+  for _ in 0..seconds * 60 {
+    night.tick()
+    drifting.tick(night)
+  }
+
+  (night, drifting)
+}
+
+// How much paler the page paints each place after this long than it did before there was any smoke.
+fn pallor_after(seconds: Int, places: [Point]) -> List<Int> {
+  tab = load_night()
+  bare = places.map(place => color_at(tab, place).g)
+  tab.click("Strike the match")
+  wait(1s * seconds)
+  List.filled_by(places.size, at => color_at(tab, places[at]).g - bare[at])
+}
+
+// Whether smoke is all that can have changed a place's color.
+fn is_open_paving(night: Night, place: Point) -> Bool {
+  night.shape.confine(place) == place
+    and distance(place, shrine) > 290.0
+    and night.carts().all(cart => distance(place, cart.position) > 85.0)
+    and night.market.stalls.all(
+      stall => distance(place, stall.pitch.center) > 75.0
+        and distance(place, stall.pitch.lantern) > 105.0
+    )
+}
+
+// The haze that has faded in, and hasn't begun to fade out.
+fn thick_haze(drifting: Smoke) -> List<Wisp> {
+  drifting.wisps.filter(wisp => wisp.source == :haze and 0.3 < wisp.progress() < 0.5)
+}
+
+// Whether a place is within a second's drift of a wisp, either upwind or downwind, or close to
+// that.
+fn is_in_streak(wisp: Wisp, place: Point) -> Bool {
+  (way, offset) = (wisp.velocity.normalize_or_zero(), place - wisp.position)
+  offset.length() < 30.0 + wisp.velocity.length() and offset.cross(way).abs() < 30.0
+}
+
+test "each wisp is painted where the wind has carried it, as a streak along that wind" {
+  set_time_limit(120s)
+  seconds = each(southerly, southwesterly)
+  (night, drifting) = night_after(seconds)
+  places = thick_haze(drifting)
+    .flat_map(
+      wisp => [-0.4, 0.0, 0.4].map(time => wisp.position + night.wind.at(wisp.position) * time)
+    )
+    .filter(place => is_open_paving(night, place))
+  expect places.size > 50
+  expect pallor_after(seconds, places).filter(paler => paler < 3) == []
+}
+
+test "no smoke is painted outside those streaks" {
+  set_time_limit(120s)
+  seconds = each(southerly, southwesterly)
+  (night, drifting) = night_after(seconds)
+  places = List
+    .filled_by(120 * 72, at => point(F64(at % 120), F64(at / 120)) * 10.0)
+    .filter(place => is_open_paving(night, place))
+    .filter(place => not drifting.wisps.any(wisp => is_in_streak(wisp, place)))
+  expect places.size > 50
+  expect pallor_after(seconds, places).filter(paler => paler != 0) == []
+}
+
+test "in a gust, a bright thread marks the way that each wisp came" {
+  set_time_limit(120s)
+  (night, drifting) = night_after(gust)
+  var crossings = List<Point>()
+  for wisp in thick_haze(drifting).filter(wisp => night.wind.force_at(wisp.position) > 90) {
+    for spot in wisp.trail[1..wisp.trail.size - 1].filter(spot => is_open_paving(night, spot)) {
+      side = night.wind.at(spot).normalize_or_zero().perpendicular() * 3.0
+      crossings.extend([spot - side, spot, spot + side])
+    }
+  }
+
+  ridges = pallor_after(gust, crossings).chunks(3).map(paler => paler[1] - min(paler[0], paler[2]))
+  expect ridges.size > 5
+  expect ridges.filter(ridge => ridge < 10) == []
+}
