@@ -39,6 +39,7 @@ pub type Fire {
   claim every method { no_wax_returns(old @candles, @candles) }
   claim every method { keeps_history(old @flames, @flames) }
   claim every method { spreads_by_touch(old @candles, old @flames, @flames) }
+  claim every method { lanterns_stay(old @candles, @candles) }
 
 spec fn was_alive(flame: Flame, tick: Int) -> Bool {
   flame.born <= tick and (if flame.death is some(death) { tick <= death.tick } else { true })
@@ -46,6 +47,14 @@ spec fn was_alive(flame: Flame, tick: Int) -> Bool {
 
 pub spec fn no_wax_returns(before: [Candle], after: [Candle]) -> Bool {
   before.size <= after.size and every id in 0..before.size { after[id].wax <= before[id].wax }
+}
+
+// Only a taper can move, and a lantern never turns into one.
+pub spec fn lanterns_stay(before: [Candle], after: [Candle]) -> Bool {
+  before.size <= after.size and every id, was in before {
+    after[id].kind == was.kind
+      and (was.kind == :taper or identical(after[id].position, was.position))
+  }
 }
 
 // No flame is forgotten or given another parent, and none that has died comes back.
@@ -113,8 +122,12 @@ pub fn Fire.pass_flame(edit self, from: Int, to: Int) -> Bool {
   true
 }
 
-// Moves a candle, with any flame that's on it.
-pub fn Fire.carry(edit self, id: Int, position: Point) { @candles[id].position = position }
+// Moves a taper, with any flame that's on it.
+pub fn Fire.carry(edit self, id: Int, position: Point) {
+  proved require 0 <= id < @candles.size and @candles[id].kind == :taper
+
+  @candles[id].position = position
+}
 
 pub fn Fire.trim(edit self, id: Int) { @candles[id].wick = 0 }
 

@@ -3,7 +3,7 @@
 import random
 import ./candle { Candle, Kind, ticks_a_second }
 import ./chores { Errand, Grip, Lamplighter }
-import ./fire { Fire, keeps_history, no_wax_returns }
+import ./fire { Fire, keeps_history, lanterns_stay, no_wax_returns }
 import ./geometry { Point }
 import ./market { Market, Trade }
 import ./screens { Screen }
@@ -37,25 +37,48 @@ pub type Night {
   pub readonly lamplighter: Lamplighter,
   // The wind that the flames met in the latest tick.
   pub readonly wind: Wind,
-  pub readonly fire: Fire = Fire(),
+  pub readonly fire: Fire,
   // Whose each of the fire's candles is. An owner's latest candle is the one that's in use.
-  pub readonly owners: List<Owner> = [],
+  pub readonly owners: List<Owner>,
+}
+  // The lamplighter has all the tapers, and nothing else.
+  claim @owners.size == @fire.candles.size
+    and every id, held in @fire.candles { (held.kind == :taper) == (@owners[id] == :lamplighter) }
+  // One taper is in the lamplighter's hand, and any others are spent.
+  claim every id, held in @fire.candles {
+    if held.kind == :taper {
+      if is_in_use(@owners, id) {
+        identical(held.position, @lamplighter.position)
+      } else {
+        held.wax == 0
+      }
+    }
+  }
+  claim every method { lanterns_stay(old @fire.candles, @fire.candles) }
+
+spec fn is_in_use(owners: [Owner], id: Int) -> Bool {
+  0 <= id < owners.size and every later in id + 1..owners.size { owners[later] != owners[id] }
 }
 
 pub fn Night.new(seed: Int, shape: Shape) -> Night {
   var rng = random.new(seed)
   weather = Weather(edit rng)
+  lamplighter = Lamplighter(shape.shrine())
+  var fire = Fire(), owners = List<Owner>()
+  give_candle(edit fire, edit owners, :shrine, shape.shrine())
+  give_candle(edit fire, edit owners, :lamplighter, lamplighter.position)
+
   var night = Night {
     shape,
     wind: weather.open_wind(0.0),
     weather,
     market: Market(shape.pitches(), edit rng),
     screens: screens.at_dusk(shape),
-    lamplighter: Lamplighter(shape.shrine()),
+    lamplighter,
+    fire,
+    owners,
   }
 
-  night.give_candle(:shrine, :lantern, shape.shrine())
-  night.give_candle(:lamplighter, :taper, night.lamplighter.position)
   night.wind = night.present_wind()
   night
 }
@@ -77,12 +100,14 @@ pub fn clock(tick: Int) -> Text {
   "{(hour + 11) % 12 + 1}:{(minutes % 60).zero_pad(2)} {if hour < 12 { "am" } else { "pm" }}"
 }
 
-fn Night.give_candle(edit self, owner: Owner, kind: Kind, position: Point) {
-  _ = @fire.add_candle(kind, position)
-  @owners.push(owner)
+fn give_candle(edit fire: Fire, edit owners: List<Owner>, owner: Owner, position: Point) {
+  _ = fire.add_candle(if owner == :lamplighter { :taper } else { :lantern }, position)
+  owners.push(owner)
 }
 
 pub fn Night.candle_id(self, owner: Owner) -> Int {
+  claim is_in_use(@owners, result) and @owners[result] == owner
+
   @owners.find_last_where(other => other == owner) else panic("every owner is given a candle")
 }
 
@@ -110,13 +135,15 @@ pub fn Night.walk(edit self, goal: Point) {
   here = @lamplighter.position
   next = @shape.confine(walking.step(here, goal, chores.stride, @wind.obstacles))
   if (goal.x - here.x).abs() > 1.0 { @lamplighter.faces_east = goal.x > here.x }
-  @lamplighter.position = next
   @fire.carry(@candle_id(:lamplighter), next)
+  @lamplighter.position = next
 }
 
 // Does all that a lantern needs. The taper takes a light first, so that a stub's flame lives on in
 // the candle that replaces it.
 pub fn Night.tend(edit self, owner: Owner) {
+  proved require owner != :lamplighter
+
   taper = @candle_id(:lamplighter)
   lantern = @candle_id(owner)
   _ = @fire.pass_flame(lantern, taper)
@@ -125,7 +152,7 @@ pub fn Night.tend(edit self, owner: Owner) {
   if has_light and chores.is_stub(@candle_of(owner)) and @lamplighter.spare_candles > 0 {
     @lamplighter.spare_candles -= 1
     @fire.pinch(lantern)
-    @give_candle(owner, :lantern, @candle_of(owner).position)
+    give_candle(edit @fire, edit @owners, owner, @candle_of(owner).position)
   }
 
   _ = @fire.pass_flame(taper, @candle_id(owner))
@@ -135,7 +162,7 @@ pub fn Night.tend(edit self, owner: Owner) {
 pub fn Night.replace_spent_taper(edit self) {
   if @candle_of(:lamplighter).wax > 0 or @lamplighter.spare_tapers == 0 { return }
   @lamplighter.spare_tapers -= 1
-  @give_candle(:lamplighter, :taper, @lamplighter.position)
+  give_candle(edit @fire, edit @owners, :lamplighter, @lamplighter.position)
 }
 
 // The last flame can't be pinched out, since that would end the night by a slip of the hand.
@@ -163,7 +190,7 @@ pub fn Night.tick(edit self) {
 
 fn Night.run_market(edit self) {
   if @market.admit(@fire.now) is some(stall) {
-    @give_candle(:stall(stall.trade), :lantern, stall.pitch.lantern)
+    give_candle(edit @fire, edit @owners, :stall(stall.trade), stall.pitch.lantern)
   }
 
   _ = @market.do_business(@lit_trades())
