@@ -1,5 +1,6 @@
 // What the player does in a night: walking, tending lanterns and moving screens.
 import ./candle { Candle }
+import ./fire { keeps_history, lanterns_stay, no_wax_returns }
 import ./geometry { Point, distance, point }
 import ./night { Night, Owner }
 import ./screens
@@ -74,14 +75,27 @@ pub fn drag_to(edit night: Night, place: Point) {
   night.screens[screen].move_to(place + offset, night.wind, night.shape)
 }
 
+// Chores neither burn wax nor make it, and never put out the last flame.
+spec fn keeps_the_fire(before: Night, after: Night) -> Bool {
+  after.wax_gone() == before.wax_gone()
+    and no_wax_returns(before.fire.candles, after.fire.candles)
+    and lanterns_stay(before.fire.candles, after.fire.candles)
+    and keeps_history(before.fire.flames, after.fire.flames)
+    and (before.fire.living_count() == 0 or after.fire.living_count() > 0)
+}
+
 // Does one tick of the lamplighter's work.
 pub fn work(edit night: Night) {
+  claim keeps_the_fire(old night, night)
+
   night.replace_spent_taper()
   run_errand(edit night)
   settle_screens(edit night)
 }
 
 fn run_errand(edit night: Night) {
+  claim keeps_the_fire(old night, night)
+
   here = night.lamplighter.position
   match night.lamplighter.errand {
     // Even at rest, the lamplighter steps out of a cart's way.
@@ -107,6 +121,10 @@ fn run_errand(edit night: Night) {
 
 // Turns the screen that's held to face the wind, and lets the carts shove the others aside.
 fn settle_screens(edit night: Night) {
+  claim identical(night.fire, old night.fire) and identical(night.owners, old night.owners)
+  claim identical(night.market, old night.market)
+    and identical(night.lamplighter, old night.lamplighter)
+
   upwind = night.lamplighter.position - night.wind.heading * carrying_gap
   for id, edit screen in night.screens {
     place = if night.lamplighter.grip == :carrying(id) { upwind } else { screen.center }

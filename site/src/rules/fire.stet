@@ -36,7 +36,9 @@ pub type Fire {
       0 <= id < @flames.size and @flames[id].candle == at and held.wax > 0
     }
   }
+  claim every held in @candles { held.wax <= held.kind.wax }
   claim every method { no_wax_returns(old @candles, @candles) }
+  claim every method except [add_candle, burn] { @wax() == old @wax() }
   claim every method { keeps_history(old @flames, @flames) }
   claim every method { spreads_by_touch(old @candles, old @flames, @flames) }
   claim every method { lanterns_stay(old @candles, @candles) }
@@ -82,8 +84,12 @@ pub fn Fire.new() -> Fire { Fire {} }
 
 pub fn Fire.living_count(self) -> Int { @candles.count(held => held.is_lit()) }
 
+pub spec fn Fire.wax(self) -> Int { @candles.sum(held => Int(held.wax)) }
+
 // Sets out a whole, unlit candle, and returns its number.
 pub fn Fire.add_candle(edit self, kind: Kind, position: Point) -> Int {
+  claim @wax() == old @wax() + kind.wax
+
   @candles.push(Candle { kind, position, wax: kind.wax })
   @candles.size - 1
 }
@@ -147,6 +153,7 @@ pub fn Fire.burn(edit self, air: Wind) {
   }
 
   claim @flames.size == old @flames.size and @now == old @now + 1
+  claim @wax() <= old @wax() - old @living_count()
 
   @now += 1
   for id in 0..@candles.size {

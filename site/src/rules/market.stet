@@ -47,6 +47,10 @@ pub type Market {
   free_pitches: List<Pitch>,
   next_arrival: Int = first_arrival,
 }
+  claim @stalls.size + @walkouts + @still_to_come.size == Trade.all.size
+
+// Everyone who has come is either still here or has walked out.
+pub spec fn Market.arrivals(self) -> Int { @stalls.size + @walkouts }
 
 pub fn Market.new(take pitches: List<Pitch>, edit rng: Rng) -> Market {
   var trades = Trade.all.map(trade => trade)
@@ -56,6 +60,8 @@ pub fn Market.new(take pitches: List<Pitch>, edit rng: Rng) -> Market {
 
 // Sets up the next stall, if it's due and there's a pitch for it.
 pub fn Market.admit(edit self, now: Int) -> Stall? {
+  claim @arrivals() == old @arrivals() + (if result is none { 0 } else { 1 })
+
   if now < @next_arrival or @free_pitches.is_empty() { return none }
   stall = Stall { trade: try @still_to_come.pop(), pitch: @free_pitches.remove(0) }
   @next_arrival = now + ticks_between_arrivals
@@ -65,6 +71,8 @@ pub fn Market.admit(edit self, now: Int) -> Stall? {
 
 // Lets a tick pass in which just these trades have light, and returns the stalls that packed up.
 pub fn Market.do_business(edit self, lit: [Trade]) -> List<Stall> {
+  claim @arrivals() == old @arrivals()
+
   for edit stall in @stalls {
     if lit.has(stall.trade) {
       stall.patience = min(full_patience, stall.patience + 2)

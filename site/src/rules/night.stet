@@ -54,13 +54,36 @@ pub type Night {
       }
     }
   }
+  // A night has five tapers, and for candles the shrine's, six spares and one from each
+  // stallholder.
+  claim set_out(@fire.candles, :taper) + @lamplighter.spare_tapers <= 5
+  claim set_out(@fire.candles, :lantern) + @lamplighter.spare_candles <= 7 + @market.arrivals()
   claim every method { lanterns_stay(old @fire.candles, @fire.candles) }
+  claim every method { no_wax_returns(old @fire.candles, @fire.candles) }
+  claim every method { keeps_history(old @fire.flames, @fire.flames) }
+  // Only burning changes how much wax has gone, so no new candle or spare can make up for it.
+  claim every method except [tick, blow] {
+    wax_gone(@fire, @lamplighter, @market) == old wax_gone(@fire, @lamplighter, @market)
+  }
+
+spec fn set_out(candles: [Candle], kind: Kind) -> Int { candles.count(held => held.kind == kind) }
+
+// All the wax that has been brought to the square, less what's left in its candles and the spares.
+spec fn wax_gone(fire: Fire, lamplighter: Lamplighter, market: Market) -> Int {
+  brought = 5 * Kind.taper.wax + (7 + market.arrivals()) * Kind.lantern.wax
+  spare = lamplighter.spare_tapers * Kind.taper.wax + lamplighter.spare_candles * Kind.lantern.wax
+  brought - spare - fire.wax()
+}
+
+pub spec fn Night.wax_gone(self) -> Int { wax_gone(@fire, @lamplighter, @market) }
 
 spec fn is_in_use(owners: [Owner], id: Int) -> Bool {
   0 <= id < owners.size and every later in id + 1..owners.size { owners[later] != owners[id] }
 }
 
 pub fn Night.new(seed: Int, shape: Shape) -> Night {
+  claim result.wax_gone() == 0
+
   var rng = random.new(seed)
   weather = Weather(edit rng)
   lamplighter = Lamplighter(shape.shrine())
@@ -143,6 +166,7 @@ pub fn Night.walk(edit self, goal: Point) {
 // the candle that replaces it.
 pub fn Night.tend(edit self, owner: Owner) {
   proved require owner != :lamplighter
+  claim if old @fire.living_count() > 0 { @fire.living_count() > 0 }
 
   taper = @candle_id(:lamplighter)
   lantern = @candle_id(owner)
@@ -178,8 +202,7 @@ pub fn Night.pinch_taper(edit self) {
 
 // Lets one tick pass. Time stands still before the match, and after the end.
 pub fn Night.tick(edit self) {
-  claim no_wax_returns(old @fire.candles, @fire.candles)
-  claim keeps_history(old @fire.flames, @fire.flames)
+  claim if old @phase() == :burning { @wax_gone() > old @wax_gone() }
 
   if @phase() != :burning { return }
 
@@ -189,6 +212,8 @@ pub fn Night.tick(edit self) {
 }
 
 fn Night.run_market(edit self) {
+  claim @fire.living_count() == old @fire.living_count()
+
   if @market.admit(@fire.now) is some(stall) {
     give_candle(edit @fire, edit @owners, :stall(stall.trade), stall.pitch.lantern)
   }
@@ -201,6 +226,8 @@ fn Night.blow(edit self) {
   claim every id, was in old @fire.candles {
     identical(@fire.candles[id], was.after_tick(@wind.force_at(was.position)))
   }
+
+  claim @wax_gone() >= old @wax_gone() + old @fire.living_count()
 
   @wind = @present_wind()
   @fire.burn(@wind)
