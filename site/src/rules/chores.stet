@@ -1,4 +1,5 @@
 // What the player does in a night: walking, tending lanterns and moving screens.
+import ./burning { none_burned }
 import ./candle { Candle }
 import ./fire { keeps_history, lanterns_stay, no_wax_returns }
 import ./geometry { Point, distance, point }
@@ -78,6 +79,10 @@ pub fn drag_to(edit night: Night, place: Point) {
 // Chores neither burn wax nor make it, and never put out the last flame.
 spec fn keeps_the_fire(before: Night, after: Night) -> Bool {
   after.wax_gone() == before.wax_gone()
+    and after.fire.now == before.fire.now
+    and none_burned(
+      before.fire.candles, after.fire.candles, after.owners, before.lamplighter.errand,
+    )
     and no_wax_returns(before.fire.candles, after.fire.candles)
     and lanterns_stay(before.fire.candles, after.fire.candles)
     and keeps_history(before.fire.flames, after.fire.flames)

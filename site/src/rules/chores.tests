@@ -24,6 +24,11 @@ test "tending trims a long wick, and gives back no wax" {
   expect night.candle_of(:shrine).wax == before.wax and night.lamplighter.spare_candles == 6
 }
 
+test "a stub has less than 15% of its wax" {
+  shrine = struck().candle_of(:shrine)
+  expect is_stub(Candle { ..shrine, wax: 1709 }) and not is_stub(Candle { ..shrine, wax: 1710 })
+}
+
 test "a stub is replaced by a spare candle, which descends from it through the taper" {
   var night = struck()
   blow(edit night, speed: 0.0, ticks: 110 * 60)

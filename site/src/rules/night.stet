@@ -1,6 +1,7 @@
 // One night in the square, from the match to the last flame or the dawn. Other files may move
 // its screens, but change the rest only by the methods here. chores.stet decides when to call them.
 import random
+import ./burning { each_burned_once, none_burned }
 import ./candle { Candle, Kind, ticks_a_second }
 import ./chores { Errand, Grip, Lamplighter }
 import ./fire { Fire, keeps_history, lanterns_stay, no_wax_returns }
@@ -10,7 +11,7 @@ import ./screens { Screen }
 import ./square { Cart, Shape, cart_radius, stall_radius }
 import ./walking
 import ./weather { Weather, night_seconds }
-import ./wind { Wind }
+import ./wind { Obstacle, Wind }
 
 pub const dawn = night_seconds * ticks_a_second
 
@@ -64,6 +65,12 @@ pub type Night {
   // Only burning changes how much wax has gone, so no new candle or spare can make up for it.
   claim every method except [tick, blow] {
     wax_gone(@fire, @lamplighter, @market) == old wax_gone(@fire, @lamplighter, @market)
+  }
+  // No other method can light, burn, trim or put out a candle.
+  claim every method except [strike_match, tend, pinch_taper, tick, blow] {
+    none_burned(old @fire.candles, @fire.candles, @owners, :rest)
+      and @fire.flames == old @fire.flames
+      and @fire.now == old @fire.now
   }
 
 spec fn set_out(candles: [Candle], kind: Kind) -> Int { candles.count(held => held.kind == kind) }
@@ -151,7 +158,11 @@ pub fn Night.set_errand(edit self, errand: Errand) { @lamplighter.errand = erran
 
 pub fn Night.set_grip(edit self, grip: Grip) { @lamplighter.grip = grip }
 
-pub fn Night.strike_match(edit self) { _ = @fire.strike_match(@candle_id(:shrine)) }
+pub fn Night.strike_match(edit self) {
+  claim if old @phase() != :dusk { identical(self, old self) }
+
+  _ = @fire.strike_match(@candle_id(:shrine))
+}
 
 // Takes one stride toward a goal, taper in hand.
 pub fn Night.walk(edit self, goal: Point) {
@@ -166,6 +177,8 @@ pub fn Night.walk(edit self, goal: Point) {
 // the candle that replaces it.
 pub fn Night.tend(edit self, owner: Owner) {
   proved require owner != :lamplighter
+  claim none_burned(old @fire.candles, @fire.candles, @owners, :tend(owner))
+  claim @fire.now == old @fire.now
   claim if old @fire.living_count() > 0 { @fire.living_count() > 0 }
 
   taper = @candle_id(:lamplighter)
@@ -195,6 +208,11 @@ pub fn Night.can_pinch(self) -> Bool {
 }
 
 pub fn Night.pinch_taper(edit self) {
+  claim every id, was in old @fire.candles {
+    identical(@fire.candles[id], was)
+      or (was.kind == :taper and identical(@fire.candles[id], Candle { ..was, flame: none }))
+  }
+
   claim if old @fire.living_count() > 0 { @fire.living_count() > 0 }
 
   if @can_pinch() { @fire.pinch(@candle_id(:lamplighter)) }
@@ -202,7 +220,17 @@ pub fn Night.pinch_taper(edit self) {
 
 // Lets one tick pass. Time stands still before the match, and after the end.
 pub fn Night.tick(edit self) {
-  claim if old @phase() == :burning { @wax_gone() > old @wax_gone() }
+  spec is_burning = old @phase() == :burning
+  claim if not is_burning { identical(self, old self) }
+  claim if is_burning {
+    @fire.now == old @fire.now + 1 and @wax_gone() > old @wax_gone()
+  }
+
+  claim if is_burning {
+    each_burned_once(old @fire.candles, @fire.candles, @owners, old @lamplighter.errand, @wind)
+  }
+
+  claim if is_burning { @is_wind_at(@wind, old @seconds()) }
 
   if @phase() != :burning { return }
 
@@ -213,6 +241,7 @@ pub fn Night.tick(edit self) {
 
 fn Night.run_market(edit self) {
   claim @fire.living_count() == old @fire.living_count()
+  claim identical(@lamplighter, old @lamplighter)
 
   if @market.admit(@fire.now) is some(stall) {
     give_candle(edit @fire, edit @owners, :stall(stall.trade), stall.pitch.lantern)
@@ -227,13 +256,37 @@ fn Night.blow(edit self) {
     identical(@fire.candles[id], was.after_tick(@wind.force_at(was.position)))
   }
 
+  claim @is_wind_at(@wind, old @seconds())
+  claim @owners == old @owners and @fire.now == old @fire.now + 1
   claim @wax_gone() >= old @wax_gone() + old @fire.living_count()
 
   @wind = @present_wind()
   @fire.burn(@wind)
 }
 
+spec fn is_in_the_way(air: Wind, obstacle: Obstacle) -> Bool {
+  any other in air.obstacles { identical(other, obstacle) }
+}
+
+// It's the weather's wind at that time, among just the stalls, carts and screens that are here.
+spec fn Night.is_wind_at(self, air: Wind, seconds: F64) -> Bool {
+  carts = @shape.carts(seconds)
+  identical(air, Wind {
+    ..@weather.open_wind(seconds),
+    gust_origin: @shape.shrine(),
+    obstacles: air.obstacles,
+  })
+    and air.obstacles.size == @market.stalls.size + carts.size + @screens.size
+    and (every stall in @market.stalls {
+      is_in_the_way(air, :round(stall.pitch.center, stall_radius))
+    })
+    and (every cart in carts { is_in_the_way(air, :round(cart.position, cart_radius)) })
+    and (every screen in @screens { is_in_the_way(air, :flat(screen.center, screen.arm)) })
+}
+
 fn Night.present_wind(self) -> Wind {
+  claim @is_wind_at(result, @seconds())
+
   var air = @weather.open_wind(@seconds())
   air.gust_origin = @shape.shrine()
   for stall in @market.stalls { air.obstacles.push(:round(stall.pitch.center, stall_radius)) }
