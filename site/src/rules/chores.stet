@@ -86,6 +86,7 @@ spec fn keeps_the_fire(before: Night, after: Night) -> Bool {
     and no_wax_returns(before.fire.candles, after.fire.candles)
     and lanterns_stay(before.fire.candles, after.fire.candles)
     and keeps_history(before.fire.flames, after.fire.flames)
+    and after.fire.all_touch_their_parents(before.fire.flames.size)
     and (before.fire.living_count() == 0 or after.fire.living_count() > 0)
 }
 

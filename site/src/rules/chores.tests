@@ -7,6 +7,21 @@ test "the taper carries the shrine's flame to a stall" {
     == [first_stall(night), :lamplighter, :shrine]
 }
 
+test "the flame goes to a lantern on foot, a stride at a time" {
+  var night = struck()
+  let_pass(edit night, 2)
+  visit(edit night, :shrine)
+  stall = first_stall(night)
+  night.set_errand(:tend(stall))
+  for _ in 0..2 * 60 {
+    from = night.lamplighter.position
+    night.tick()
+    expect distance(night.lamplighter.position, from) < 2.901
+  }
+
+  expect night.candle_of(stall).is_lit()
+}
+
 test "a dark taper lights nothing" {
   var night = struck()
   let_pass(edit night, 2)

@@ -42,6 +42,12 @@ pub type Fire {
   claim every method { keeps_history(old @flames, @flames) }
   claim every method { spreads_by_touch(old @candles, old @flames, @flames) }
   claim every method { lanterns_stay(old @candles, @candles) }
+  // A flame touches its parent's candle from its birth until something is carried away.
+  claim every method except [strike_match, carry] {
+    every id in 0..@flames.size {
+      if id >= old @flames.size or (old self).touches_its_parent(id) { @touches_its_parent(id) }
+    }
+  }
 
 spec fn was_alive(flame: Flame, tick: Int) -> Bool {
   flame.born <= tick and (if flame.death is some(death) { tick <= death.tick } else { true })
@@ -83,6 +89,21 @@ pub fn are_touching(a: Point, b: Point) -> Bool { geometry.distance(a, b) <= rea
 pub fn Fire.new() -> Fire { Fire {} }
 
 pub fn Fire.living_count(self) -> Int { @candles.count(held => held.is_lit()) }
+
+pub spec fn Fire.touches_its_parent(self, id: Int) -> Bool {
+  opaque
+  0 <= id < @flames.size
+    and @flames[id].parent is some(parent)
+    and are_touching(
+      @candles[@flames[parent].candle].position,
+      @candles[@flames[id].candle].position,
+    )
+}
+
+// This is about the flames that have been lit since there were `from` of them.
+pub spec fn Fire.all_touch_their_parents(self, from: Size) -> Bool {
+  every id in from..@flames.size { @touches_its_parent(id) }
+}
 
 pub spec fn Fire.wax(self) -> Int { @candles.sum(held => Int(held.wax)) }
 

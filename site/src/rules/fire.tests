@@ -32,6 +32,17 @@ test "a flame passes only from a lit candle to a dark one that it touches" {
 expect are_touching(point(5.0, 5.0), point(18.0, 22.0))
 expect not are_touching(point(5.0, 5.0), point(21.0, 21.0))
 
+test "two wicks touch just when they're within 22 of each other, in any direction" (x: u8, y: u8) {
+  here = point(F64(x), F64(y))
+  for east in -30..=30 {
+    for south in -30..=30 {
+      there = here + point(F64(east), F64(south))
+      expect are_touching(here, there) == (east * east + south * south <= 22 * 22)
+      expect are_touching(there, here) == are_touching(here, there)
+    }
+  }
+}
+
 test "a candle that's lit again has a new flame, with its own parent" {
   var fire = row()
   _ = fire.pass_flame(0, 1)

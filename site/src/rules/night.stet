@@ -4,7 +4,7 @@ import random
 import ./burning { each_burned_once, none_burned }
 import ./candle { Candle, Kind, ticks_a_second }
 import ./chores { Errand, Grip, Lamplighter }
-import ./fire { Fire, keeps_history, lanterns_stay, no_wax_returns }
+import ./fire { Fire, are_touching, keeps_history, lanterns_stay, no_wax_returns }
 import ./geometry { Point }
 import ./market { Market, Trade }
 import ./screens { Screen }
@@ -180,6 +180,19 @@ pub fn Night.tend(edit self, owner: Owner) {
   claim none_burned(old @fire.candles, @fire.candles, @owners, :tend(owner))
   claim @fire.now == old @fire.now
   claim if old @fire.living_count() > 0 { @fire.living_count() > 0 }
+  claim @fire.all_touch_their_parents(old @fire.flames.size)
+
+  // Within reach, whichever of the two is alight lights the other, if that has any wax.
+  spec in_hand = old @candle_of(:lamplighter)
+  spec tended = old @candle_of(owner)
+  spec in_reach = are_touching(in_hand.position, tended.position)
+    and are_touching(tended.position, in_hand.position)
+  claim if in_reach
+      and (in_hand.is_lit() or tended.is_lit())
+      and in_hand.wax > 0
+      and tended.wax > 0 {
+    @candle_of(:lamplighter).is_lit() and @candle_of(owner).is_lit()
+  }
 
   taper = @candle_id(:lamplighter)
   lantern = @candle_id(owner)
@@ -231,6 +244,9 @@ pub fn Night.tick(edit self) {
   }
 
   claim if is_burning { @is_wind_at(@wind, old @seconds()) }
+
+  // The touch that lit a flame is still there to be seen when the tick ends.
+  claim @fire.all_touch_their_parents(old @fire.flames.size)
 
   if @phase() != :burning { return }
 
