@@ -48,9 +48,14 @@ pub type Market {
   next_arrival: Int = first_arrival,
 }
   claim @stalls.size + @walkouts + @still_to_come.size == Trade.all.size
+  // No trade comes twice.
+  claim every trade: Trade { @still_to_come.count(other => other == trade) <= 1 }
+  claim every stall in @stalls { not @still_to_come.has(stall.trade) }
 
 // Everyone who has come is either still here or has walked out.
 pub spec fn Market.arrivals(self) -> Int { @stalls.size + @walkouts }
+
+pub spec fn Market.has_come(self, trade: Trade) -> Bool { not @still_to_come.has(trade) }
 
 pub fn Market.new(take pitches: List<Pitch>, edit rng: Rng) -> Market {
   var trades = Trade.all.map(trade => trade)
@@ -61,6 +66,16 @@ pub fn Market.new(take pitches: List<Pitch>, edit rng: Rng) -> Market {
 // Sets up the next stall, if it's due and there's a pitch for it.
 pub fn Market.admit(edit self, now: Int) -> Stall? {
   claim @arrivals() == old @arrivals() + (if result is none { 0 } else { 1 })
+  claim every trade: Trade {
+    if old @has_come(trade) { @has_come(trade) }
+  }
+
+  claim match result {
+    none => identical(@stalls, old @stalls)
+    some(stall) => identical(@stalls, old @stalls + [stall])
+      and @has_come(stall.trade)
+      and not (old self).has_come(stall.trade)
+  }
 
   if now < @next_arrival or @free_pitches.is_empty() { return none }
   stall = Stall { trade: try @still_to_come.pop(), pitch: @free_pitches.remove(0) }
@@ -71,7 +86,12 @@ pub fn Market.admit(edit self, now: Int) -> Stall? {
 
 // Lets a tick pass in which just these trades have light, and returns the stalls that packed up.
 pub fn Market.do_business(edit self, lit: [Trade]) -> List<Stall> {
-  claim @arrivals() == old @arrivals()
+  claim @arrivals() == old @arrivals() and @still_to_come == old @still_to_come
+  claim every stall in @stalls {
+    any was in old @stalls {
+      was.trade == stall.trade and identical(was.pitch, stall.pitch)
+    }
+  }
 
   for edit stall in @stalls {
     if lit.has(stall.trade) {

@@ -55,6 +55,8 @@ pub type Night {
       }
     }
   }
+  // Each lantern stands at its owner's place, so one can't be moved by changing its candle either.
+  claim every id, held in @fire.candles { is_in_place(held.position, @owners[id], @shape, @market) }
   // A night has five tapers, and for candles the shrine's, six spares and one from each
   // stallholder.
   claim set_out(@fire.candles, :taper) + @lamplighter.spare_tapers <= 5
@@ -72,6 +74,17 @@ pub type Night {
       and @fire.flames == old @fire.flames
       and @fire.now == old @fire.now
   }
+
+spec fn is_in_place(position: Point, owner: Owner, shape: Shape, market: Market) -> Bool {
+  opaque
+  match owner {
+    :shrine => identical(position, shape.shrine())
+    :lamplighter => true
+    :stall(trade) => market.has_come(trade) and every stall in market.stalls {
+      if stall.trade == trade { identical(position, stall.pitch.lantern) }
+    }
+  }
+}
 
 spec fn set_out(candles: [Candle], kind: Kind) -> Int { candles.count(held => held.kind == kind) }
 
