@@ -24,6 +24,15 @@ pub fn Family.new(flames: [Flame], now: Int) -> Family {
     result.branches[id].parent == flame.parent and result.branches[id].born == flame.born
   }
 
+  // A branch ends when its flame died, and is one generation after its parent.
+  claim every id, flame in flames { result.branches[id].ended == (flame.death?.tick else now) }
+  claim every branch in result.branches {
+    match branch.parent {
+      none => branch.generation == 1
+      some(parent) => result.branches.get(parent)?.generation == branch.generation - 1
+    }
+  }
+
   var branches = List<Branch>()
   for flame in flames {
     generation = if flame.parent is some(parent) { branches[parent].generation + 1 } else { 1 }

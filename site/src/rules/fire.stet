@@ -199,9 +199,15 @@ fn kindle(edit holder: Candle, edit flames: List<Flame>, flame: Flame) {
 pub fn Fire.lineage(self, id: Int) -> List<Int> {
   require 0 <= id < @flames.size
   claim result.first() == id and result.last() == 0
+  claim every member in result { 0 <= member < @flames.size }
+  claim every at in 1..result.size { @flames[result[at - 1]].parent == result[at] }
 
   var line: List<Int> = [id], eldest = id
   while @flames[eldest].parent is some(parent) {
+    invariant line.last() == eldest
+    invariant every member in line { 0 <= member < @flames.size }
+    invariant every at in 1..line.size { @flames[line[at - 1]].parent == line[at] }
+
     eldest = parent
     line.push(parent)
   }
