@@ -80,18 +80,30 @@ test "no smoke is painted outside those streaks" {
   expect pallor_after(seconds, places).filter(paler => paler != 0) == []
 }
 
-test "in a gust, a bright thread marks the way that each wisp came" {
-  set_time_limit(120s)
-  (night, drifting) = night_after(gust)
+// How far the trails stand out from their sides, for the wisps in a wind of such a force.
+fn ridges_after(seconds: Int, is_chosen: fn(Int) -> Bool) -> List<Int> {
+  (night, drifting) = night_after(seconds)
   var crossings = List<Point>()
-  for wisp in thick_haze(drifting).filter(wisp => night.wind.force_at(wisp.position) > 90) {
+  for wisp in thick_haze(drifting).filter(wisp => is_chosen(night.wind.force_at(wisp.position))) {
     for spot in wisp.trail[1..wisp.trail.size - 1].filter(spot => is_open_paving(night, spot)) {
       side = night.wind.at(spot).normalize_or_zero().perpendicular() * 3.0
       crossings.extend([spot - side, spot, spot + side])
     }
   }
 
-  ridges = pallor_after(gust, crossings).chunks(3).map(paler => paler[1] - min(paler[0], paler[2]))
+  pallor_after(seconds, crossings).chunks(3).map(paler => paler[1] - (paler[0] + paler[2]) / 2)
+}
+
+test "in a gust, a bright thread marks the way that each wisp came" {
+  set_time_limit(120s)
+  ridges = ridges_after(gust, force => force > 90)
   expect ridges.size > 5
   expect ridges.filter(ridge => ridge < 10) == []
+}
+
+test "in a breeze that harms no flame, there are no threads" {
+  set_time_limit(120s)
+  ridges = ridges_after(southerly, force => force < 75)
+  expect ridges.size > 50
+  expect ridges.filter(ridge => ridge >= 10) == []
 }
