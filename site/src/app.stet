@@ -4,10 +4,15 @@ import ./ending { Ending }
 import ./game
 import ./help { Help }
 import ./keys
+import ./rules/night { Night }
 import ./sound
 import ./stage
 
 const config = site.Config { base: "./" }
+
+// A click or a key only gives an errand. The walk and the touch take their time, in the wind.
+claim never uses Night.walk except [Night.tick]
+claim never uses Night.tend except [Night.tick]
 
 view Page() {
   <main class="dark night" on.keydown={keys.press(event)} on.keyup={keys.release(event)}>

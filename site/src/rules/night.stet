@@ -57,8 +57,7 @@ pub type Night {
   }
   // Each lantern stands at its owner's place, so one can't be moved by changing its candle either.
   claim every id, held in @fire.candles { is_in_place(held.position, @owners[id], @shape, @market) }
-  // A night has five tapers, and for candles the shrine's, six spares and one from each
-  // stallholder.
+  // There are five tapers, the shrine's candle, six spares, and a candle from each stallholder.
   claim set_out(@fire.candles, :taper) + @lamplighter.spare_tapers <= 5
   claim set_out(@fire.candles, :lantern) + @lamplighter.spare_candles <= 7 + @market.arrivals()
   claim every method { lanterns_stay(old @fire.candles, @fire.candles) }
