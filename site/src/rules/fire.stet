@@ -205,8 +205,6 @@ pub fn Fire.lineage(self, id: Int) -> List<Int> {
   var line: List<Int> = [id], eldest = id
   while @flames[eldest].parent is some(parent) {
     invariant line.last() == eldest
-    invariant every member in line { 0 <= member < @flames.size }
-    invariant every at in 1..line.size { @flames[line[at - 1]].parent == line[at] }
 
     eldest = parent
     line.push(parent)

@@ -103,6 +103,10 @@ pub fn Market.do_business(edit self, lit: [Trade]) -> List<Stall> {
     }
   }
 
+  // Each stall either leaves or stays.
+  prove @stalls.count(stall => stall.patience <= 0) + @stalls.count(stall => stall.patience > 0)
+    == old @stalls.size
+
   leaving = @stalls.filter(stall => stall.patience <= 0)
   @stalls.retain(stall => stall.patience > 0)
   @walkouts += leaving.size
