@@ -33,6 +33,16 @@ test "E takes a light, a held key walks, and X pinches the taper" {
   expect not shows_flame(tab, a_second_east)
 }
 
+test "turning round works when the second key goes down before the first comes up" {
+  set_time_limit(120s)
+  tab = with_lit_taper()
+  tab.key_down("left")
+  tab.key_down("right")
+  tab.key_up("left")
+  wait(1s)
+  expect shows_flame(tab, a_second_east)
+}
+
 test "F carries a screen away" {
   set_time_limit(120s)
   tab = with_lit_taper()
