@@ -43,6 +43,46 @@ test "turning round works when the second key goes down before the first comes u
   expect shows_flame(tab, a_second_east)
 }
 
+table Way | arrow: Str | letter: Str | east: F64 | south: F64 {
+  left    | "left"     | "a"         | -1.0      | 0.0
+  right   | "right"    | "d"         | 1.0       | 0.0
+  up      | "up"       | "w"         | 0.0       | -1.0
+  down    | "down"     | "s"         | 0.0       | 1.0
+}
+
+// A key goes down if it's up, and up if it's down. The errand is to walk nowhere, so it's soon
+// over.
+type Input = toggle(Way) | errand
+type Inputs = List<Input> where it.size <= 12
+
+test "with no errand to run, the lamplighter walks the way of the held keys" (
+  inputs: Inputs,
+  uses_letters: Bool,
+) {
+  set_time_limit(120s)
+  tab = with_lit_taper()
+  var down = Set<Way>()
+  for input in inputs {
+    match input {
+      :toggle(way) => {
+        key = if uses_letters { way.letter } else { way.arrow }
+        if down.swap_remove(way) {
+          tab.key_up(key)
+        } else {
+          down.add(way)
+          tab.key_down(key)
+        }
+      }
+      :errand => go_to(tab, clearing, time: 0s)
+    }
+  }
+
+  var pull = point(0.0, 0.0)
+  for way in down { pull += point(way.east, way.south) }
+  wait(500ms)
+  expect shows_flame(tab, clearing + pull.normalize_or_zero() * 87.0)
+}
+
 test "F carries a screen away" {
   set_time_limit(120s)
   tab = with_lit_taper()
