@@ -72,19 +72,16 @@ pub fn stop_dragging() {
   if @night.lamplighter.grip is :dragging(_, _) { @night.set_grip(:free) }
 }
 
-pub fn steer(heading: Point?) {
-  @night.set_errand(if heading is some(way) { :steer(way) } else { :rest })
-}
-
+pub fn steer(way: Point) { @night.steer(way) }
+pub fn call_off_errand() { @night.set_errand(:rest) }
 pub fn tend_nearest() { chores.tend_nearest(edit @night) }
 pub fn lift_or_drop() { chores.lift_or_drop(edit @night) }
 pub fn pinch_taper() { @night.pinch_taper() }
 
-// The page won't hear a key or a button being let go during a pause, so both count as let go now.
+// The page won't hear a button being let go during a pause, so it counts as let go now.
 pub fn pause() {
   @is_paused = true
   stop_dragging()
-  if @night.lamplighter.errand is :steer(_) { steer(none) }
 }
 
 pub fn resume() { @is_paused = false }

@@ -13,7 +13,10 @@ pub const commands: List<Command<Deed>> = [
 ]
 
 var listener = shortcuts.Listener()
-var held = Set<Text>()
+
+// The walking keys that are down. They go by their codes, since a key's letter can change while
+// it's held, as it does with a Mac's Option.
+var held = Map<Text, Point>()
 
 table heading_of(key: Str) -> Point? {
   "arrowleft" or "a"  => point(-1.0, 0.0)
@@ -26,11 +29,12 @@ table heading_of(key: Str) -> Point? {
 pub fn press(event: KeyEvent) {
   if not game.is_playing { return }
 
-  key = event.key.lower_ascii()
-  if heading_of(key) is not none and not (event.ctrl or event.meta or event.alt) {
+  is_plain = not (event.ctrl or event.meta or event.alt)
+  if is_plain and heading_of(event.key.lower_ascii()) is some(heading) {
     event.prevent_default()
-    @held.add(key)
-    if not event.repeat { steer() }
+    @held[event.code] = heading
+    steer()
+    if not event.repeat { game.call_off_errand() }
   } else if not event.repeat and @listener.press(event, commands) is some(deed) {
     match deed {
       :tend => game.tend_nearest()
@@ -42,21 +46,19 @@ pub fn press(event: KeyEvent) {
 }
 
 pub fn release(event: KeyEvent) {
-  was_held = @held.swap_remove(event.key.lower_ascii())
-
-  // Letting go of a key mustn't call off an errand that was given while it was down.
-  if was_held and game.night.lamplighter.errand is :steer(_) { steer() }
+  if @held.swap_remove(event.code) is not none { steer() }
 }
 
 fn steer() {
-  var heading = point(0.0, 0.0)
-  for key in @held { heading += heading_of(key) else continue }
-  game.steer(heading.normalize())
+  var pull = point(0.0, 0.0)
+  for _, heading in @held { pull += heading }
+  game.steer(pull.normalize_or_zero())
 }
 
 // A key that's let go during a pause is never reported.
 task forget_keys {
   restart on game.is_playing
 
-  @held = Set<Text>()
+  @held = Map<Text, Point>()
+  steer()
 }

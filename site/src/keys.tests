@@ -83,6 +83,22 @@ test "with no errand to run, the lamplighter walks the way of the held keys" (
   expect shows_flame(tab, clearing + pull.normalize_or_zero() * 87.0)
 }
 
+test "a fresh press calls off an errand, but a key's repeat or release doesn't" {
+  set_time_limit(120s)
+  tab = with_lit_taper()
+  tab.key_down("down")
+  go_to(tab, a_second_east, time: 0s)
+  tab.key_repeat("down")
+  tab.key_up("down")
+  wait(2s)
+  expect shows_flame(tab, a_second_east)
+
+  go_to(tab, clearing, time: 0s)
+  tab.press("down")
+  wait(1s)
+  expect shows_flame(tab, a_second_east)
+}
+
 test "F carries a screen away" {
   set_time_limit(120s)
   tab = with_lit_taper()

@@ -139,7 +139,7 @@ fn draw_screen(pen: Pen, screen: Screen) {
 // The origin is the tip of the taper, which is held out in front.
 fn draw_lamplighter(pen: Pen, lamplighter: Lamplighter, time: F64) {
   if not lamplighter.faces_east { pen.scale(-1, 1) }
-  pace = if lamplighter.errand == :rest { 0.0 } else { (time * 15.0).sin() }
+  pace = if lamplighter.is_walking() { (time * 15.0).sin() } else { 0.0 }
   head = point(-23.0, -pace.abs() * 1.5)
   oval(pen, point(-23.0, 39.0), 15.0, 5.0, shadow)
   for side in [-1.0, 1.0] {

@@ -43,7 +43,7 @@ fn draw_errand(pen: Pen, night: Night) {
   match night.lamplighter.errand {
     :walk_to(place) => oval(pen, place, 8.0, 4.0, "{paper}70")
     :tend(owner) => ring(pen, night.candle_of(owner).position, 29.0, 1.5, "{paper}a0")
-    :rest | :steer(_) => return
+    :rest => return
   }
 }
 

@@ -21,7 +21,7 @@ const carrying_gap = 30.0
 // A candle with less than this share of its wax is a stub, and is replaced when it's tended.
 const stub_share = 0.15
 
-pub type Errand = rest | walk_to(Point) | steer(Point) | tend(Owner)
+pub type Errand = rest | walk_to(Point) | tend(Owner)
 
 // A screen is dragged by the pointer, or carried along by the lamplighter.
 pub type Grip = free | dragging(screen: Int, offset: Point) | carrying(screen: Int)
@@ -30,6 +30,8 @@ pub data Lamplighter {
   // Where the tip of the taper is.
   position: Point,
   errand: Errand = :rest,
+  // The way to walk whenever there's no errand. It's a unit vector, or zero to stand still.
+  steering: Point = point(0.0, 0.0),
   grip: Grip = :free,
   faces_east: Bool = true,
   spare_tapers: Size = 4,
@@ -39,6 +41,8 @@ pub data Lamplighter {
 pub fn Lamplighter.new(shrine: Point) -> Lamplighter {
   Lamplighter { position: shrine + point(-56.0, 22.0) }
 }
+
+pub fn Lamplighter.is_walking(self) -> Bool { @errand != :rest or @steering != point(0.0, 0.0) }
 
 pub fn Lamplighter.held_screen(self) -> Int? {
   match @grip {
@@ -104,9 +108,8 @@ fn run_errand(edit night: Night) {
 
   here = night.lamplighter.position
   match night.lamplighter.errand {
-    // Even at rest, the lamplighter steps out of a cart's way.
-    :rest => night.walk(here)
-    :steer(heading) => night.walk(here + heading * (2.0 * stride))
+    // Even unsteered, the lamplighter steps out of a cart's way.
+    :rest => night.walk(here + night.lamplighter.steering * (2.0 * stride))
     :walk_to(place) => {
       goal = walking.beside(night.wind.obstacles, night.shape.confine(place))
       if distance(here, goal) <= 2.0 * stride { night.set_errand(:rest) }

@@ -168,6 +168,8 @@ pub fn Night.lit_trades(self) -> List<Trade> {
 
 pub fn Night.set_errand(edit self, errand: Errand) { @lamplighter.errand = errand }
 
+pub fn Night.steer(edit self, way: Point) { @lamplighter.steering = way }
+
 pub fn Night.set_grip(edit self, grip: Grip) { @lamplighter.grip = grip }
 
 pub fn Night.strike_match(edit self) {
