@@ -50,37 +50,41 @@ table Way | arrow: Str | letter: Str | east: F64 | south: F64 {
   down    | "down"     | "s"         | 0.0       | 1.0
 }
 
-// A key goes down if it's up, and up if it's down. The errand is to walk nowhere, so it's soon
-// over.
-type Input = toggle(Way) | errand
-type Inputs = List<Input> where it.size <= 12
+fn Way.key(self, is_letter: Bool) -> Str {
+  if is_letter { @letter } else { @arrow }
+}
 
-test "with no errand to run, the lamplighter walks the way of the held keys" (
-  inputs: Inputs,
-  uses_letters: Bool,
-) {
-  set_time_limit(120s)
+// A key goes down if it's up, and up if it's down. The errand is a walk to the same spot.
+type Input = toggle(Way) | errand
+
+test "whichever keys are held, and whatever comes next, the lamplighter then walks their way" {
+  set_time_limit(5m)
+  input: Input = each(:toggle(:left), :toggle(:right), :toggle(:up), :toggle(:down), :errand)
   tab = with_lit_taper()
-  var down = Set<Way>()
-  for input in inputs {
+  for chord in 0..16 {
+    is_letter = chord % 3 == 0
+    var down = Set.of(Way.all.filter(way => ((chord >> Int(way)) & 1) == 1))
+    for way in down { tab.key_down(way.key(is_letter)) }
     match input {
+      :toggle(way) if down.has(way) => {
+        _ = down.swap_remove(way)
+        tab.key_up(way.key(is_letter))
+      }
       :toggle(way) => {
-        key = if uses_letters { way.letter } else { way.arrow }
-        if down.swap_remove(way) {
-          tab.key_up(key)
-        } else {
-          down.add(way)
-          tab.key_down(key)
-        }
+        down.add(way)
+        tab.key_down(way.key(is_letter))
       }
       :errand => go_to(tab, clearing, time: 0s)
     }
-  }
 
-  var pull = point(0.0, 0.0)
-  for way in down { pull += point(way.east, way.south) }
-  wait(500ms)
-  expect shows_flame(tab, clearing + pull.normalize_or_zero() * 87.0)
+    var pull = point(0.0, 0.0)
+    for way in down { pull += point(way.east, way.south) }
+    wait(250ms)
+    expect shows_flame(tab, clearing + pull.normalize_or_zero() * (174.0 / 4.0))
+
+    for way in down { tab.key_up(way.key(is_letter)) }
+    go_to(tab, clearing, time: 500ms)
+  }
 }
 
 test "a fresh press calls off an errand, but a key's repeat or release doesn't" {
