@@ -133,3 +133,14 @@ test "P pauses, and P again carries on" {
   tab.press("p")
   expect not tab.is_visible("Back to the square")
 }
+
+test "the browser's own shortcuts on P neither start a pause nor end one" {
+  set_time_limit(120s)
+  chord = each("ctrl+p", "meta+p", "alt+p")
+  tab = start_night()
+  tab.press(chord)
+  expect not tab.is_visible("Back to the square")
+  tab.press("p")
+  tab.press(chord)
+  expect tab.is_visible("Back to the square")
+}
