@@ -9,7 +9,7 @@ pub view Help() {
     class="help"
     aria-label="How to play"
     on.close={game.resume()}
-    on.keydown={if event.key == "p" and not event.repeat { game.resume() }}
+    on.keydown={if keys.deed_of(event) == :pause { game.resume() }}
   >
     <h2>"The wind holds its breath"</h2>
     <ul>

@@ -26,6 +26,10 @@ table heading_of(key: Str) -> Point? {
   else                => none
 }
 
+pub fn deed_of(event: KeyEvent) -> Deed? {
+  if event.repeat { none } else { @listener.press(event, commands) }
+}
+
 pub fn press(event: KeyEvent) {
   if not game.is_playing { return }
 
@@ -35,7 +39,7 @@ pub fn press(event: KeyEvent) {
     @held[event.code] = heading
     steer()
     if not event.repeat { game.call_off_errand() }
-  } else if not event.repeat and @listener.press(event, commands) is some(deed) {
+  } else if deed_of(event) is some(deed) {
     match deed {
       :tend => game.tend_nearest()
       :lift => game.lift_or_drop()
