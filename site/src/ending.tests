@@ -1,4 +1,4 @@
-import test_tabs { BrowserTab, css, role, wait }
+import test_tabs { BrowserTab, TestFile, becomes_true, css, role, wait }
 import ./player { first_lantern, go_to, point_at, second_screen, shrine, start_night }
 import ./rules/night { Night }
 
@@ -21,6 +21,23 @@ fn is_gilded(tab: BrowserTab, across: F64, down: F64) -> Bool {
   (x, y) = on_tree(tab, across, down)
   color = tab.color_at(css("#tree"), x, y)
   color.r > 240 and color.g > 220
+}
+
+// The browser encodes the picture in real time, which the test's clock doesn't wait for.
+fn save_tree(tab: BrowserTab) -> TestFile {
+  count = tab.downloads().size
+  tab.click("Save the tree")
+  while tab.downloads().size == count { wait(1ms) }
+  tab.downloads()[count]
+}
+
+// The tree of three flames has only just begun to grow.
+fn just_gone_dark() -> BrowserTab {
+  tab = start_small()
+  go_to(tab, shrine)
+  go_to(tab, first_lantern, time: 73s)
+  expect becomes_true(5s, () => tab.is_visible("Save the tree"))
+  tab
 }
 
 test "a neglected market goes dark, and its three flames are drawn and listed" {
@@ -49,9 +66,7 @@ test "a neglected market goes dark, and its three flames are drawn and listed" {
   tab.click(css("[role=treeitem]", text: "Taper 10:00 pm"))
   expect tab.is_visible("At 10:00 pm, the shrine lit your taper. It burned down at 11:30 pm.")
 
-  // The browser encodes the picture in real time, which the test's clock doesn't wait for.
-  tab.click("Save the tree")
-  while tab.downloads().is_empty() { wait(250ms) }
+  _ = save_tree(tab)
   expect tab.downloads().map(file => file.name) == ["night-1.png"]
   expect tab.downloads()[0].body[1..].starts_with("PNG")
   expect tab.is_visible("Your best is 16 coins.") and tab.stored(:local, "most-coins") == "16"
@@ -60,6 +75,14 @@ test "a neglected market goes dark, and its three flames are drawn and listed" {
   tab.click("Strike the match")
   wait(1250ms)
   expect tab.texts(css(".figures dd")) == ["10:02 pm", "0 of 1", "0", "south", "4", "6"]
+}
+
+test "a tree that's saved while it's still growing is saved whole" {
+  set_time_limit(10m)
+  tab = just_gone_dark()
+  early = save_tree(tab)
+  wait(4s)
+  expect early.body.size == save_tree(tab).body.size
 }
 
 test "a candle that's sheltered, trimmed and replaced sees the dawn" {
