@@ -24,11 +24,15 @@ fn is_gilded(tab: BrowserTab, across: F64, down: F64) -> Bool {
 }
 
 // The browser encodes the picture in real time, which the test's clock doesn't wait for.
+fn download(tab: BrowserTab, at: Int) -> TestFile {
+  while tab.downloads().size <= at { wait(1ms) }
+  tab.downloads()[at]
+}
+
 fn save_tree(tab: BrowserTab) -> TestFile {
   count = tab.downloads().size
   tab.click("Save the tree")
-  while tab.downloads().size == count { wait(1ms) }
-  tab.downloads()[count]
+  download(tab, count)
 }
 
 // The tree of three flames has only just begun to grow.
@@ -83,6 +87,34 @@ test "a tree that's saved while it's still growing is saved whole" {
   early = save_tree(tab)
   wait(4s)
   expect early.body.size == save_tree(tab).body.size
+}
+
+test "the saved picture depends on the night and the chosen flame, and on nothing else" {
+  set_time_limit(10m)
+  tab = just_gone_dark()
+  var files = List<TestFile>()
+  for _ in 0..4 {
+    files.push(save_tree(tab))
+    wait(750ms)
+  }
+
+  grown = save_tree(tab)
+  tab.resize(390, 800)
+  tab.click("Zoom in")
+  files.push(save_tree(tab))
+  expect files.map(file => file == grown) == [true; 5]
+
+  tab.click("Every flame, as a list")
+  tab.click(css("[role=treeitem]", text: "Shrine 10:00 pm"))
+  tab.click(css("[role=treeitem]", text: "Taper 10:00 pm"))
+  with_taper = save_tree(tab)
+  expect with_taper.body.size != grown.body.size
+
+  // The next night may begin before the picture is ready.
+  count = tab.downloads().size
+  tab.click("Save the tree")
+  tab.click("Another night")
+  expect download(tab, count) == with_taper
 }
 
 test "a candle that's sheltered, trimmed and replaced sees the dawn" {
