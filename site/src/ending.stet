@@ -19,6 +19,7 @@ const picture_density = 2.5
 
 pub view Ending() {
   live kin = Family(game.night.fire.flames, game.night.fire.now)
+  live drawing = Tree(game.night, @kin, "From a Single Match, night {game.number}")
   var chosen = @kin.heir() else 0
 
   <div class="ending">
@@ -28,7 +29,7 @@ pub view Ending() {
       </h1>
       <p>{story.of_night(game.night)}</p>
     </hgroup>
-    <Picture kin={@kin} chosen={edit @chosen}/>
+    <Picture drawing={@drawing} chosen={edit @chosen}/>
     <div class="account">
       <Totals kin={@kin}/>
       <div class="row">
@@ -41,7 +42,7 @@ pub view Ending() {
       </div>
       <p class="muted">"Point at any branch to trace it back to the match."</p>
       <div class="row">
-        <button on.click={await save_picture()}>
+        <button on.click={await save_picture(@drawing, @chosen)}>
           <Icon name={icons.download}/>"Save the tree"
         </button>
         <small id="record" class="muted">
@@ -62,10 +63,15 @@ pub view Ending() {
   </div>
 }
 
-fn save_picture() {
-  picture =
-    await document.element("canvas#tree").blob("image/png") else panic("the tree has pixels")
-  Files.download(File([picture], "night-{game.number}.png"))
+// The tree on the page may still be growing, so this paints its own.
+fn save_picture(drawing: Tree, chosen: Int) {
+  pen = shapes.new_layer(drawing.extent, picture_density)
+  drawing.draw(pen, game.night.fire.lineage(chosen), 1.0)
+
+  // Another night may begin while the picture is being encoded.
+  name = "night-{game.number}.png"
+  picture = await pen.canvas.blob("image/png") else panic("the tree has pixels")
+  Files.download(File([picture], name))
 }
 
 fn descendants(parent: Int?) -> List<tree_view.Item> {
@@ -93,9 +99,8 @@ view Totals(kin: Family) {
   </dl>
 }
 
-view Picture(kin: Family, edit chosen: Int) {
+view Picture(drawing: Tree, edit chosen: Int) {
   var growth = if Window.matches_media("(prefers-reduced-motion: reduce)") { 1.0 } else { 0.0 }
-  live drawing = Tree(game.night, kin, "From a Single Match, night {game.number}")
 
   task grow {
     start = await Window.next_frame()
@@ -110,13 +115,13 @@ view Picture(kin: Family, edit chosen: Int) {
 
     await next_draw()
     pen = document.element("canvas#tree").get_context("2d") else return
-    shapes.fit(pen, @drawing.extent, picture_density)
-    @drawing.draw(pen, game.night.fire.lineage(@chosen), @growth)
+    shapes.fit(pen, drawing.extent, picture_density)
+    drawing.draw(pen, game.night.fire.lineage(@chosen), @growth)
   }
 
   fn choose(event: PointerEvent) {
-    place = point(event.x, event.y) * (@drawing.extent.x / event.width)
-    @chosen = @drawing.flame_at(place) else return
+    place = point(event.x, event.y) * (drawing.extent.x / event.width)
+    @chosen = drawing.flame_at(place) else return
   }
 
   <Zoomable class="picture picture-{game.night.shape.name}" label="The family tree" most={4.0}>
