@@ -31,3 +31,14 @@ test "the player is told when the taper is the last flame" {
   put_out(edit night, :shrine)
   expect advise(night) == :last_flame
 }
+
+test "all isn't alight once the shrine has burned down with no spare to replace it" {
+  var night = with_one_stall_lit()
+  blow(edit night, ticks: 110 * 60)
+  night.tick()
+  for owner in night.lantern_owners()[1..] { visit(edit night, owner) }
+  lose_spare_candles(edit night)
+  blow(edit night, ticks: 15 * 60)
+  expect night.candle_of(:shrine).wax == 0 and night.lit_trades().size == 2
+  expect advise(night) != :all_well
+}
