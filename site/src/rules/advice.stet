@@ -31,6 +31,20 @@ pub table Advice | words: Str {
 }
 
 pub fn advise(night: Night) -> Advice {
+  // What it says about the flames is true.
+  claim if result == :all_well {
+    every owner in night.lantern_owners() { night.candle_of(owner).is_lit() }
+  }
+
+  claim if result == :carry_light {
+    night.candle_of(:lamplighter).is_lit()
+      and any owner in night.lantern_owners() { not night.candle_of(owner).is_lit() }
+  }
+
+  claim if result == :last_flame {
+    night.candle_of(:lamplighter).is_lit() and night.fire.living_count() == 1
+  }
+
   needs = night.lantern_owners().filter_map(owner => need_of(night, owner))
   taper = night.candle_of(:lamplighter)
 
