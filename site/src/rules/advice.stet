@@ -27,6 +27,7 @@ pub table Advice | words: Str {
   new_candle     | "A candle is down to a stub. Click it to put in a spare."
   trim           | "A long wick is wasting wax. Click its lantern to trim it."
   no_tapers      | "Your tapers are spent. Shelter and trim what still burns."
+  no_candles     | "A candle has burned down, and you have no spare. Look after the rest."
   all_well       | "All is alight. Drag screens upwind of the lanterns before the next gust."
 }
 
@@ -34,6 +35,11 @@ pub fn advise(night: Night) -> Advice {
   // What it says about the flames is true.
   claim if result == :all_well {
     every owner in night.lantern_owners() { night.candle_of(owner).is_lit() }
+  }
+
+  claim if result == :no_candles {
+    night.lamplighter.spare_candles == 0
+      and any owner in night.lantern_owners() { night.candle_of(owner).wax == 0 }
   }
 
   claim if result == :carry_light {
@@ -59,5 +65,8 @@ pub fn advise(night: Night) -> Advice {
   if needs.has(:new_candle) { return :new_candle }
   if needs.has(:trim) { return :trim }
   if night.fire.flames.size <= 1 { return :take_light }
-  if night.weather.forecast(night.seconds()) is none { :all_well } else { :veering }
+  if night.weather.forecast(night.seconds()) is not none { return :veering }
+
+  is_all_lit = night.lantern_owners().all(owner => night.candle_of(owner).is_lit())
+  if is_all_lit { :all_well } else { :no_candles }
 }

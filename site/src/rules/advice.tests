@@ -40,5 +40,5 @@ test "all isn't alight once the shrine has burned down with no spare to replace 
   lose_spare_candles(edit night)
   blow(edit night, ticks: 15 * 60)
   expect night.candle_of(:shrine).wax == 0 and night.lit_trades().size == 2
-  expect advise(night) != :all_well
+  expect advise(night) == :no_candles
 }
