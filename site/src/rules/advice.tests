@@ -42,3 +42,10 @@ test "all isn't alight once the shrine has burned down with no spare to replace 
   expect night.candle_of(:shrine).wax == 0 and night.lit_trades().size == 2
   expect advise(night) == :no_candles
 }
+
+test "with no taper left to light a spare, a stub asks for a trim and not for a candle" {
+  var night = with_one_stall_lit()
+  lose_spare_tapers(edit night)
+  blow(edit night, ticks: 110 * 60)
+  expect need_of(night, :shrine) == :trim
+}
