@@ -49,3 +49,19 @@ test "with no taper left to light a spare, a stub asks for a trim and not for a 
   blow(edit night, ticks: 110 * 60)
   expect need_of(night, :shrine) == :trim
 }
+
+test "a lantern asks for a candle just when a visit gives it one, and a visit meets its need" {
+  seconds = each(0..120)
+  var night = with_one_stall_lit()
+  if each(false, true) { lose_spare_tapers(edit night) }
+  if each(false, true) { lose_spare_candles(edit night) }
+  if each(false, true) { night.pinch_taper() }
+  blow(edit night, ticks: seconds * 60)
+
+  stall = first_stall(night)
+  (need, spares) = (need_of(night, stall), night.lamplighter.spare_candles)
+  expect need is not none or not night.candle_of(stall).needs_trim()
+  visit(edit night, stall)
+  expect (need == :new_candle) == (night.lamplighter.spare_candles < spares)
+  expect need_of(night, stall) is not some(:new_candle | :trim)
+}
