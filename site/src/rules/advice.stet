@@ -5,7 +5,11 @@ import ./night { Night, Owner }
 
 pub type Need = light | shelter | new_candle | trim
 
-// A lantern asks for a new candle only while there's one to give it.
+fn has_taper(night: Night) -> Bool {
+  night.candle_of(:lamplighter).wax > 0 or night.lamplighter.spare_tapers > 0
+}
+
+// A lantern asks for a new candle only while there's one to give it, and a taper to light that.
 pub fn need_of(night: Night, owner: Owner) -> Need? {
   lantern = night.candle_of(owner)
   has_spare = night.lamplighter.spare_candles > 0
@@ -14,7 +18,7 @@ pub fn need_of(night: Night, owner: Owner) -> Need? {
   }
 
   if lantern.vigor < full_vigor { return :shelter }
-  if chores.is_stub(lantern) and has_spare { return :new_candle }
+  if chores.is_stub(lantern) and has_spare and has_taper(night) { return :new_candle }
   if lantern.needs_trim() { :trim } else { none }
 }
 
@@ -56,7 +60,7 @@ pub fn advise(night: Night) -> Advice {
 
   if taper.is_lit() and night.fire.living_count() == 1 { return :last_flame }
   if needs.has(:shelter) { return :shelter }
-  if taper.wax == 0 and night.lamplighter.spare_tapers == 0 { return :no_tapers }
+  if not has_taper(night) { return :no_tapers }
 
   if needs.has(:light) {
     return if taper.is_lit() { :carry_light } else { :take_light }
