@@ -40,6 +40,7 @@ pub type Fire {
   claim every method { no_wax_returns(old @candles, @candles) }
   claim every method except [add_candle, burn] { @wax() == old @wax() }
   claim every method { keeps_history(old @flames, @flames) }
+  claim every method { is_dated(old @flames, @flames, @now) }
   claim every method { spreads_by_touch(old @candles, old @flames, @flames) }
   claim every method { lanterns_stay(old @candles, @candles) }
   // A flame touches its parent's candle from its birth until something is carried away.
@@ -69,6 +70,15 @@ pub spec fn lanterns_stay(before: [Candle], after: [Candle]) -> Bool {
 pub spec fn keeps_history(before: [Flame], after: [Flame]) -> Bool {
   before.size <= after.size and every id, was in before {
     after[id] == Flame { ..was, death: after[id].death } and (was.death is none or after[id] == was)
+  }
+}
+
+// Each new birth and death is recorded at the time when it happens.
+spec fn is_dated(before: [Flame], after: [Flame], now: Int) -> Bool {
+  every id, flame in after {
+    was_dead = id < before.size and before[id].death is not none
+    (id < before.size or flame.born == now)
+      and (was_dead or flame.death is none or flame.death?.tick == now)
   }
 }
 
@@ -160,6 +170,8 @@ pub fn Fire.trim(edit self, id: Int) { @candles[id].wick = 0 }
 
 // Puts out a candle on purpose, which saves the rest of its wax.
 pub fn Fire.pinch(edit self, id: Int) {
+  claim if old @candles[id].flame is some(pinched) { @flames[pinched].death?.cause == :pinched }
+
   flame = @candles[id].flame else return
   @flames[flame].death = Death { tick: @now, cause: :pinched }
   @candles[id].flame = none
@@ -175,6 +187,13 @@ pub fn Fire.burn(edit self, air: Wind) {
 
   claim @flames.size == old @flames.size and @now == old @now + 1
   claim @wax() <= old @wax() - old @living_count()
+
+  // A flame that dies with wax left was blown out, and any other burned down.
+  claim every id, flame in @flames {
+    if flame.death is some(death) and old @flames[id].death is none {
+      death.cause == if @candles[flame.candle].wax > 0 { :blown_out } else { :burned_down }
+    }
+  }
 
   @now += 1
   for id in 0..@candles.size {
