@@ -5,6 +5,7 @@ import ./game
 import ./help { Help }
 import ./keys
 import ./rules/night { Night }
+import ./rules/smoke { Smoke }
 import ./sound
 import ./stage
 
@@ -13,6 +14,10 @@ const config = site.Config { base: "./" }
 // A click or a key only gives an errand. The walk and the touch take their time, in the wind.
 claim never uses Night.walk except [Night.tick]
 claim never uses Night.tend except [Night.tick]
+
+// Nothing moves the flames on without the smoke, or the smoke without the flames.
+claim never uses Night.tick except [game.tick]
+claim never uses Smoke.tick except [game.tick]
 
 view Page() {
   <main class="dark night" on.keydown={keys.press(event)} on.keyup={keys.release(event)}>

@@ -118,11 +118,11 @@ fn run_errand(edit night: Night) {
     :tend(owner) if not night.lantern_owners().has(owner) => night.set_errand(:rest)
     :tend(owner) => {
       lantern = night.candle_of(owner).position
-      if distance(here, lantern) > tending_distance {
-        night.walk(lantern)
-      } else {
+      if distance(here, lantern) <= tending_distance {
         night.tend(owner)
         night.set_errand(:rest)
+      } else {
+        night.walk(lantern)
       }
     }
   }

@@ -191,6 +191,7 @@ pub fn Night.walk(edit self, goal: Point) {
 // the candle that replaces it.
 pub fn Night.tend(edit self, owner: Owner) {
   proved require owner != :lamplighter
+  proved require are_touching(@lamplighter.position, @candle_of(owner).position)
   claim none_burned(old @fire.candles, @fire.candles, @owners, :tend(owner))
   claim @fire.now == old @fire.now
   claim if old @fire.living_count() > 0 { @fire.living_count() > 0 }
