@@ -51,11 +51,16 @@ pub type Market {
   // No trade comes twice.
   claim every trade: Trade { @still_to_come.count(other => other == trade) <= 1 }
   claim every stall in @stalls { not @still_to_come.has(stall.trade) }
+  claim every stall in @stalls { stall.patience > 0 }
 
 // Everyone who has come is either still here or has walked out.
 pub spec fn Market.arrivals(self) -> Int { @stalls.size + @walkouts }
 
 pub spec fn Market.has_come(self, trade: Trade) -> Bool { not @still_to_come.has(trade) }
+
+pub spec fn Market.is_here(self, trade: Trade) -> Bool {
+  any stall in @stalls { stall.trade == trade }
+}
 
 pub fn Market.new(take pitches: List<Pitch>, edit rng: Rng) -> Market {
   var trades = Trade.all.map(trade => trade)
@@ -91,6 +96,11 @@ pub fn Market.do_business(edit self, lit: [Trade]) -> List<Stall> {
     any was in old @stalls {
       was.trade == stall.trade and identical(was.pitch, stall.pitch)
     }
+  }
+
+  // Nobody who has light packs up.
+  claim every trade in lit {
+    if (old self).is_here(trade) { @is_here(trade) }
   }
 
   for edit stall in @stalls {

@@ -57,6 +57,10 @@ pub type Night {
   }
   // Each lantern stands at its owner's place, so one can't be moved by changing its candle either.
   claim every id, held in @fire.candles { is_in_place(held.position, @owners[id], @shape, @market) }
+  // No flame burns out of sight, on a candle that has been replaced or whose owner has left.
+  claim every id, held in @fire.candles {
+    if held.is_lit() { is_in_use(@owners, id) and is_present(@owners[id], @market) }
+  }
   // There are five tapers, the shrine's candle, six spares, and a candle from each stallholder.
   claim set_out(@fire.candles, :taper) + @lamplighter.spare_tapers <= 5
   claim set_out(@fire.candles, :lantern) + @lamplighter.spare_candles <= 7 + @market.arrivals()
@@ -83,6 +87,10 @@ spec fn is_in_place(position: Point, owner: Owner, shape: Shape, market: Market)
       if stall.trade == trade { identical(position, stall.pitch.lantern) }
     }
   }
+}
+
+spec fn is_present(owner: Owner, market: Market) -> Bool {
+  if owner is :stall(trade) { market.is_here(trade) } else { true }
 }
 
 spec fn set_out(candles: [Candle], kind: Kind) -> Int { candles.count(held => held.kind == kind) }
@@ -190,7 +198,7 @@ pub fn Night.walk(edit self, goal: Point) {
 // Does all that a lantern needs. The taper takes a light first, so that a stub's flame lives on in
 // the candle that replaces it.
 pub fn Night.tend(edit self, owner: Owner) {
-  proved require owner != :lamplighter
+  proved require owner != :lamplighter and is_present(owner, @market)
   proved require are_touching(@lamplighter.position, @candle_of(owner).position)
   claim none_burned(old @fire.candles, @fire.candles, @owners, :tend(owner))
   claim @fire.now == old @fire.now
