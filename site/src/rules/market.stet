@@ -103,6 +103,11 @@ pub fn Market.do_business(edit self, lit: [Trade]) -> List<Stall> {
     if (old self).is_here(trade) { @is_here(trade) }
   }
 
+  // Only a lit stall pays, and it pays a coin as it finishes each three seconds of light.
+  claim @coins
+    == old @coins
+      + (old @stalls).count(stall => lit.has(stall.trade) and (stall.lit_ticks + 1) % (3 * 60) == 0)
+
   for edit stall in @stalls {
     if lit.has(stall.trade) {
       stall.patience = min(full_patience, stall.patience + 2)

@@ -182,6 +182,9 @@ pub fn Night.set_grip(edit self, grip: Grip) { @lamplighter.grip = grip }
 
 pub fn Night.strike_match(edit self) {
   claim if old @phase() != :dusk { identical(self, old self) }
+  claim if old @phase() == :dusk and old @candle_of(:shrine).wax > 0 {
+    @candle_of(:shrine).is_lit()
+  }
 
   _ = @fire.strike_match(@candle_id(:shrine))
 }
@@ -250,6 +253,7 @@ pub fn Night.pinch_taper(edit self) {
   }
 
   claim if old @fire.living_count() > 0 { @fire.living_count() > 0 }
+  claim if old @fire.living_count() > 1 { not @candle_of(:lamplighter).is_lit() }
 
   if @can_pinch() { @fire.pinch(@candle_id(:lamplighter)) }
 }
