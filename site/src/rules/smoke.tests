@@ -44,6 +44,20 @@ test "a wisp's trail is the way that it came" {
   expect smoke.wisps[0].trail == [16, 24, 32, 40, 48, 56].map(age => path[age])
 }
 
+test "each flame's smoke starts at its own wick, and a dark lantern has none" {
+  var night = with_one_stall_lit(), smoke = Smoke(), starts = List<Point>()
+  let_pass(edit night, 15)
+  for _ in 0..200 {
+    smoke.tick(night)
+    fresh = smoke.wisps.filter(wisp => wisp.age == 0 and wisp.source != :haze)
+    starts.extend(fresh.map(wisp => wisp.position))
+  }
+
+  wicks = night.fire.candles.filter(held => held.is_lit()).map(held => held.position)
+  expect wicks.size == 3 and night.fire.candles.size == 4
+  expect starts.all(start => wicks.has(start)) and wicks.all(wick => starts.has(wick))
+}
+
 test "a wick that goes out gives soot for a moment" {
   var night = with_one_stall_lit()
   expect not smoke_after(night, 60).wisps.any(wisp => wisp.source == :soot)
