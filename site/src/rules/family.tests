@@ -16,6 +16,11 @@ test "a lone flame stands in the middle, and its children go to either side" {
   expect kin.lanes_at(100) == [0.0, -1.0, 1.0]
 }
 
+test "flames that are lit just before dawn each get a lane of their own" {
+  kin = Family([flame(none, 0, none), flame(0, 14_200, none), flame(1, 14_300, none)], 14_400)
+  expect kin.lanes_at(14_400) == [1.0, 0.0, -1.0]
+}
+
 test "a branch starts on its parent, and grown branches keep apart" (births: List<(u8, u8)>) {
   var flames: List<Flame> = [flame(none, 0, none)]
   for at, (choice, life) in births {
