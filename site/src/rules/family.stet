@@ -72,8 +72,7 @@ pub fn Family.heir(self) -> Int? {
 
 // How far each branch is from the tree's middle at a tick, where grown branches stand 1 apart.
 pub fn Family.lanes_at(self, tick: Int) -> List<F64> {
-  widths =
-    @branches.map(branch => growth(branch, tick, peeling * @ticks) * (1.0 - @decay(branch, tick)))
+  widths = @branches.map(branch => @room(branch, tick) * (1.0 - @decay(branch, tick)))
   var lanes = List.filled(widths.size, 0.0), edge = -widths.sum() / 2.0
   for id in @left_to_right {
     lanes[id] = edge + widths[id] / 2.0
@@ -85,15 +84,22 @@ pub fn Family.lanes_at(self, tick: Int) -> List<F64> {
 
     // A brief flame peels away faster, or its parent would hide it.
     span = min(peeling * @ticks, F64(max(1, branch.ended - branch.born)))
-    lanes[id] = lanes[parent] + (lanes[id] - lanes[parent]) * growth(branch, tick, span)
+    lanes[id] = lanes[parent] + (lanes[id] - lanes[parent]) * growth(F64(tick - branch.born), span)
   }
 
   lanes
 }
 
-fn growth(branch: Branch, tick: Int, span: F64) -> F64 {
-  youth = (1.0 - F64(tick - branch.born) / span).clamp(0.0, 1.0)
+fn growth(age: F64, span: F64) -> F64 {
+  youth = (1.0 - age / span).clamp(0.0, 1.0)
   1.0 - youth * youth * youth
+}
+
+// A branch that reaches the top has a whole lane there, so its neighbors may part before it's born.
+fn Family.room(self, branch: Branch, tick: Int) -> F64 {
+  (born, span) = (F64(branch.born), peeling * @ticks)
+  start = if F64(branch.ended) < @ticks { born } else { min(born, @ticks - span) }
+  growth(F64(tick) - start, span)
 }
 
 fn Family.decay(self, branch: Branch, tick: Int) -> F64 {
