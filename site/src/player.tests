@@ -1,21 +1,23 @@
 // What a player does and sees, for the page's tests. Places are in the square's own units.
 import test_tabs { BrowserTab, TestColor, css, open_blank_tab, wait }
 import ./rules/geometry { Point, point }
+import ./rules/square { Shape }
 
 pub const shrine = point(600.0, 360.0)
 pub const first_lantern = point(434.0, 201.0)
 pub const second_screen = point(430.0, 366.0)
 
-// The page has been painted once, but no time has passed in it.
-pub fn load_night() -> BrowserTab {
+// The page has been painted once, but no time has passed in it. The tall square is on a phone.
+pub fn load_night(shape: Shape = :wide) -> BrowserTab {
   tab = open_blank_tab()
+  if shape == :tall { tab.resize(390, 800) }
   tab.set_frame_rate(4)
   tab.visit("/?night=1")
   tab
 }
 
-pub fn open_night() -> BrowserTab {
-  tab = load_night()
+pub fn open_night(shape: Shape = :wide) -> BrowserTab {
+  tab = load_night(shape: shape)
   wait(500ms)
   tab
 }
@@ -36,8 +38,8 @@ pub fn shows_flame(tab: BrowserTab, place: Point) -> Bool {
   color.r > 245 and color.g > 200
 }
 
-pub fn start_night() -> BrowserTab {
-  tab = open_night()
+pub fn start_night(shape: Shape = :wide) -> BrowserTab {
+  tab = open_night(shape: shape)
   tab.click("Strike the match")
   tab
 }
@@ -52,6 +54,14 @@ pub fn go_to(tab: BrowserTab, place: Point, time: Duration = 2s) {
   point_at(tab, place)
   tab.pointer_down()
   tab.pointer_up()
+  wait(time)
+}
+
+// Does the same with a finger.
+pub fn tap(tab: BrowserTab, place: Point, time: Duration = 2s) {
+  pixel = on_screen(tab, place)
+  tab.finger_down(css("#square"), pixel.x, pixel.y)
+  tab.finger_up()
   wait(time)
 }
 
