@@ -2,9 +2,10 @@
 import browser
 import math { tau }
 import ../rules/advice { Need }
+import ../rules/bubbles { Bubble }
 import ../rules/candle { full_vigor }
 import ../rules/geometry { Point, direction, ease, point }
-import ../rules/night { Night, Owner }
+import ../rules/night { Night }
 import ../rules/screens { Screen }
 import ./shapes { Pen, disc, oval, polygon, ring, slab, write }
 
@@ -20,9 +21,12 @@ pub fn draw(pen: Pen, night: Night) {
   draw_errand(pen, night)
   draw_sparks(pen, night)
   draw_gauges(pen, night)
-  for owner in night.lantern_owners() {
-    if advice.need_of(night, owner) is some(need) { draw_need(pen, night, owner, need) }
-  }
+  for bubble in bubbles_of(pen, night) { draw_bubble(pen, bubble) }
+}
+
+// The bubbles that are showing, as wide as this pen writes their words.
+pub fn bubbles_of(pen: Pen, night: Night) -> List<Bubble> {
+  bubbles.showing(night, (words, size) => shapes.width_of(pen, words, size))
 }
 
 // Dots show how calm it is behind the screen that's held. Each is a sample of the real wind.
@@ -78,23 +82,15 @@ fn draw_gauges(pen: Pen, night: Night) {
   }
 }
 
-fn draw_need(pen: Pen, night: Night, owner: Owner, need: Need) {
-  (words, color) = match (need, owner) {
-    (:light, :stall(trade)) => (trade.call, paper)
-    (:light, _) => return
-    (:shelter, _) => ("Guttering!", alarm)
-    (:new_candle, _) => ("Needs a candle", ember)
-    (:trim, _) => ("Trim", ember)
-  }
-
-  // The tall square is for phones, where everything is drawn at about half size.
-  size = if night.shape == :tall { 22.0 } else { 16.0 }
-  draw_bubble(pen, words, night.candle_of(owner).position - point(0.0, 26.0), size, color)
+table color_of(need: Need) -> Str {
+  :light               => paper
+  :shelter             => alarm
+  :new_candle or :trim => ember
 }
 
-fn draw_bubble(pen: Pen, words: Str, tip: Point, size: F64, color: Str) {
-  middle = tip - point(0.0, 6.0 + 0.75 * size)
-  slab(pen, middle, shapes.width_of(pen, words, size) + size, 1.5 * size, color, corner: 0.6 * size)
-  polygon(pen, [tip, tip + point(-6.0, -7.0), tip + point(6.0, -7.0)], color)
-  write(pen, words, middle + point(0.0, 1.0), size, "#2a1503")
+fn draw_bubble(pen: Pen, bubble: Bubble) {
+  color = color_of(bubble.need)
+  slab(pen, bubble.middle(), bubble.width, bubble.height(), color, corner: bubble.corner())
+  polygon(pen, bubble.tail(), color)
+  write(pen, bubble.words, bubble.middle() + point(0.0, 1.0), bubble.letter_size, "#2a1503")
 }
