@@ -1,6 +1,7 @@
 // The night that's being played, and the ways in which the page can change it.
 import router
 import ./record
+import ./rules/bubbles { Bubble }
 import ./rules/candle { ticks_a_second }
 import ./rules/chores
 import ./rules/geometry { Point }
@@ -64,7 +65,9 @@ fn tick() {
 pub fn strike_match() { @night.strike_match() }
 
 // Returns whether the press took hold of a screen.
-pub fn press(place: Point) -> Bool { @is_playing and pointing.press(edit @night, place) }
+pub fn press(showing: [Bubble], place: Point) -> Bool {
+  @is_playing and pointing.press(edit @night, showing, place)
+}
 
 pub fn drag_to(place: Point) { chores.drag_to(edit @night, place) }
 

@@ -2,6 +2,8 @@
 import browser
 import ./game
 import ./paint/scene { Painter }
+import ./paint/signs
+import ./rules/bubbles { Bubble }
 import ./rules/geometry { Point, point }
 import ./rules/pointing { Target }
 
@@ -23,13 +25,22 @@ fn place_of(event: PointerEvent) -> Point {
   point(event.x, event.y) * (game.night.shape.extent().x / event.width)
 }
 
+fn bubbles_showing() -> List<Bubble> {
+  pen = document.element("canvas#square").get_context("2d") else return []
+  signs.bubbles_of(pen, game.night)
+}
+
 fn press(event: PointerEvent) {
-  if event.button == 0 and game.press(place_of(event)) { @dragging_pointer = event.id }
+  if event.button == 0 and game.press(bubbles_showing(), place_of(event)) {
+    @dragging_pointer = event.id
+  }
 }
 
 fn follow(event: PointerEvent) {
   if @dragging_pointer == event.id { game.drag_to(place_of(event)) }
-  if not event.touch { @hovered = pointing.target_at(game.night, place_of(event)) }
+  if not event.touch {
+    @hovered = pointing.target_at(game.night, bubbles_showing(), place_of(event))
+  }
 }
 
 fn release(event: PointerEvent) {

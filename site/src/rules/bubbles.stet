@@ -1,6 +1,6 @@
 // The speech bubbles, in which the lanterns ask for what they need.
 import ./advice { Need }
-import ./geometry { Point, point }
+import ./geometry { Point, distance, point }
 import ./night { Night, Owner }
 
 const tail_half_width = 6.0
@@ -18,6 +18,17 @@ pub fn Bubble.middle(self) -> Point { @tip - point(0.0, tail_length - 1.0 + @hei
 
 pub fn Bubble.tail(self) -> List<Point> {
   [@tip, @tip - point(tail_half_width, tail_length), @tip - point(-tail_half_width, tail_length)]
+}
+
+pub fn Bubble.covers(self, place: Point) -> Bool {
+  offset = place - @middle()
+
+  // The slab is all that's within a corner's radius of a smaller rectangle.
+  inner = point(@width / 2.0 - @corner(), @height() / 2.0 - @corner())
+  if distance(offset, offset.max(-inner).min(inner)) <= @corner() { return true }
+
+  rise = @tip.y - place.y
+  rise <= tail_length and offset.x.abs() <= rise * tail_half_width / tail_length
 }
 
 // A later bubble lies on top of an earlier one. `width_of` measures words in letters of a size,

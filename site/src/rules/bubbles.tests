@@ -26,3 +26,26 @@ test "nobody calls once the night is over" {
   put_out(edit night, :shrine)
   expect words_in(night) == []
 }
+
+test "a bubble covers its slab and its tail, and nothing round them" {
+  bubble = Bubble {
+    owner: :shrine,
+    need: :trim,
+    words: "Trim",
+    letter_size: 20.0,
+    width: 100.0,
+    tip: point(0.0, 0.0),
+  }
+
+  // The slab runs from 6 above the tip to 36, and its corners have a radius of 12.
+  inside = [
+    (49.0, -21.0), (-49.0, -21.0), (38.0, -35.0), (-38.0, -7.0), (46.0, -32.0), (0.0, -1.0),
+    (4.0, -5.0),
+  ]
+  outside = [
+    (51.0, -21.0), (-51.0, -21.0), (0.0, -37.0), (-38.0, -5.0), (47.0, -33.0), (0.0, 1.0),
+    (4.0, -4.0),
+  ]
+  expect inside.filter(((x, y)) => not bubble.covers(point(x, y))) == []
+  expect outside.filter(((x, y)) => bubble.covers(point(x, y))) == []
+}

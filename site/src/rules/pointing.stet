@@ -1,4 +1,5 @@
 // What a press on the square means.
+import ./bubbles { Bubble }
 import ./chores
 import ./geometry { Point, distance }
 import ./night { Night, Owner }
@@ -14,7 +15,7 @@ const near_lantern = 68.0
 pub type Target = lantern(Owner) | screen(Int) | ground
 
 // A screen often stands right beside a lantern, so there the lantern gets only its own shade.
-pub fn target_at(night: Night, place: Point) -> Target {
+pub fn target_at(night: Night, _showing: [Bubble], place: Point) -> Target {
   if chores.lantern_near(night, place, shade_radius) is some(owner) { return :lantern(owner) }
   if screens.nearest(night.screens, place, near_screen) is some(screen) { return :screen(screen) }
   if chores.lantern_near(night, place, near_lantern) is some(owner) { return :lantern(owner) }
@@ -25,9 +26,30 @@ pub fn target_at(night: Night, place: Point) -> Target {
   :ground
 }
 
+spec fn is_on_top(showing: [Bubble], at: Int, place: Point) -> Bool {
+  showing[at].covers(place)
+    and every later in at + 1..showing.size { not showing[later].covers(place) }
+}
+
 // Returns whether the press took hold of a screen.
-pub fn press(edit night: Night, place: Point) -> Bool {
-  target = target_at(night, place)
+pub fn press(edit night: Night, showing: [Bubble], place: Point) -> Bool {
+  // A lantern's shade comes first, and then a screen, whatever bubble lies over them.
+  spec shade = chores.lantern_near(old night, place, shade_radius)
+  spec is_on_screen = screens.nearest(old night.screens, place, near_screen) is not none
+  claim if shade is some(owner) { night.lamplighter.errand == :tend(owner) }
+  claim result == (shade is none and is_on_screen)
+  claim if result {
+    identical(night.lamplighter.errand, old night.lamplighter.errand)
+  }
+
+  // Anywhere else on a bubble, the one that's on top gets its lantern tended.
+  claim every at, bubble in showing {
+    if shade is none and not is_on_screen and is_on_top(showing, at, place) {
+      night.lamplighter.errand == :tend(bubble.owner)
+    }
+  }
+
+  target = target_at(night, showing, place)
   match target {
     :lantern(owner) => night.set_errand(:tend(owner))
     :screen(id) => night.set_grip(:dragging(id, night.screens[id].center - place))
