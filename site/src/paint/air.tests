@@ -101,6 +101,15 @@ test "in a gust, a bright thread marks the way that each wisp came" {
   expect ridges.filter(ridge => ridge < 10) == []
 }
 
+// The help says that a bright thread is a danger even to a trimmed lantern.
+test "in a wind that harms only a long wick, threads are far fainter than where a lantern gutters" {
+  set_time_limit(4m)
+  faint = ridges_after(gust, force => 76 <= force <= 85)
+  bright = ridges_after(gust, force => force > 100)
+  expect faint.size > 5 and bright.size > 2
+  expect faint.filter(ridge => bright.any(other => other < 2 * ridge)) == []
+}
+
 test "in a breeze that harms no flame, there are no threads" {
   set_time_limit(120s)
   ridges = ridges_after(southerly, force => force < 75)
