@@ -24,7 +24,8 @@ pub view Help() {
       </li>
       <li>
         <strong>"Read the smoke."</strong>
-        " It hangs where the air is calm, and tears into bright threads where a flame would gutter."
+        " It hangs where the air is calm. Bright threads mean danger even to a trimmed lantern, and"
+        " a taper or a long wick gutters sooner."
       </li>
       <li>
         <strong>"Mind the wax."</strong>
