@@ -20,7 +20,7 @@ test "the vane warns of a turn, and then follows it" {
   set_time_limit(120s)
   tab = start_night()
   wait(20s)
-  expect tab.texts(css(".vane > *")) == ["Soon southwest, now", "south"]
+  expect tab.texts(css(".vane > *")) == ["Now south,", "soon southwest"]
   wait(11s)
   expect tab.texts(css(".vane > *")) == ["Wind from the", "southwest"]
 }
