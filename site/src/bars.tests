@@ -1,5 +1,7 @@
-import test_tabs { css, wait }
-import ./player { first_lantern, go_to, shrine, start_night }
+import test_tabs { BrowserTab, css, wait }
+import ./player { first_lantern, go_to, load_night, shrine, start_night }
+import ./rules/night { Night }
+import ./rules/weather { quarter }
 
 with test_tabs
 
@@ -23,6 +25,37 @@ test "the vane warns of a turn, and then follows it" {
   expect tab.texts(css(".vane > *")) == ["Now south,", "soon southwest"]
   wait(11s)
   expect tab.texts(css(".vane > *")) == ["Wind from the", "southwest"]
+}
+
+// The quarters that the vane names, in the order that they're read.
+fn quarters_named(tab: BrowserTab) -> List<Text> {
+  words = tab.texts(css(".vane"))[0].replace(",", " ").words().list()
+  words
+    .filter(word => ["north", "east", "south", "west"].any(side => word.starts_with(side)))
+    .map(word => "{word}")
+}
+
+// Night 15 turns from southeast to southwest, which take the most room.
+test "through a veer, the vane gives the present wind and then the coming one, and fits a phone" {
+  set_time_limit(4m)
+  number = each(1, 15)
+  weather = Night(number, :tall).weather
+  coming = quarter(weather.open_wind(30.0).heading)
+  tab = load_night(shape: :tall, number: number)
+  tab.click("Strike the match")
+  wait(19s)
+  square = tab.bounding_box(css("#square"))
+  for second in 20..=31 {
+    wait(1s)
+    present = quarter(weather.open_wind(F64(second)).heading)
+    expect quarters_named(tab).join(" ")
+      == if present == coming { "{present}" } else { "{present} {coming}" }
+
+    boxes = tab.bounding_boxes(css(".figures > div"))
+    expect boxes.all(box => boxes.all(other => other == box or not other.overlaps(box)))
+    expect not tab.overflows_horizontally(css("main, .figures, .figures > div, .vane > *"))
+    expect tab.bounding_box(css("#square")) == square
+  }
 }
 
 test "the taper can be pinched only while it's lit" {

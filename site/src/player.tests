@@ -8,11 +8,11 @@ pub const first_lantern = point(434.0, 201.0)
 pub const second_screen = point(430.0, 366.0)
 
 // The page has been painted once, but no time has passed in it. The tall square is on a phone.
-pub fn load_night(shape: Shape = :wide) -> BrowserTab {
+pub fn load_night(shape: Shape = :wide, number: Int = 1) -> BrowserTab {
   tab = open_blank_tab()
   if shape == :tall { tab.resize(390, 800) }
   tab.set_frame_rate(4)
-  tab.visit("/?night=1")
+  tab.visit("/?night={number}")
   tab
 }
 
