@@ -72,7 +72,6 @@ button:not(.primary) { background: #191c38; border-color: #34395f; color: var(--
 
 .figures { flex: 1; display: grid; grid-template-columns: 2.4fr 1fr 1fr 1.6fr 1fr auto; gap: 0 1rem; margin: 0 }
 .figures dt { font-size: 0.85rem; line-height: 1.2; color: var(--ash); white-space: nowrap }
-.figures dt.turning { color: var(--ember) }
 .figures dd {
   display: flex;
   align-items: center;
@@ -84,7 +83,9 @@ button:not(.primary) { background: #191c38; border-color: #34395f; color: var(--
   white-space: nowrap;
 }
 .figures progress { width: 55%; margin-inline: auto 1.5rem }
+.vane dt { display: flex; align-items: center; gap: 0.25rem }
 .vane span { display: grid }
+.vane.turning > * { color: var(--ember) }
 #coins { color: var(--ember) }
 
 #advice { flex: 1; margin: 0; font-size: 1.15rem; font-style: italic; line-height: 1.15 }

@@ -31,20 +31,28 @@ pub view TopBar() {
 }
 
 view Vane() {
-  live heading = game.night.wind.heading
+  live present = quarter(game.night.wind.heading)
   live forecast = game.night.weather.forecast(game.night.seconds())
 
-  <div class="vane">
-    <dt id="forecast" class.turning={@forecast is not none}>
-      if @forecast is some(next) { "Soon {quarter(next)}, now" } else { "Wind from the" }
-    </dt>
-    <dd id="wind">
-      <span style.rotate="{@heading.y.atan2(@heading.x).to_degrees().round()}deg">
-        <Icon name={icons.move_right}/>
-      </span>
-      {quarter(@heading)}
-    </dd>
+  <div class="vane" class.turning={@forecast is not none}>
+    // Late in a veer, the wind is already in the quarter that was forecast.
+    if @forecast is some(next) and quarter(next) != @present {
+      <dt id="wind"><Arrow/>"Now {@present},"</dt>
+      <dd id="forecast">"soon {quarter(next)}"</dd>
+    } else {
+      <dt>"Wind from the"</dt>
+      <dd id="wind"><Arrow/>{@present}</dd>
+    }
   </div>
+}
+
+// It points the way that the wind is blowing now.
+view Arrow() {
+  live heading = game.night.wind.heading
+
+  <span style.rotate="{@heading.y.atan2(@heading.x).to_degrees().round()}deg">
+    <Icon name={icons.move_right}/>
+  </span>
 }
 
 pub view BottomBar() {
