@@ -100,6 +100,7 @@ button:not(.primary) { background: #191c38; border-color: #34395f; color: var(--
 @media (max-width: 40rem) {
   .bar { flex-wrap: wrap; justify-content: center }
   .figures { grid-template-columns: 1.3fr 1fr 1fr }
+  .help ul { line-height: 1.35 }
   #advice { flex-basis: 100%; height: 2.3em; align-content: center; text-align: center }
 }
 
