@@ -1,10 +1,11 @@
 // These tests play the same night on the page and by the rules alone. The rules say where the wind
 // has carried the smoke, and the canvas has to show it there.
 import test_tabs { wait }
-import ../player { color_at, load_night, shrine }
+import ../player { color_at, load_night }
 import ../rules/geometry { Point, distance, point }
 import ../rules/night { Night }
 import ../rules/nights { struck }
+import ../rules/square { Shape }
 
 with test_tabs
 
@@ -13,8 +14,8 @@ const southerly = 8
 const southwesterly = 30
 const gust = 35
 
-fn night_after(seconds: Int) -> (Night, Smoke) {
-  var night = struck(), drifting = Smoke()
+fn night_after(shape: Shape, seconds: Int) -> (Night, Smoke) {
+  var night = struck(shape: shape), drifting = Smoke()
   for _ in 0..seconds * 60 {
     night.tick()
     drifting.tick(night)
@@ -24,8 +25,8 @@ fn night_after(seconds: Int) -> (Night, Smoke) {
 }
 
 // How much paler the page paints each place after this long than it did before there was any smoke.
-fn pallor_after(seconds: Int, places: [Point]) -> List<Int> {
-  tab = load_night()
+fn pallor_after(shape: Shape, seconds: Int, places: [Point]) -> List<Int> {
+  tab = load_night(shape: shape)
   bare = places.map(place => color_at(tab, place).g)
   tab.click("Strike the match")
   wait(1s * seconds)
@@ -34,12 +35,13 @@ fn pallor_after(seconds: Int, places: [Point]) -> List<Int> {
 
 // Whether smoke is all that can have changed a place's color.
 fn is_open_paving(night: Night, place: Point) -> Bool {
+  bubble_reach = if night.shape == :tall { 140.0 } else { 105.0 }
   night.shape.confine(place) == place
-    and distance(place, shrine) > 290.0
+    and distance(place, night.shape.shrine()) > 290.0
     and night.carts().all(cart => distance(place, cart.position) > 85.0)
     and night.market.stalls.all(
       stall => distance(place, stall.pitch.center) > 75.0
-        and distance(place, stall.pitch.lantern) > 105.0
+        and distance(place, stall.pitch.lantern) > bubble_reach
     )
 }
 
@@ -56,33 +58,35 @@ fn is_in_streak(wisp: Wisp, place: Point) -> Bool {
 }
 
 test "each wisp is painted where the wind has carried it, as a streak along that wind" {
-  set_time_limit(120s)
+  set_time_limit(5m)
+  shape = each(Shape.wide, Shape.tall)
   seconds = each(southerly, southwesterly)
-  (night, drifting) = night_after(seconds)
+  (night, drifting) = night_after(shape, seconds)
   places = thick_haze(drifting)
     .flat_map(
       wisp => [-0.4, 0.0, 0.4].map(time => wisp.position + night.wind.at(wisp.position) * time)
     )
     .filter(place => is_open_paving(night, place))
   expect places.size > 50
-  expect pallor_after(seconds, places).filter(paler => paler < 3) == []
+  expect pallor_after(shape, seconds, places).filter(paler => paler < 3) == []
 }
 
 test "no smoke is painted outside those streaks" {
-  set_time_limit(120s)
+  set_time_limit(5m)
+  shape = each(Shape.wide, Shape.tall)
   seconds = each(southerly, southwesterly)
-  (night, drifting) = night_after(seconds)
+  (night, drifting) = night_after(shape, seconds)
   places = List
-    .filled_by(120 * 72, at => point(F64(at % 120), F64(at / 120)) * 10.0)
+    .filled_by(120 * 72, at => shape.place(F64(at % 120), F64(at / 120)) * 10.0)
     .filter(place => is_open_paving(night, place))
     .filter(place => not drifting.wisps.any(wisp => is_in_streak(wisp, place)))
   expect places.size > 50
-  expect pallor_after(seconds, places).filter(paler => paler != 0) == []
+  expect pallor_after(shape, seconds, places).filter(paler => paler != 0) == []
 }
 
 // How far the trails stand out from their sides, for the wisps in a wind of such a force.
 fn ridges_after(seconds: Int, is_chosen: fn(Int) -> Bool) -> List<Int> {
-  (night, drifting) = night_after(seconds)
+  (night, drifting) = night_after(:wide, seconds)
   var crossings = List<Point>()
   for wisp in thick_haze(drifting).filter(wisp => is_chosen(night.wind.force_at(wisp.position))) {
     for spot in wisp.trail[1..wisp.trail.size - 1].filter(spot => is_open_paving(night, spot)) {
@@ -91,7 +95,9 @@ fn ridges_after(seconds: Int, is_chosen: fn(Int) -> Bool) -> List<Int> {
     }
   }
 
-  pallor_after(seconds, crossings).chunks(3).map(paler => paler[1] - (paler[0] + paler[2]) / 2)
+  pallor_after(:wide, seconds, crossings)
+    .chunks(3)
+    .map(paler => paler[1] - (paler[0] + paler[2]) / 2)
 }
 
 test "in a gust, a bright thread marks the way that each wisp came" {

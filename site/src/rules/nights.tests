@@ -1,8 +1,9 @@
 // Nights for other tests to start from.
 import ./night { Night, Owner }
+import ./square { Shape }
 
-pub fn struck(seed: Int = 1) -> Night {
-  var night = Night(seed, :wide)
+pub fn struck(seed: Int = 1, shape: Shape = :wide) -> Night {
+  var night = Night(seed, shape)
   night.strike_match()
   night
 }
