@@ -1,10 +1,11 @@
 // These tests play the same night on the page and by the rules alone. The rules say where the wind
 // has carried the smoke, and the canvas has to show it there.
-import test_tabs { wait }
+import test_tabs { TestColor, wait }
 import ../player { color_at, load_night }
 import ../rules/geometry { Point, distance, point }
 import ../rules/night { Night }
 import ../rules/nights { struck }
+import ../rules/smoke { Source }
 import ../rules/square { Shape }
 
 with test_tabs
@@ -13,6 +14,7 @@ with test_tabs
 const southerly = 8
 const southwesterly = 30
 const gust = 35
+const untrimmed = 53
 
 fn night_after(shape: Shape, seconds: Int) -> (Night, Smoke) {
   var night = struck(shape: shape), drifting = Smoke()
@@ -24,13 +26,23 @@ fn night_after(shape: Shape, seconds: Int) -> (Night, Smoke) {
   (night, drifting)
 }
 
-// How much paler the page paints each place after this long than it did before there was any smoke.
-fn pallor_after(shape: Shape, seconds: Int, places: [Point]) -> List<Int> {
+// How much more of a color the page paints at each place after this long than it did before there
+// was any smoke.
+fn gain_after(
+  shape: Shape,
+  seconds: Int,
+  places: [Point],
+  part: fn(TestColor) -> Int,
+) -> List<Int> {
   tab = load_night(shape: shape)
-  bare = places.map(place => color_at(tab, place).g)
+  bare = places.map(place => part(color_at(tab, place)))
   tab.click("Strike the match")
   wait(1s * seconds)
-  List.filled_by(places.size, at => color_at(tab, places[at]).g - bare[at])
+  List.filled_by(places.size, at => part(color_at(tab, places[at])) - bare[at])
+}
+
+fn pallor_after(shape: Shape, seconds: Int, places: [Point]) -> List<Int> {
+  gain_after(shape, seconds, places, color => color.g)
 }
 
 // Whether smoke is all that can have changed a place's color.
@@ -45,9 +57,9 @@ fn is_open_paving(night: Night, place: Point) -> Bool {
     )
 }
 
-// The haze that has faded in, and hasn't begun to fade out.
-fn thick_haze(drifting: Smoke) -> List<Wisp> {
-  drifting.wisps.filter(wisp => wisp.source == :haze and 0.3 < wisp.progress() < 0.5)
+// The smoke of one kind that has faded in, and hasn't begun to fade out.
+fn thick(drifting: Smoke, source: Source) -> List<Wisp> {
+  drifting.wisps.filter(wisp => wisp.source == source and 0.3 < wisp.progress() < 0.5)
 }
 
 // Whether a place is within a second's drift of a wisp, either upwind or downwind, or close to
@@ -62,7 +74,7 @@ test "each wisp is painted where the wind has carried it, as a streak along that
   shape = each(Shape.wide, Shape.tall)
   seconds = each(southerly, southwesterly)
   (night, drifting) = night_after(shape, seconds)
-  places = thick_haze(drifting)
+  places = thick(drifting, :haze)
     .flat_map(
       wisp => [-0.4, 0.0, 0.4].map(time => wisp.position + night.wind.at(wisp.position) * time)
     )
@@ -84,11 +96,38 @@ test "no smoke is painted outside those streaks" {
   expect pallor_after(shape, seconds, places).filter(paler => paler != 0) == []
 }
 
+// Firelight adds about 10 to the paving's blue, and haze up to 20 more. A wick's smoke is thicker.
+const plume_blue = 35
+
+test "a wick's own smoke is painted downwind of it, where the wind has carried it" {
+  set_time_limit(10m)
+  shape = each(Shape.wide, Shape.tall)
+
+  // The bearings are in degrees clockwise from north. A long wick gives soot.
+  (seconds, source, least_bearing, most_bearing) = each(
+    (southerly, Source.flame, -22.5, 22.5),
+    (southwesterly, Source.flame, 45.0, 90.0),
+    (untrimmed, Source.soot, 45.0, 90.0),
+  )
+  (_, drifting) = night_after(shape, seconds)
+  offsets = thick(drifting, source).map(wisp => wisp.position - shape.shrine())
+  expect offsets.size > 2
+  expect offsets.all(
+    offset => least_bearing < offset.x.atan2(-offset.y).to_degrees() < most_bearing
+  )
+
+  places = offsets.flat_map(offset => [shape.shrine() + offset, shape.shrine() - offset])
+  for gains in gain_after(shape, seconds, places, color => color.b).chunks(2) {
+    (downwind, upwind) = (gains[0], gains[1])
+    expect upwind < plume_blue <= downwind
+  }
+}
+
 // How far the trails stand out from their sides, for the wisps in a wind of such a force.
 fn ridges_after(seconds: Int, is_chosen: fn(Int) -> Bool) -> List<Int> {
   (night, drifting) = night_after(:wide, seconds)
   var crossings = List<Point>()
-  for wisp in thick_haze(drifting).filter(wisp => is_chosen(night.wind.force_at(wisp.position))) {
+  for wisp in thick(drifting, :haze).filter(wisp => is_chosen(night.wind.force_at(wisp.position))) {
     for spot in wisp.trail[1..wisp.trail.size - 1].filter(spot => is_open_paving(night, spot)) {
       side = night.wind.at(spot).normalize_or_zero().perpendicular() * 3.0
       crossings.extend([spot - side, spot, spot + side])
