@@ -1,6 +1,11 @@
-import test_tabs { BrowserTab, TestFile, becomes_true, css, role, wait }
+import test_tabs { BrowserTab, TestColor, TestFile, becomes_true, css, role, wait }
+import ./paint/tree { paths_of }
+import ./pictures { Pixels, decode_png }
 import ./player { first_lantern, go_to, point_at, second_screen, shrine, start_night }
+import ./rules/geometry { Point }
 import ./rules/night { Night }
+import ./rules/nights { let_pass, struck }
+import ./rules/square { Shape }
 
 with test_tabs
 
@@ -33,6 +38,14 @@ fn save_tree(tab: BrowserTab) -> TestFile {
   count = tab.downloads().size
   tab.click("Save the tree")
   download(tab, count)
+}
+
+fn saved_color(picture: Pixels, place: Point) -> TestColor {
+  pixel = place * picture_density
+  picture.color_at(
+    pixel.x.to_int() else panic("x is finite"),
+    pixel.y.to_int() else panic("y is finite"),
+  )
 }
 
 // The tree of three flames has only just begun to grow.
@@ -79,6 +92,58 @@ test "a neglected market goes dark, and its three flames are drawn and listed" {
   tab.click("Strike the match")
   wait(1250ms)
   expect tab.texts(css(".figures dd")) == ["10:02 pm", "0 of 1", "0", "south", "4", "6"]
+}
+
+test "the saved picture shows the match, and all three branches to their tips" {
+  set_time_limit(10m)
+  picture = decode_png(save_tree(just_gone_dark()).body)
+  expect (picture.width, picture.height) == (2300, 2000)
+  for (place, (r, g, b)) in [
+    (point(490.0, 770.0), (224, 189, 133)),  // The match's stick.
+    (point(490.0, 726.0), (226, 69, 47)),    // Its head.
+    (point(490.0, 341.0), (185, 169, 140)),  // The taper, which burned down at 11:30.
+    (point(377.0, 271.0), (205, 81, 214)),   // The plum stall, which blew out at 11:47.
+    (point(498.0, 100.0), (214, 170, 81)),   // The shrine, which lasted longest.
+  ] {
+    expect saved_color(picture, place) == TestColor { r, g, b, a: 255 }
+  }
+}
+
+test "on either square, the saved picture has the whole line of every flame" {
+  set_time_limit(10m)
+  shape = each(Shape.wide, Shape.tall)
+  tab = start_night(shape: shape)
+  if shape == :wide { tab.resize(660, 400) }
+
+  // The same night is played on the page and by the rules alone.
+  var night = struck(shape: shape)
+  for stop in [0, 1, 0, 1, 2] {
+    owner = night.lantern_owners()[stop]
+    go_to(tab, night.candle_of(owner).position, time: 5s)
+    night.set_errand(:tend(owner))
+    let_pass(edit night, 5)
+    if stop == 1 and night.fire.flames.size == 3 {
+      tab.click("Pinch taper")
+      night.pinch_taper()
+    }
+  }
+
+  while night.phase() == :burning {
+    wait(1s)
+    let_pass(edit night, 1)
+  }
+
+  expect becomes_true(5s, () => tab.is_visible("Save the tree"))
+  picture = decode_png(save_tree(tab).body)
+  paths = paths_of(Tree(night, Family(night.fire.flames, night.fire.now), ""))
+  expect paths.size == 5
+
+  // The sky is dark, and every line is bright in one color at least.
+  for path in paths {
+    colors = path.map(place => saved_color(picture, place))
+    expect colors.size > 2
+      and colors.filter(color => max(color.r, max(color.g, color.b)) < 170) == []
+  }
 }
 
 test "a tree that's saved while it's still growing is saved whole" {
