@@ -96,6 +96,15 @@ test "an errand is dropped if its stallholder packs up on the way" {
   expect night.market.walkouts == 1 and night.fire.flames.size == 2
 }
 
+test "a stallholder doesn't wait for a lamplighter on the pitch, who's put beside the stall" {
+  var night = struck()
+  center = night.shape.pitches()[0].center
+  stand_at(edit night, center + point(10.0, 0.0))
+  let_pass(edit night, 2)
+  expect night.market.stalls.size == 1
+  expect distance(night.lamplighter.position, center).is_near(60.0, 0.01)
+}
+
 test "a walk ends, wherever it's sent" (x: i16, y: i16) {
   var night = with_one_stall_lit()
   night.set_errand(:walk_to(point(420.0 + F64(x), 120.0 + F64(y))))

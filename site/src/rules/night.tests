@@ -45,3 +45,13 @@ test "a passing cart leaves a calm pocket in its lee" {
   lee = night.carts()[0].position + night.wind.heading * 60.0
   expect night.wind.at(lee).length() < 0.25 * night.wind.open_speed_at(lee)
 }
+
+test "a night's number gives the same weather and stallholders on both squares" {
+  seed = each(1..4)
+  var wide = struck(seed: seed), tall = struck(seed: seed, shape: :tall)
+  let_pass(edit wide, 30)
+  let_pass(edit tall, 30)
+  expect wide.weather == tall.weather and wide.market.stalls.size == 3
+  expect wide.market.stalls.map(stall => stall.trade)
+    == tall.market.stalls.map(stall => stall.trade)
+}
