@@ -54,7 +54,8 @@ fn guess(filter: u8, left: Int, above: Int, corner: Int) -> Int {
     1 => left
     2 => above
     3 => (left + above) / 2
-    4 => [left, above, corner].min_by(near => (left + above - corner - near).abs()) else panic("there are three")
+    4 => [left, above, corner].min_by(near => (left + above - corner - near).abs())
+      else panic("there are three")
     else => panic("there's no such filter")
   }
 }
