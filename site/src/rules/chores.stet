@@ -5,6 +5,7 @@ import ./fire { keeps_history, lanterns_stay, no_wax_returns }
 import ./geometry { Point, distance, point }
 import ./night { Night, Owner }
 import ./screens
+import ./supplies { Supplies }
 import ./walking
 
 pub const stride = 2.9
@@ -34,12 +35,16 @@ pub data Lamplighter {
   steering: Point = point(0.0, 0.0),
   grip: Grip = :free,
   faces_east: Bool = true,
-  spare_tapers: Size = 4,
-  spare_candles: Size = 6,
+  spare_tapers: Size,
+  spare_candles: Size,
 }
 
-pub fn Lamplighter.new(shrine: Point) -> Lamplighter {
-  Lamplighter { position: shrine + point(-56.0, 22.0) }
+pub fn Lamplighter.new(shrine: Point, stock: Supplies) -> Lamplighter {
+  Lamplighter {
+    position: shrine + point(-56.0, 22.0),
+    spare_tapers: stock.spare_tapers,
+    spare_candles: stock.spare_candles,
+  }
 }
 
 pub fn Lamplighter.is_walking(self) -> Bool { @errand != :rest or @steering != point(0.0, 0.0) }

@@ -96,7 +96,20 @@ spec fn spreads_by_touch(candles: [Candle], before: [Flame], after: [Flame]) -> 
 
 pub fn are_touching(a: Point, b: Point) -> Bool { geometry.distance(a, b) <= reach }
 
-pub fn Fire.new() -> Fire { Fire {} }
+// Sets out dark candles, which may have burned on an earlier night. With `has_kept_flame`, the
+// first is still burning, and its flame stands in the match's place, as the parent of all that
+// follow.
+pub fn Fire.new(take candles: List<Candle> = [], has_kept_flame: Bool = false) -> Fire {
+  proved require every held in candles { not held.is_lit() and held.wax <= held.kind.wax }
+  proved require if has_kept_flame { candles.size > 0 and candles[0].wax > 0 }
+
+  var flames = List<Flame>()
+  if has_kept_flame {
+    kindle(edit candles[0], edit flames, Flame { candle: 0, parent: none, born: 0 })
+  }
+
+  Fire { candles, flames }
+}
 
 pub fn Fire.living_count(self) -> Int { @candles.count(held => held.is_lit()) }
 

@@ -9,6 +9,7 @@ import ./geometry { Point }
 import ./market { Market, Trade }
 import ./screens { Screen }
 import ./square { Cart, Shape, cart_radius, stall_radius }
+import ./supplies { Supplies }
 import ./walking
 import ./weather { Weather, night_seconds }
 import ./wind { Obstacle, Wind }
@@ -32,6 +33,9 @@ pub fn Owner.title(self) -> Str {
 
 pub type Night {
   pub readonly shape: Shape,
+  // What it began with, and whether that included the shrine's flame from the night before.
+  pub readonly stock: Supplies,
+  pub readonly has_kept_flame: Bool,
   pub readonly weather: Weather,
   pub readonly market: Market,
   pub screens: List<Screen>,
@@ -61,15 +65,22 @@ pub type Night {
   claim every id, held in @fire.candles {
     if held.is_lit() { is_in_use(@owners, id) and is_present(@owners[id], @market) }
   }
-  // There are five tapers, the shrine's candle, six spares, and a candle from each stallholder.
-  claim set_out(@fire.candles, :taper) + @lamplighter.spare_tapers <= 5
-  claim set_out(@fire.candles, :lantern) + @lamplighter.spare_candles <= 7 + @market.arrivals()
+  // There's the first taper, the shrine's candle, their spares, and a candle from each stallholder.
+  claim set_out(@fire.candles, :taper) + @lamplighter.spare_tapers <= 1 + @stock.spare_tapers
+  claim set_out(@fire.candles, :lantern) + @lamplighter.spare_candles
+    <= 1 + @stock.spare_candles + @market.arrivals()
+  claim @lamplighter.spare_tapers <= @stock.spare_tapers
+    and @lamplighter.spare_candles <= @stock.spare_candles
+  claim every method {
+    @stock == old @stock and @has_kept_flame == old @has_kept_flame
+  }
   claim every method { lanterns_stay(old @fire.candles, @fire.candles) }
   claim every method { no_wax_returns(old @fire.candles, @fire.candles) }
   claim every method { keeps_history(old @fire.flames, @fire.flames) }
   // Only burning changes how much wax has gone, so no new candle or spare can make up for it.
   claim every method except [tick, blow] {
-    wax_gone(@fire, @lamplighter, @market) == old wax_gone(@fire, @lamplighter, @market)
+    wax_gone(@stock, @fire, @lamplighter, @market)
+      == old wax_gone(@stock, @fire, @lamplighter, @market)
   }
   // No other method can light, burn, trim or put out a candle.
   claim every method except [strike_match, tend, pinch_taper, tick, blow] {
@@ -96,37 +107,58 @@ spec fn is_present(owner: Owner, market: Market) -> Bool {
 spec fn set_out(candles: [Candle], kind: Kind) -> Int { candles.count(held => held.kind == kind) }
 
 // All the wax that has been brought to the square, less what's left in its candles and the spares.
-spec fn wax_gone(fire: Fire, lamplighter: Lamplighter, market: Market) -> Int {
-  brought = 5 * Kind.taper.wax + (7 + market.arrivals()) * Kind.lantern.wax
+spec fn wax_gone(stock: Supplies, fire: Fire, lamplighter: Lamplighter, market: Market) -> Int {
+  brought = stock.wax() + market.arrivals() * Kind.lantern.wax
   spare = lamplighter.spare_tapers * Kind.taper.wax + lamplighter.spare_candles * Kind.lantern.wax
   brought - spare - fire.wax()
 }
 
-pub spec fn Night.wax_gone(self) -> Int { wax_gone(@fire, @lamplighter, @market) }
+pub spec fn Night.wax_gone(self) -> Int { wax_gone(@stock, @fire, @lamplighter, @market) }
 
 spec fn is_in_use(owners: [Owner], id: Int) -> Bool {
   0 <= id < owners.size and every later in id + 1..owners.size { owners[later] != owners[id] }
 }
 
-pub fn Night.new(seed: Int, shape: Shape) -> Night {
+// A night waits for the match, unless it's given what was `kept` from the night before. Then the
+// shrine is burning already.
+pub fn Night.new(seed: i128, shape: Shape, kept: Supplies? = none, added_speed: Int = 0) -> Night {
+  require if kept is some(stock) { stock.shrine_wax > 0 }
   claim result.wax_gone() == 0
+  claim result.stock == (kept else supplies.fresh) and result.leftovers() == result.stock
+
+  // The match comes with five whole tapers, the shrine's candle and six spares.
+  claim if kept is none {
+    result.stock.spare_tapers == 4
+      and result.stock.spare_candles == 6
+      and result.stock.wax() == 5 * Kind.taper.wax + 7 * Kind.lantern.wax
+  }
 
   var rng = random.new(seed)
-  weather = Weather(edit rng)
-  lamplighter = Lamplighter(shape.shrine())
-  var fire = Fire(), owners = List<Owner>()
-  give_candle(edit fire, edit owners, :shrine, shape.shrine())
-  give_candle(edit fire, edit owners, :lamplighter, lamplighter.position)
+  weather = Weather(edit rng, added_speed: added_speed)
+  stock = kept else supplies.fresh
+  has_kept_flame = kept is not none
+  lamplighter = Lamplighter(shape.shrine(), stock)
+  candles: List<Candle> = [
+    Candle {
+      kind: :lantern,
+      position: shape.shrine(),
+      wax: stock.shrine_wax,
+      wick: stock.shrine_wick,
+    },
+    Candle { kind: :taper, position: lamplighter.position, wax: stock.taper_wax },
+  ]
 
   var night = Night {
     shape,
+    stock,
+    has_kept_flame,
     wind: weather.open_wind(0.0),
     weather,
     market: Market(shape.pitches(), edit rng),
-    screens: screens.at_dusk(shape),
+    screens: screens.at_dusk(shape, stock.screens),
     lamplighter,
-    fire,
-    owners,
+    fire: Fire(candles, has_kept_flame),
+    owners: [:shrine, :lamplighter],
   }
 
   night.wind = night.present_wind()
@@ -164,6 +196,18 @@ pub fn Night.candle_id(self, owner: Owner) -> Int {
 pub fn Night.candle_of(self, owner: Owner) -> Candle { @fire.candles[@candle_id(owner)] }
 
 pub fn Night.owner_of_flame(self, id: Int) -> Owner { @owners[@fire.flames[id].candle] }
+
+// What's left of the stock. The stallholders' candles are their own.
+pub fn Night.leftovers(self) -> Supplies {
+  Supplies {
+    shrine_wax: @candle_of(:shrine).wax,
+    shrine_wick: @candle_of(:shrine).wick,
+    taper_wax: @candle_of(:lamplighter).wax,
+    spare_tapers: @lamplighter.spare_tapers,
+    spare_candles: @lamplighter.spare_candles,
+    screens: @stock.screens,
+  }
+}
 
 // Those who have a lantern in the square now.
 pub fn Night.lantern_owners(self) -> List<Owner> {

@@ -55,3 +55,29 @@ test "a night's number gives the same weather and stallholders on both squares" 
   expect wide.market.stalls.map(stall => stall.trade)
     == tall.market.stalls.map(stall => stall.trade)
 }
+
+const well_used = Supplies {
+  shrine_wax: 40 * 60,
+  shrine_wick: 20 * 60,
+  taper_wax: 12 * 60,
+  spare_tapers: 1,
+  spare_candles: 2,
+  screens: 5,
+}
+
+test "a night with a kept flame burns from its first tick, with just what it was given" {
+  var night = Night(1, :wide, kept: well_used)
+  night.strike_match()
+  expect night.phase() == :burning and night.fire.flames.size == 1
+  expect night.candle_of(:shrine).vigor == 2000 and not night.candle_of(:lamplighter).is_lit()
+  expect night.leftovers() == well_used and night.screens.size == 5
+
+  let_pass(edit night, 1)
+  expect night.leftovers() == Supplies { ..well_used, shrine_wax: 39 * 60, shrine_wick: 21 * 60 }
+}
+
+test "a taper that was kept with no wax is replaced by a spare" {
+  var night = Night(1, :wide, kept: Supplies { ..well_used, taper_wax: 0 })
+  night.tick()
+  expect night.leftovers().taper_wax == 45 * 60 and night.leftovers().spare_tapers == 0
+}

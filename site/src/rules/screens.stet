@@ -1,6 +1,7 @@
 // The paper screens, which are the only shelter that the player can move.
 import ./geometry { Point, distance }
 import ./square { Shape }
+import ./supplies { ScreenCount }
 import ./walking
 import ./wind { Wind }
 
@@ -9,10 +10,15 @@ const half_length = 54.0
 // A screen runs from `center - arm` to `center + arm`.
 pub data Screen { center: Point, arm: Point }
 
-pub fn at_dusk(shape: Shape) -> List<Screen> {
-  [340.0, 430.0, 770.0, 860.0].map(along => {
+// Each is how far along and how far across. The last two are for screens that have been bought.
+const starting_places = [
+  (340.0, 366.0), (430.0, 366.0), (770.0, 366.0), (860.0, 366.0), (120.0, 565.0), (1080.0, 565.0),
+]
+
+pub fn at_dusk(shape: Shape, count: ScreenCount) -> List<Screen> {
+  starting_places[..count].map(((along, across)) => {
     lean = if along < 600.0 { 0.6 } else { -0.6 }
-    Screen { center: shape.place(along, 366.0), arm: shape.place(lean, -0.8) * half_length }
+    Screen { center: shape.place(along, across), arm: shape.place(lean, -0.8) * half_length }
   })
 }
 

@@ -14,10 +14,14 @@ const warning_seconds = 11.0
 const dusk_speed = 48.0
 const dawn_speed = 94.0
 
-// The bearing toward which it blows in each spell, in radians clockwise from east.
-pub type Weather { bearings: List<F64> }
+pub type Weather {
+  // The bearing toward which it blows in each spell, in radians clockwise from east.
+  bearings: List<F64>,
+  // What a festival's later night adds to the speed, before gusts.
+  pub readonly added_speed: Int,
+}
 
-pub fn Weather.new(edit rng: Rng) -> Weather {
+pub fn Weather.new(edit rng: Rng, added_speed: Int = 0) -> Weather {
   var bearing = rng.float() * tau, bearings = List<F64>()
   for _ in 0..night_seconds / spell_seconds {
     bearings.push(bearing)
@@ -25,7 +29,7 @@ pub fn Weather.new(edit rng: Rng) -> Weather {
     bearing += if rng.chance(0.7) { swing } else { -swing }
   }
 
-  Weather { bearings }
+  Weather { bearings, added_speed }
 }
 
 // The wind that would blow over an empty square.
@@ -36,7 +40,7 @@ pub fn Weather.open_wind(self, seconds: F64) -> Wind {
   lateness = seconds / F64(night_seconds)
   Wind {
     heading: direction(next + (held - next) * ease(0.0, veer_seconds, left)),
-    speed: dusk_speed + (dawn_speed - dusk_speed) * lateness,
+    speed: dusk_speed + (dawn_speed - dusk_speed) * lateness + F64(@added_speed),
     gustiness: 0.5 + 0.2 * lateness,
     gust_time: seconds,
   }

@@ -27,3 +27,10 @@ test "the wind rises all night, and never jumps" (seed: u16) {
 
   expect weather.forecast(239.0) is none
 }
+
+test "added speed changes the wind's speed, and nothing else" (seed: u16, second: u8) {
+  var rng = random.new(seed)
+  usual = weather_of(seed).open_wind(F64(second))
+  expect Weather(edit rng, added_speed: 16).open_wind(F64(second))
+    == Wind { ..usual, speed: usual.speed + 16.0 }
+}
