@@ -7,7 +7,8 @@ import ./wind { Wind }
 // Two wicks touch when they're no further apart than this.
 pub const reach = 22.0
 
-pub type Cause = blown_out | burned_down | pinched
+// Only in a festival does the dawn end a flame.
+pub type Cause = blown_out | burned_down | pinched | dawn
 pub data Death { tick: Int, cause: Cause }
 
 // A flame lasts from being lit until it goes out. Lighting its candle again makes a new one.
@@ -19,14 +20,10 @@ pub type Fire {
   pub readonly flames: List<Flame> = [],
   pub readonly now: Int = 0,
 }
-  // The first flame has no parent. Every other has an older one, which was alive at its birth.
-  claim every id, flame in @flames {
-    match flame.parent {
-      none => id == 0
-      some(parent) => 0 <= parent < id and was_alive(@flames[parent], flame.born)
-    }
+  claim is_one_family(@flames)
+  claim @now >= 0 and every flame in @flames {
+    0 <= flame.born <= (flame.death?.tick else @now) <= @now and 0 <= flame.candle < @candles.size
   }
-  claim every flame in @flames { flame.born <= @now and 0 <= flame.candle < @candles.size }
   // The flames that haven't died are exactly those on the candles, and each has wax to burn.
   claim every id, flame in @flames {
     (flame.death is none) == (@candles[flame.candle].flame == id)
@@ -49,6 +46,16 @@ pub type Fire {
       if id >= old @flames.size or (old self).touches_its_parent(id) { @touches_its_parent(id) }
     }
   }
+
+// The first flame has no parent. Every other has an older one, which was alive at its birth.
+pub spec fn is_one_family(flames: [Flame]) -> Bool {
+  every id, flame in flames {
+    match flame.parent {
+      none => id == 0
+      some(parent) => 0 <= parent < id and was_alive(flames[parent], flame.born)
+    }
+  }
+}
 
 spec fn was_alive(flame: Flame, tick: Int) -> Bool {
   flame.born <= tick and (if flame.death is some(death) { tick <= death.tick } else { true })
@@ -227,15 +234,18 @@ fn kindle(edit holder: Candle, edit flames: List<Flame>, flame: Flame) {
   flames.push(flame)
 }
 
+pub fn Fire.lineage(self, id: Int) -> List<Int> { lineage(@flames, id) }
+
 // A flame, its parent, and so on back to the match.
-pub fn Fire.lineage(self, id: Int) -> List<Int> {
-  require 0 <= id < @flames.size
+pub fn lineage(flames: [Flame], id: Int) -> List<Int> {
+  proved require is_one_family(flames)
+  require 0 <= id < flames.size
   claim result.first() == id and result.last() == 0
-  claim every member in result { 0 <= member < @flames.size }
-  claim every at in 1..result.size { @flames[result[at - 1]].parent == result[at] }
+  claim every member in result { 0 <= member < flames.size }
+  claim every at in 1..result.size { flames[result[at - 1]].parent == result[at] }
 
   var line: List<Int> = [id], eldest = id
-  while @flames[eldest].parent is some(parent) {
+  while flames[eldest].parent is some(parent) {
     invariant line.last() == eldest
 
     eldest = parent

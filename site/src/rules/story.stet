@@ -6,6 +6,7 @@ table fate(cause: Cause) -> Str {
   :blown_out   => "blew out"
   :burned_down => "burned down"
   :pinched     => "was pinched out"
+  :dawn        => "ended with the night"
 }
 
 fn name(owner: Owner) -> Text {
