@@ -4,9 +4,15 @@ import ./geometry { distance, point }
 import ./night { Night, Owner }
 import ./nights { let_pass, struck }
 
-// The player makes one move a second.
 pub fn play(seed: Int, uses_screens: Bool) -> Night {
-  var night = struck(seed: seed), second = 0
+  var night = struck(seed: seed)
+  play_out(edit night, uses_screens)
+  night
+}
+
+// The player makes one move a second.
+pub fn play_out(edit night: Night, uses_screens: Bool) {
+  var second = 0
   while night.phase() == :burning {
     if uses_screens and second % 2 == 1 {
       shelter(edit night, second / 2 % night.screens.size)
@@ -19,8 +25,6 @@ pub fn play(seed: Int, uses_screens: Bool) -> Night {
     let_pass(edit night, 1)
     second += 1
   }
-
-  night
 }
 
 fn next_stop(night: Night) -> Owner? {

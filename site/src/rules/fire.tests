@@ -1,5 +1,7 @@
 import ./geometry { point }
 
+pub fn set_clock(edit fire: Fire, tick: Int) { fire.now = tick }
+
 // Three lanterns in a row. Each touches the next, and the match has lit the first.
 fn row() -> Fire {
   var fire = Fire()

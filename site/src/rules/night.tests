@@ -1,13 +1,18 @@
+import ./festival { well_used }
+import ./fire { set_clock }
 import ./geometry { point }
 import ./nights { let_pass, struck }
 
-// These five set a scene for other files' tests, which can't write a Night's fields.
+// These six set a scene for other files' tests, which can't write a Night's fields.
 
 // Burns the candles in an even wind, while nothing else happens.
 pub fn blow(edit night: Night, speed: F64 = 0.0, ticks: Int = 1) {
   even = Wind { heading: point(1.0, 0.0), speed }
   for _ in 0..ticks { night.fire.burn(even) }
 }
+
+// Puts the clock forward, and burns nothing.
+pub fn skip_to(edit night: Night, tick: Int) { set_clock(edit night.fire, tick) }
 
 pub fn put_out(edit night: Night, owner: Owner) { night.fire.pinch(night.candle_id(owner)) }
 
@@ -56,21 +61,12 @@ test "a night's number gives the same weather and stallholders on both squares" 
     == tall.market.stalls.map(stall => stall.trade)
 }
 
-const well_used = Supplies {
-  shrine_wax: 40 * 60,
-  shrine_wick: 20 * 60,
-  taper_wax: 12 * 60,
-  spare_tapers: 1,
-  spare_candles: 2,
-  screens: 5,
-}
-
 test "a night with a kept flame burns from its first tick, with just what it was given" {
   var night = Night(1, :wide, kept: well_used)
   night.strike_match()
   expect night.phase() == :burning and night.fire.flames.size == 1
   expect night.candle_of(:shrine).vigor == 2000 and not night.candle_of(:lamplighter).is_lit()
-  expect night.leftovers() == well_used and night.screens.size == 5
+  expect night.leftovers() == well_used and night.screens.size == 4
 
   let_pass(edit night, 1)
   expect night.leftovers() == Supplies { ..well_used, shrine_wax: 39 * 60, shrine_wick: 21 * 60 }

@@ -1,0 +1,208 @@
+import ./annal { made_up }
+import ./balance { play, play_out }
+import ./candle { Candle }
+import ./chronicle { Chronicle }
+import ./fire { Death }
+import ./geometry { point }
+import ./night { blow, put_out, skip_to }
+import ./nights { first_stall, let_pass, visit }
+import ./weather { quarter }
+import ./wind { Wind }
+
+// These three set a scene for other files' tests too.
+
+// What a night might leave.
+pub const well_used = Supplies {
+  shrine_wax: 40 * 60,
+  shrine_wick: 20 * 60,
+  taper_wax: 12 * 60,
+  spare_tapers: 1,
+  spare_candles: 2,
+  screens: 4,
+}
+
+// The morning after these nights of festival 1.
+pub fn morning_after(
+  nights: [Annal],
+  shape: Shape = :wide,
+  left: Supplies = well_used,
+) -> Festival {
+  Festival { number: 1, shape, nights, purse: nights.sum(night => Int(night.coins)), left }
+}
+
+// The shrine's flame is of generation 7, and ten flames have been lit.
+pub fn morning_with(coins: Size, shape: Shape = :wide) -> Festival {
+  morning_after([made_up(9, handed_on: 6, coins: coins)], shape: shape)
+}
+
+// Plays the coming night as if nothing had burned until its last tick.
+fn skip_night(edit festival: Festival) {
+  var night = festival.dusk()
+  skip_to(edit night, 14_399)
+  night.tick()
+  festival.finish(night)
+}
+
+fn buy_all(edit festival: Festival, wares: [Ware]) {
+  for ware in wares { festival.buy(ware) }
+}
+
+test "a festival's first night is just like the single night of its number" {
+  set_time_limit(120s)
+  var first = Festival(1, :wide).dusk()
+  expect quarter(first.wind.heading) == "south"
+  play_out(edit first, true)
+  single = play(1, true)
+  expect first.fire == single.fire and first.market.coins == single.market.coins
+  expect first.owners[2] == :stall(:plums) and first.market.coins > 0
+}
+
+test "each later night has the next number's weather and stallholders, in a wind that's 8 faster" {
+  var festival = Festival(1, :wide), seen = List<Text>()
+  for at in 0..5 {
+    var night = festival.dusk(), single = Night(1 + at, :wide)
+    single.strike_match()
+    for second in 0..=240 {
+      (air, usual) = (night.weather.open_wind(F64(second)), single.weather.open_wind(F64(second)))
+      expect air == Wind { ..usual, speed: usual.speed + 8.0 * F64(at) }
+    }
+
+    expect night.market == single.market
+    (dusk, daybreak) = (night.wind, night.weather.open_wind(240.0))
+    let_pass(edit night, 2)
+    seen.push("{quarter(dusk.heading)} {first_stall(night).title()} {dusk.speed} {daybreak.speed}")
+    skip_night(edit festival)
+  }
+
+  expect [seen[0], seen[1], seen[4]]
+    == ["south Plums 48 94", "northwest Herbs 56 102", "north Ink 80 126"]
+}
+
+test "a festival with the largest number has five nights too, and is won only at the fifth dawn" {
+  var festival = Festival(Int.max_value(), :tall)
+  for _ in 0..5 {
+    expect festival.outcome() is none and festival.dusk().shape == :tall
+    skip_night(edit festival)
+  }
+
+  expect festival.outcome() == :won and not festival.is_morning()
+}
+
+test "a morning's purchases open the night, and can be taken back only until then" {
+  var festival = morning_with(500)
+  buy_all(edit festival, [:taper, :taper, :taper, :candle, :candle, :candle, :candle, :screen])
+  expect festival.purse == 240
+  festival.take_back(:candle)
+  night = festival.dusk()
+  expect festival.purse == 270 and night.screens.size == 5
+  expect (night.lamplighter.spare_tapers, night.lamplighter.spare_candles) == (4, 5)
+
+  skip_night(edit festival)
+  for ware in Ware.all { festival.take_back(ware) }
+  stock = festival.stock()
+  expect (festival.purse, stock.spare_tapers, stock.spare_candles, stock.screens) == (270, 4, 5, 5)
+}
+
+test "the chandler gives no credit, but takes the last coin" {
+  var poor = morning_with(29), exact = morning_with(30)
+  expect poor.refusal(:candle) == :short_of(1)
+  buy_all(edit poor, [:candle, :taper])
+  expect poor.purse == 9 and poor.stock() == Supplies { ..well_used, spare_tapers: 2 }
+  exact.buy(:candle)
+  expect exact.purse == 0 and exact.dusk().phase() == :burning
+}
+
+test "there are six screens at most, whichever morning they were bought on" {
+  var festival = morning_with(1000)
+  buy_all(edit festival, [:screen, :screen, :screen])
+  expect festival.purse == 840 and festival.refusal(:screen) == :has_all_screens
+  festival.take_back(:screen)
+  expect festival.purse == 920 and festival.refusal(:screen) is none
+  skip_night(edit festival)
+  buy_all(edit festival, [:screen, :screen])
+  expect festival.purse == 840 and festival.dusk().screens.size == 6
+}
+
+test "the shrine's flame is kept as it was at dawn, and the taper's wax without its flame" {
+  var festival = morning_with(0), night = festival.dusk()
+  visit(edit night, :shrine)
+  blow(edit night, speed: 110.0, ticks: 60)
+  skip_to(edit night, 14_400)
+  night.screens[0].center = point(100.0, 100.0)
+  (shrine, taper) = (night.candle_of(:shrine), night.candle_of(:lamplighter))
+  expect shrine.vigor < 2000 and taper.is_lit()
+  festival.finish(night)
+
+  next = festival.dusk()
+  expect next.candle_of(:shrine) == Candle { ..shrine, vigor: 2000 }
+  expect next.fire.living_count() == 1 and next.candle_of(:lamplighter).wax == taper.wax
+  expect next.screens == Night(2, :wide).screens
+  expect next.lamplighter.position == Night(2, :wide).lamplighter.position
+}
+
+test "a kept flame of generation 7 lights a taper of generation 8" {
+  var festival = morning_with(0), night = festival.dusk()
+  expect night.candle_of(:shrine).wax == 40 * 60 and night.candle_of(:lamplighter).wax == 12 * 60
+  visit(edit night, :shrine)
+  skip_to(edit night, 14_400)
+  festival.finish(night)
+
+  branches = Chronicle(festival.nights).family().branches
+  expect branches.size == 11 and branches[6].generation == 7
+  expect branches[10].generation == 8 and branches[10].parent == 6
+}
+
+test "40 seconds of wax last 35, under a wick that was trimmed 20 seconds before dawn" {
+  var festival = morning_with(0), night = festival.dusk()
+  blow(edit night, ticks: 35 * 60 - 1)
+  expect night.phase() == :burning
+  blow(edit night)
+  expect night.fire.flames[0].death == Death { tick: 35 * 60, cause: :burned_down }
+  festival.finish(night)
+  expect festival.outcome() == :square_dark
+}
+
+test "a shrine that's dark at any dawn loses the festival, whatever else is burning" {
+  var festival = Festival(1, :wide)
+  for _ in 0..each(0..5) { skip_night(edit festival) }
+  var night = festival.dusk()
+  visit(edit night, :shrine)
+  put_out(edit night, :shrine)
+  skip_to(edit night, 14_400)
+  festival.finish(night)
+  expect festival.outcome() == :shrine_dark
+}
+
+type Deal = buy(Ware) | take_back(Ware) | sleep
+
+test "the purse and the stock agree with a plain count" (coins: u8, deals: List<Deal>) {
+  var festival = morning_with(2 * Int(coins))
+  var purse = 2 * Int(coins), owned = [1, 2, 4], today = [0, 0, 0]
+  prices = [20, 30, 80]
+  for deal in deals {
+    match deal {
+      :buy(ware) => {
+        festival.buy(ware)
+        if purse < prices[Int(ware)] or (ware == :screen and owned[2] == 6) { continue }
+        purse -= prices[Int(ware)]
+        owned[Int(ware)] += 1
+        today[Int(ware)] += 1
+      }
+      :take_back(ware) => {
+        festival.take_back(ware)
+        if today[Int(ware)] == 0 { continue }
+        purse += prices[Int(ware)]
+        owned[Int(ware)] -= 1
+        today[Int(ware)] -= 1
+      }
+      :sleep => if festival.nights.size < 4 {
+        skip_night(edit festival)
+        today = [0, 0, 0]
+      }
+    }
+  }
+
+  stock = festival.stock()
+  expect festival.purse == purse
+  expect [Int(stock.spare_tapers), Int(stock.spare_candles), Int(stock.screens)] == owned
+}
