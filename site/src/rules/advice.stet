@@ -1,7 +1,10 @@
 // What most needs the player's attention. Early in the night, this is also the tutorial.
 import ./candle { full_vigor }
 import ./chores
-import ./night { Night, Owner }
+import ./night { Night, Owner, dawn }
+
+// The last of the night's eight hours begins at 5 am.
+const last_hour = dawn * 7 / 8
 
 pub type Need = light | shelter | new_candle | trim
 
@@ -23,6 +26,7 @@ pub fn need_of(night: Night, owner: Owner) -> Need? {
 }
 
 pub table Advice | words: Str {
+  dark_shrine    | "The shrine is dark! Relight it before dawn, or the festival is lost."
   take_light     | "Click a burning lantern to light your taper from it."
   carry_light    | "Click a dark lantern to carry the flame to it."
   shelter        | "A flame is guttering! Drag a screen to its windward side."
@@ -35,7 +39,11 @@ pub table Advice | words: Str {
   all_well       | "All is alight. Drag screens upwind of the lanterns before the next gust."
 }
 
-pub fn advise(night: Night) -> Advice {
+pub fn advise(night: Night, is_festival: Bool = false) -> Advice {
+  // From 5 am, which is 210 seconds in, nothing comes before a festival's dark shrine.
+  claim (result == :dark_shrine)
+    == (is_festival and night.fire.now >= 210 * 60 and not night.candle_of(:shrine).is_lit())
+
   // What it says about the flames is true.
   claim if result == :all_well {
     every owner in night.lantern_owners() { night.candle_of(owner).is_lit() }
@@ -53,6 +61,10 @@ pub fn advise(night: Night) -> Advice {
 
   claim if result == :last_flame {
     night.candle_of(:lamplighter).is_lit() and night.fire.living_count() == 1
+  }
+
+  if is_festival and night.fire.now >= last_hour and not night.candle_of(:shrine).is_lit() {
+    return :dark_shrine
   }
 
   needs = night.lantern_owners().filter_map(owner => need_of(night, owner))

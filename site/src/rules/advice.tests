@@ -1,4 +1,4 @@
-import ./night { blow, lose_spare_candles, lose_spare_tapers, put_out }
+import ./night { blow, clock, lose_spare_candles, lose_spare_tapers, put_out, skip_to }
 import ./nights { first_stall, let_pass, struck, visit, with_one_stall_lit }
 
 test "the advice leads a new player to a first lit stall" {
@@ -64,4 +64,15 @@ test "a lantern asks for a candle just when a visit gives it one, and a visit me
   visit(edit night, stall)
   expect (need == :new_candle) == (night.lamplighter.spare_candles < spares)
   expect need_of(night, stall) is not some(:new_candle | :trim)
+}
+
+test "from 5 am, a festival's dark shrine comes before even the last flame" {
+  var night = struck()
+  visit(edit night, :shrine)
+  skip_to(edit night, 12_600)
+  expect clock(12_600) == "5:00 am" and advise(night, is_festival: true) == advise(night)
+  put_out(edit night, :shrine)
+  expect advise(night, is_festival: true) == :dark_shrine and advise(night) == :last_flame
+  skip_to(edit night, 12_599)
+  expect advise(night, is_festival: true) == :last_flame
 }

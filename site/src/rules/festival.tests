@@ -1,10 +1,11 @@
+import ./advice
 import ./annal { made_up }
 import ./balance { play, play_out }
 import ./candle { Candle }
 import ./chronicle { Chronicle }
 import ./fire { Death }
 import ./geometry { point }
-import ./night { blow, put_out, skip_to }
+import ./night { blow, clock, put_out, skip_to, stand_at }
 import ./nights { first_stall, let_pass, visit }
 import ./weather { quarter }
 import ./wind { Wind }
@@ -171,6 +172,29 @@ test "a shrine that's dark at any dawn loses the festival, whatever else is burn
   skip_to(edit night, 14_400)
   festival.finish(night)
   expect festival.outcome() == :shrine_dark
+}
+
+test "six stalls and a taper can't save a second night whose shrine is dark from 5:10 am" {
+  var festival = morning_with(0), night = festival.dusk()
+  visit(edit night, :shrine)
+  for stall in 1..=6 {
+    skip_to(edit night, stall * 2000)
+    night.tick()
+    owner = night.lantern_owners()[stall]
+    stand_at(edit night, night.candle_of(owner).position)
+    visit(edit night, owner)
+  }
+
+  put_out(edit night, :shrine)
+  skip_to(edit night, 12_900)
+  expect clock(night.fire.now) == "5:10 am" and night.lit_trades().size == 6
+  expect night.fire.living_count() == 7 and advice.advise(night, is_festival: true) == :dark_shrine
+
+  skip_to(edit night, 14_400)
+  festival.finish(night)
+  chronicle = Chronicle(festival.nights)
+  expect festival.outcome() == :shrine_dark and chronicle.chapters.size == 2
+  expect chronicle.flames.count(flame => flame.death?.cause == :dawn) == 7
 }
 
 type Deal = buy(Ware) | take_back(Ware) | sleep
