@@ -7,9 +7,9 @@ import ./game
 import ./paint/shapes
 import ./paint/tree { Tree }
 import ./record
-import ./rules/family { Family }
+import ./rules/annal { Annal }
+import ./rules/chronicle { Chronicle, Totals }
 import ./rules/geometry { ease, point }
-import ./rules/night { clock }
 import ./rules/story
 
 const growing_ms = 2500.0
@@ -18,8 +18,9 @@ const growing_ms = 2500.0
 const picture_density = 2.5
 
 pub view Ending() {
-  live kin = Family(game.night.fire.flames, game.night.fire.now)
-  live drawing = Tree(game.night, @kin, "From a Single Match, night {game.number}")
+  live chronicle = Chronicle([Annal(game.night)])
+  live kin = @chronicle.family()
+  live drawing = Tree(@chronicle, game.night.shape, "From a Single Match, night {game.number}")
   var chosen = @kin.heir() else 0
 
   <div class="ending">
@@ -29,20 +30,20 @@ pub view Ending() {
       </h1>
       <p>{story.of_night(game.night)}</p>
     </hgroup>
-    <Picture drawing={@drawing} chosen={edit @chosen}/>
+    <Picture drawing={@drawing} lineage={@chronicle.lineage(@chosen)} chosen={edit @chosen}/>
     <div class="account">
-      <Totals kin={@kin}/>
+      <Figures totals={@chronicle.totals(0)}/>
       <div class="row">
         <button class="primary" on.click={game.begin_another()}>"Another night"</button>
         <button on.click={game.begin(game.number)}>"Same wind again"</button>
       </div>
       <div id="story" role="status">
         <h2>"Generation {@kin.branches[@chosen].generation}"</h2>
-        <p>{story.of_flame(game.night, @chosen)}</p>
+        <p>{story.of_flame(@chronicle, @chosen)}</p>
       </div>
       <p class="muted">"Point at any branch to trace it back to the match."</p>
       <div class="row">
-        <button on.click={await save_picture(@drawing, @chosen)}>
+        <button on.click={await save_picture(@drawing, @chronicle.lineage(@chosen))}>
           <Icon name={icons.download}/>"Save the tree"
         </button>
         <small id="record" class="muted">
@@ -52,7 +53,7 @@ pub view Ending() {
       <details>
         <summary>"Every flame, as a list"</summary>
         <tree_view.Tree
-          items={descendants(none)}
+          items={descendants(@chronicle, none)}
           label="Flames"
           selected="{@chosen}"
           selects_branches={true}
@@ -64,9 +65,9 @@ pub view Ending() {
 }
 
 // The tree on the page may still be growing, so this paints its own.
-fn save_picture(drawing: Tree, chosen: Int) {
+fn save_picture(drawing: Tree, lineage: [Int]) {
   pen = shapes.new_layer(drawing.extent, picture_density)
-  drawing.draw(pen, game.night.fire.lineage(chosen), 1.0)
+  drawing.draw(pen, lineage, 1.0)
 
   // Another night may begin while the picture is being encoded.
   name = "night-{game.number}.png"
@@ -74,32 +75,32 @@ fn save_picture(drawing: Tree, chosen: Int) {
   Files.download(File([picture], name))
 }
 
-fn descendants(parent: Int?) -> List<tree_view.Item> {
+fn descendants(chronicle: Chronicle, parent: Int?) -> List<tree_view.Item> {
   var items = List<tree_view.Item>()
-  for id, flame in game.night.fire.flames {
+  for id, flame in chronicle.flames {
     if flame.parent != parent { continue }
-    label = game.night.owner_of_flame(id).title()
+    label = chronicle.owner_of_flame(id).title()
     items.push(tree_view.Item {
       id: "{id}",
       label,
-      detail: clock(flame.born),
-      children: descendants(id),
+      detail: story.moment(chronicle, flame.born),
+      children: descendants(chronicle, id),
     })
   }
 
   items
 }
 
-view Totals(kin: Family) {
+view Figures(totals: Totals) {
   <dl class="totals">
-    <div><dt>"Coins"</dt><dd>{game.night.market.coins}</dd></div>
-    <div><dt>"Flames"</dt><dd>{kin.branches.size}</dd></div>
-    <div><dt>"Generations"</dt><dd>{kin.generations()}</dd></div>
-    <div><dt>"Stalls lost"</dt><dd>{game.night.market.walkouts}</dd></div>
+    <div><dt>"Coins"</dt><dd>{totals.coins}</dd></div>
+    <div><dt>"Flames"</dt><dd>{totals.flames_lit}</dd></div>
+    <div><dt>"Generations"</dt><dd>{totals.generations}</dd></div>
+    <div><dt>"Stalls lost"</dt><dd>{totals.walkouts}</dd></div>
   </dl>
 }
 
-view Picture(drawing: Tree, edit chosen: Int) {
+view Picture(drawing: Tree, lineage: [Int], edit chosen: Int) {
   var growth = if Window.matches_media("(prefers-reduced-motion: reduce)") { 1.0 } else { 0.0 }
 
   task grow {
@@ -116,7 +117,7 @@ view Picture(drawing: Tree, edit chosen: Int) {
     await next_draw()
     pen = document.element("canvas#tree").get_context("2d") else return
     shapes.fit(pen, drawing.extent, picture_density)
-    drawing.draw(pen, game.night.fire.lineage(@chosen), @growth)
+    drawing.draw(pen, lineage, @growth)
   }
 
   fn choose(event: PointerEvent) {

@@ -135,7 +135,7 @@ test "on either square, the saved picture has the whole line of every flame" {
 
   expect becomes_true(5s, () => tab.is_visible("Save the tree"))
   picture = decode_png(save_tree(tab).body)
-  paths = paths_of(Tree(night, Family(night.fire.flames, night.fire.now), ""))
+  paths = paths_of(Tree(Chronicle([Annal(night)]), shape, ""))
   expect paths.size == 5
 
   // The sky is dark, and every line is bright in one color at least.

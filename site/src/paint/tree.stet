@@ -1,8 +1,10 @@
-// Paints the family tree, which grows up from the match through the hours of the night.
+// Paints the family tree, which grows up from the match through the hours of each night.
 import browser
+import ../rules/chronicle { Chapter, Chronicle }
 import ../rules/family { Family }
-import ../rules/geometry { Point, distance, point }
-import ../rules/night { Night, Owner, clock, dawn }
+import ../rules/geometry { Point, distance, ease, point }
+import ../rules/night { Owner, clock, dawn }
+import ../rules/square { Shape }
 import ./light
 import ./name_tags { Tag }
 import ./shapes { Pen, disc, line, oval, write }
@@ -14,84 +16,160 @@ const top_margin = 100.0
 const bottom_margin = 85.0
 const widest_lane = 120.0
 const curve_steps = 200
+const day_steps = 60
 const pointing_distance = 22.0
 
 // One flame's line, which runs up from where it leaves its parent.
-data Limb { owner: Owner, is_alive: Bool, path: List<Point> = [], tag: Tag? = none }
+data Limb {
+  flame: Int,
+  owner: Owner,
+  saw_dawn: Bool,
+  is_alive: Bool,
+  path: List<Point> = [],
+  tag: Tag? = none,
+}
 
 fn Limb.tip(self) -> Point { @path[@path.size - 1] }
 
-pub type Tree { pub readonly extent: Point, limbs: List<Limb>, last_tick: Int, title: Text }
+// One night's part of the picture, which is as large as a single night's whole one.
+data Panel { number: Int, top: F64, bottom: F64, last_tick: Int, saw_dawn: Bool }
 
-pub fn Tree.new(night: Night, kin: Family, title: Str) -> Tree {
-  extent = if night.shape == :wide { point(920.0, 800.0) } else { point(640.0, 820.0) }
-  last_tick = max(1, night.fire.now)
+fn Panel.height_of(self, tick: Int) -> F64 {
+  ground = @bottom - bottom_margin
+  ground - (ground - @top - top_margin) * F64(tick) / F64(@last_tick)
+}
+
+pub type Tree {
+  pub readonly extent: Point,
+  limbs: List<Limb> = [],
+  panels: List<Panel> = [],
+  title: Text,
+  marks_nights: Bool,
+}
+
+// It shows one chapter and those after it, each on top of the one before.
+pub fn Tree.new(
+  chronicle: Chronicle,
+  shape: Shape,
+  title: Str,
+  from: Size = 0,
+  marks_nights: Bool = false,
+) -> Tree {
+  size = if shape == :wide { point(920.0, 800.0) } else { point(640.0, 820.0) }
+  count = chronicle.chapters.size
+  var tree = Tree { extent: point(size.x, size.y * F64(count - from)), title, marks_nights }
+  for at in from..count {
+    chapter = chronicle.chapters[at]
+    panel = Panel {
+      number: at + 1,
+      top: size.y * F64(count - at - 1),
+      bottom: size.y * F64(count - at),
+      last_tick: max(1, chapter.annal.ticks),
+      saw_dawn: chapter.annal.saw_dawn,
+    }
+
+    var limbs = limbs_of(chapter, panel, size.x)
+    name_limbs(edit limbs)
+    tree.graft(limbs, panel)
+  }
+
+  tree
+}
+
+fn limbs_of(chapter: Chapter, panel: Panel, width: F64) -> List<Limb> {
+  night = chapter.annal
+  kin = Family(night.flames, night.ticks)
 
   // With a row at each birth and death, a limb starts exactly on its parent and ends on time.
-  ticks = List.filled_by(curve_steps, step => step * last_tick / curve_steps)
+  ticks = List.filled_by(curve_steps, step => step * panel.last_tick / curve_steps)
     + kin.branches.flat_map(branch => [branch.born, branch.ended])
   rows = ticks.sorted().map(tick => (tick, kin.lanes_at(tick)))
   half_span = rows.flat_map(row => row.1.map(lane => lane.abs())).max() else 0.0
-  room = extent.x - left_margin - right_margin
+  room = width - left_margin - right_margin
   lane_width = min(widest_lane, room / (2.0 * half_span + 1.0))
 
-  var tree = Tree { extent, limbs: [], last_tick, title }
+  var limbs = List<Limb>()
   for id, branch in kin.branches {
+    death = night.flames[id].death
     var limb = Limb {
+      flame: chapter.number_of(id),
       owner: night.owner_of_flame(id),
-      is_alive: night.fire.flames[id].death is none,
+      saw_dawn: death is none or death?.cause == :dawn,
+      is_alive: death is none,
     }
 
     for (tick, lanes) in rows {
       x = left_margin + room / 2.0 + lanes[id] * lane_width
-      if branch.born <= tick <= branch.ended { limb.path.push(point(x, tree.height_of(tick))) }
+      if branch.born <= tick <= branch.ended { limb.path.push(point(x, panel.height_of(tick))) }
     }
 
-    tree.limbs.push(limb)
+    limbs.push(limb)
   }
 
-  tree.name_limbs()
-  tree
+  limbs
 }
 
-fn Tree.name_limbs(edit self) {
-  var taken = @limbs.flat_map(limb => limb.path)
+fn name_limbs(edit limbs: List<Limb>) {
+  var taken = limbs.flat_map(limb => limb.path)
 
   // The survivors come first, since their names have only one place to go.
-  for edit limb in @limbs {
-    if limb.is_alive {
+  for edit limb in limbs {
+    if limb.saw_dawn {
       limb.tag = name_tags.above_flame(limb.owner.title(), limb.tip(), edit taken)
     }
   }
 
-  for edit limb in @limbs {
-    if limb.is_alive or limb.owner == :lamplighter { continue }
+  for edit limb in limbs {
+    if limb.saw_dawn or limb.owner == :lamplighter { continue }
     limb.tag = name_tags.place(limb.owner.title(), limb.tip(), edit taken)
   }
 }
 
-fn Tree.height_of(self, tick: Int) -> F64 {
-  ground = @extent.y - bottom_margin
-  ground - (ground - top_margin) * F64(tick) / F64(@last_tick)
+// Adds a night's limbs. After the first night, the first of them is the kept flame's, carrying on.
+fn Tree.graft(edit self, take limbs: List<Limb>, panel: Panel) {
+  if panel.number > 1 {
+    root = limbs[0]
+    if @limbs.find_where(limb => limb.flame == root.flame) is some(at) {
+      path = @limbs[at].path + across_the_day(@limbs[at].tip(), root.path[0]) + root.path
+      @limbs[at] = Limb { ..root, path }
+      _ = limbs.remove(0)
+    } else {
+      limbs[0].path = across_the_day(point(root.path[0].x, panel.bottom), root.path[0]) + root.path
+    }
+  }
+
+  @limbs.append(limbs)
+  @panels.push(panel)
 }
+
+// The kept flame rises past the names of those that saw the dawn, and then swings to the middle.
+fn across_the_day(from: Point, to: Point) -> List<Point> {
+  List.filled_by(day_steps, step => {
+    y = from.y + (to.y - from.y) * F64(step) / F64(day_steps)
+    point(to.x + (from.x - to.x) * ease(0.0, bottom_margin + 20.0, y - to.y), y)
+  })
+}
+
+pub fn Tree.night_count(self) -> Int { @panels.size }
 
 // The flame whose line passes close to a place.
 pub fn Tree.flame_at(self, place: Point) -> Int? {
   gaps = @limbs.map(limb => limb.path.map(spot => distance(spot, place)).min() else F64.infinity())
   least = try gaps.min()
-  if least <= pointing_distance { gaps.find(least) } else { none }
+  if least <= pointing_distance { @limbs[try gaps.find(least)].flame } else { none }
 }
 
 // `lineage` is picked out in gold, and `growth` goes from 0 to 1 as the tree appears.
 pub fn Tree.draw(self, pen: Pen, lineage: [Int], growth: F64) {
-  @draw_sky(pen)
-  @draw_hours(pen)
+  for panel in @panels { @draw_sky(pen, panel) }
+  for panel in @panels { @draw_hours(pen, panel) }
+  write(pen, @title, point(24.0, @extent.y - 28.0), 19.0, "#ffc46b", align: :left)
 
   pen.save()
   pen.begin_path()
-  pen.rect(0, @height_of(0) * (1.0 - growth), @extent.x, @extent.y)
+  pen.rect(0, @panels[0].height_of(0) * (1.0 - growth), @extent.x, @extent.y)
   pen.clip()
-  if @limbs.first() is some(first) { draw_match(pen, first.path[0]) }
+  if @panels[0].number == 1 { draw_match(pen, @limbs[0].path[0]) }
   for limb in reverse @limbs {
     line(pen, limb.path, if limb.owner == :lamplighter { 1.5 } else { 3.5 }, color_of(limb))
   }
@@ -101,32 +179,40 @@ pub fn Tree.draw(self, pen: Pen, lineage: [Int], growth: F64) {
   pen.restore()
 }
 
-fn Tree.draw_sky(self, pen: Pen) {
-  sky = pen.create_linear_gradient(0, 0, 0, @extent.y)
-  is_dawn = @limbs.any(limb => limb.is_alive)
-  sky.add_color_stop(0, if is_dawn { "#b3605c" } else { "#0d0f22" })
-  sky.add_color_stop(0.14, if is_dawn { "#4d3059" } else { "#10132b" })
+fn Tree.draw_sky(self, pen: Pen, panel: Panel) {
+  sky = pen.create_linear_gradient(0, panel.top, 0, panel.bottom)
+  sky.add_color_stop(0, if panel.saw_dawn { "#b3605c" } else { "#0d0f22" })
+  sky.add_color_stop(0.14, if panel.saw_dawn { "#4d3059" } else { "#10132b" })
   sky.add_color_stop(0.45, "#161a3a")
-  sky.add_color_stop(1, "#141226")
+
+  // A later night begins with the last of the day's light.
+  if panel.number > 1 { sky.add_color_stop(0.89, "#141226") }
+  sky.add_color_stop(1, if panel.number > 1 { "#b3605c" } else { "#141226" })
   pen.fill_style = sky
-  pen.fill_rect(0, 0, @extent.x, @extent.y)
+  pen.fill_rect(0, panel.top, @extent.x, panel.bottom - panel.top)
 }
 
-fn Tree.draw_hours(self, pen: Pen) {
-  for tick in 0..=@last_tick by ticks_an_hour {
-    y = @height_of(tick)
+fn Tree.draw_hours(self, pen: Pen, panel: Panel) {
+  for tick in 0..=panel.last_tick by ticks_an_hour {
+    y = panel.height_of(tick)
     line(pen, [point(left_margin - 12.0, y), point(@extent.x - 24.0, y)], 1.0, "#ffffff12")
     write(pen, clock(tick), point(left_margin - 22.0, y), 15.0, "#cfc8dc", align: :right)
   }
 
-  write(pen, @title, point(24.0, @extent.y - 28.0), 19.0, "#ffc46b", align: :left)
+  // With several nights, the mark is large enough to read while they're all in view.
+  if @marks_nights {
+    size = 16.0 + 10.0 * F64(@panels.size)
+    corner = point(@extent.x - 24.0, panel.bottom - 50.0)
+    write(pen, "Night {panel.number}", corner, size, "#f6e8cd", align: :right)
+  }
 }
 
 // Each ancestor is gilded only up to where the flame left it.
 fn Tree.draw_lineage(self, pen: Pen, lineage: [Int]) {
+  shown = lineage.filter_map(id => @limbs.find_where(limb => limb.flame == id))
   for (width, color) in [(11.0, "#ffb03a38"), (3.5, "#ffe9b0")] {
-    for at, id in lineage {
-      top = if at == 0 { 0.0 } else { @limbs[lineage[at - 1]].path[0].y }
+    for at, id in shown {
+      top = if at == 0 { 0.0 } else { @limbs[shown[at - 1]].path[0].y }
       line(pen, @limbs[id].path.filter(spot => spot.y >= top), width, color)
     }
   }

@@ -87,12 +87,14 @@ pub data Totals { coins: Int, flames_lit: Int, generations: Int, walkouts: Int }
 
 // These are for one chapter and those after it, but generations count from the match.
 pub fn Chronicle.totals(self, from: Size) -> Totals {
-  (first, nights, branches) = (@chapters[from], @chapters[from..], @family().branches)
-  lit = if from == 0 { branches[..] } else { branches[first.offset + 1..] }
+  (first, nights, kin) = (@chapters[from], @chapters[from..], @family())
+
+  // A later night's first flame was lit on an earlier one.
+  first_lit = if from == 0 { 0 } else { first.offset + 1 }
   Totals {
     coins: nights.sum(chapter => Int(chapter.annal.coins)),
-    flames_lit: lit.size,
-    generations: lit.map(branch => branch.generation).max() else branches[first.root].generation,
+    flames_lit: @flames.size - first_lit,
+    generations: max(kin.branches[first.root].generation, kin.generations(from: first_lit)),
     walkouts: nights.sum(chapter => Int(chapter.annal.walkouts)),
   }
 }

@@ -62,7 +62,10 @@ fn arrange(branches: [Branch]) -> List<Int> {
   order
 }
 
-pub fn Family.generations(self) -> Int { @branches.map(branch => branch.generation).max() else 0 }
+// The furthest generation among the flames from this number on.
+pub fn Family.generations(self, from: Size = 0) -> Int {
+  @branches[from..].map(branch => branch.generation).max() else 0
+}
 
 // The flame that burned latest, and of several such, the one furthest from the match.
 pub fn Family.heir(self) -> Int? {

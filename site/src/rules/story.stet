@@ -1,4 +1,5 @@
 // A finished night, in words.
+import ./chronicle { Chronicle, ticks_a_day }
 import ./fire { Cause }
 import ./night { Night, Owner, clock }
 
@@ -6,7 +7,7 @@ table fate(cause: Cause) -> Str {
   :blown_out   => "blew out"
   :burned_down => "burned down"
   :pinched     => "was pinched out"
-  :dawn        => "ended with the night"
+  :dawn        => "ended with the dawn"
 }
 
 fn name(owner: Owner) -> Text {
@@ -17,11 +18,18 @@ fn name(owner: Owner) -> Text {
   }
 }
 
-pub fn of_flame(night: Night, id: Int) -> Text {
-  flame = night.fire.flames[id]
-  source = flame.parent.map(parent => name(night.owner_of_flame(parent))) else "the match"
-  end = flame.death.map(death => "{fate(death.cause)} at {clock(death.tick)}") else "saw the dawn"
-  "At {clock(flame.born)}, {source} lit {name(night.owner_of_flame(id))}. It {end}."
+// A time is given with its night, once there has been more than one.
+pub fn moment(chronicle: Chronicle, tick: Int) -> Text {
+  if chronicle.chapters.size == 1 { return clock(tick) }
+  "{clock(tick)} on night {tick / ticks_a_day + 1}"
+}
+
+pub fn of_flame(chronicle: Chronicle, id: Int) -> Text {
+  flame = chronicle.flames[id]
+  source = flame.parent.map(parent => name(chronicle.owner_of_flame(parent))) else "the match"
+  end = flame.death.map(death => "{fate(death.cause)} at {moment(chronicle, death.tick)}")
+    else "saw the dawn"
+  "At {moment(chronicle, flame.born)}, {source} lit {name(chronicle.owner_of_flame(id))}. It {end}."
 }
 
 pub fn of_night(night: Night) -> Text {
