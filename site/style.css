@@ -47,6 +47,10 @@ button.primary { background: var(--ember); color: #2a1503 }
 }
 .welcome p { max-width: 26em; margin: 0.8rem auto 0; font-size: 1.15em; color: var(--paper); text-wrap: balance }
 .welcome button { padding: 0.7em 1.6em; font-size: 1.15em; box-shadow: 0 0 40px #ff8a2a55; text-shadow: none }
+.choices { display: flex; flex-wrap: wrap; justify-content: center; align-content: start; gap: 1rem 2rem }
+.choices > div { flex: 0 1 27rem }
+.festive .row { justify-content: center }
+.festive button { box-shadow: none }
 
 /* In the tall square the words lie over the screens, which have to be dimmed. */
 @media (orientation: portrait) {
@@ -86,6 +90,9 @@ button:not(.primary) { background: #191c38; border-color: #34395f; color: var(--
 .vane dt { display: flex; align-items: center; gap: 0.25rem }
 .vane span { display: grid }
 .vane.turning > * { color: var(--ember) }
+#festival { display: grid; margin: 0 1rem 0 0; white-space: nowrap }
+#festival span { font-size: 0.85rem; line-height: 1.2; color: var(--ash) }
+#festival strong { font-size: 1.35rem; font-weight: 400; line-height: 1.25; color: var(--ember) }
 #coins { color: var(--ember) }
 
 #advice { flex: 1; margin: 0; font-size: 1.15rem; font-style: italic; line-height: 1.15 }
@@ -93,13 +100,14 @@ button:not(.primary) { background: #191c38; border-color: #34395f; color: var(--
 
 @media (max-width: 56rem), (max-height: 30rem) {
   .bar { padding-block: 0.25rem }
-  .figures dd, #advice { font-size: 1rem }
+  .figures dd, #festival strong, #advice { font-size: 1rem }
   .figures progress { display: none }
 }
 
 @media (max-width: 40rem) {
   .bar { flex-wrap: wrap; justify-content: center }
   .figures { grid-template-columns: 1.3fr 1fr 1fr }
+  #festival { display: flex; flex-basis: 100%; align-items: baseline; justify-content: center; gap: 0.6rem; margin: 0 }
   .help ul { line-height: 1.35 }
   #advice { flex-basis: 100%; height: 2.3em; align-content: center; text-align: center }
 }
@@ -122,6 +130,10 @@ button:not(.primary) { background: #191c38; border-color: #34395f; color: var(--
 .picture { grid-area: picture; place-self: start center; width: 100%; border-radius: 14px }
 @media (orientation: landscape) { .picture-tall { max-width: 72dvh } }
 #tree { display: block; width: 100% }
+
+/* Several nights are fitted into a single night's frame. */
+.several-nights.picture-wide { height: auto; aspect-ratio: 920 / 800 }
+.several-nights.picture-tall { height: auto; aspect-ratio: 640 / 820 }
 
 .account { grid-area: account; display: grid; align-content: start; gap: 1.25rem; margin: -4px; padding: 4px; overflow-y: auto }
 .account p { margin: 0 }

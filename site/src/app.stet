@@ -1,11 +1,13 @@
 import site
 import ./bars
-import ./ending { Ending }
+import ./ending { Ending, FestivalEnding }
 import ./game
 import ./help { Help }
 import ./keys
+import ./morning { Morning }
 import ./rules/night { Night }
 import ./rules/smoke { Smoke }
+import ./rules/story
 import ./sound
 import ./stage
 
@@ -21,7 +23,17 @@ claim never uses Smoke.tick except [game.tick]
 
 view Page() {
   <main class="dark night" on.keydown={keys.press(event)} on.keyup={keys.release(event)}>
-    if game.shows_ending { <Ending/> } else { <Play/> }
+    if not game.shows_ending {
+      <Play/>
+    } else if game.festival is some(festival) {
+      if festival.is_morning() {
+        <Morning festival={festival}/>
+      } else {
+        <FestivalEnding festival={festival}/>
+      }
+    } else {
+      <Ending/>
+    }
   </main>
 }
 
@@ -46,11 +58,26 @@ view Welcome() {
       <h1>"From a Single Match"</h1>
       <p>"It's your last one. Every flame in the market tonight must descend from it."</p>
     </hgroup>
-    <div>
-      <button class="primary" autofocus on.click={strike()}>"Strike the match"</button>
-      <p>
-        "Carry light to the stalls, shelter it from the wind, and keep one flame alive until dawn."
-      </p>
+    <div class="choices">
+      <div>
+        <button class="primary" autofocus on.click={strike()}>"Strike the match"</button>
+        <p>
+          "Carry light to the stalls, shelter it from the wind, and keep one flame alive until dawn."
+        </p>
+      </div>
+      <div class="festive">
+        <div class="row">
+          <button
+            on.click={
+              sound.wake()
+              game.begin_festival(game.chosen_festival())
+            }
+          >
+            "Begin the festival"
+          </button>
+        </div>
+        <p>"Five nights on one match. {story.festival_terms}"</p>
+      </div>
     </div>
   </section>
 }

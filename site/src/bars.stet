@@ -2,12 +2,19 @@
 import icons { Icon }
 import ./game
 import ./rules/advice
+import ./rules/festival { night_count }
 import ./rules/night { clock, dawn }
 import ./rules/weather { quarter }
 import ./sound
 
 pub view TopBar() {
   <header class="bar" class.waiting={game.phase == :dusk}>
+    if game.festival is some(festival) {
+      <p id="festival">
+        <span>"Festival {festival.number}"</span>
+        <strong>"Night {festival.nights.size + 1} of {night_count}"</strong>
+      </p>
+    }
     <dl class="figures">
       <div>
         <dt>"Dawn is at six"</dt>
@@ -20,7 +27,7 @@ pub view TopBar() {
         <dt>"Stalls lit"</dt>
         <dd id="lit">"{game.night.lit_trades().size} of {game.night.market.stalls.size}"</dd>
       </div>
-      <div><dt>"Coins"</dt><dd id="coins">{game.night.market.coins}</dd></div>
+      <div><dt>"Coins"</dt><dd id="coins">{game.coins}</dd></div>
       <Vane/>
       <div><dt>"Spare tapers"</dt><dd id="tapers">{game.night.lamplighter.spare_tapers}</dd></div>
       <div>
@@ -56,10 +63,10 @@ view Arrow() {
 }
 
 pub view BottomBar() {
-  live counsel = advice.advise(game.night)
+  live counsel = advice.advise(game.night, is_festival: game.festival is not none)
 
   <footer class="bar" class.waiting={game.phase != :burning}>
-    <p id="advice" role="status" class.urgent={@counsel is :shelter | :last_flame}>
+    <p id="advice" role="status" class.urgent={@counsel is :dark_shrine | :shelter | :last_flame}>
       {@counsel.words}
     </p>
     <button disabled={not game.night.can_pinch()} on.click={game.pinch_taper()}>

@@ -1,4 +1,4 @@
-// The end of a night: how it went, and the family tree of its flames.
+// The end of a night or a festival: how it went, and the family tree of its flames.
 import browser
 import icons { Icon }
 import extra/tree_view
@@ -9,6 +9,7 @@ import ./paint/tree { Tree }
 import ./record
 import ./rules/annal { Annal }
 import ./rules/chronicle { Chronicle, Totals }
+import ./rules/festival { Festival }
 import ./rules/geometry { ease, point }
 import ./rules/story
 
@@ -19,41 +20,98 @@ const picture_density = 2.5
 
 pub view Ending() {
   live chronicle = Chronicle([Annal(game.night)])
-  live kin = @chronicle.family()
-  live drawing = Tree(@chronicle, game.night.shape, "From a Single Match, night {game.number}")
-  var chosen = @kin.heir() else 0
+
+  <Recap
+    chronicle={@chronicle}
+    drawing={Tree(@chronicle, game.night.shape, "From a Single Match, night {game.number}")}
+    file_name="night-{game.number}.png"
+    heading={if game.phase == :dawn { "Dawn" } else { "The square goes dark" }}
+    summary={story.of_night(game.night)}
+    best="Your best is {record.most_coins.with_noun("coin", "coins")}."
+  >
+    <Figures totals={@chronicle.totals(0)}/>
+    <div class="row">
+      <button class="primary" on.click={game.begin_another()}>"Another night"</button>
+      <button on.click={game.begin(game.number)}>"Same wind again"</button>
+    </div>
+  </Recap>
+}
+
+pub view FestivalEnding(festival: Festival) {
+  live chronicle = Chronicle(festival.nights)
+  live totals = @chronicle.totals(0)
+  live best = record.best_score.map(score => "Your best festival scored {score}.")
+
+  <Recap
+    chronicle={@chronicle}
+    drawing={festival_tree(festival, @chronicle, 0)}
+    first_chosen={@chronicle.shrine_flame}
+    file_name="festival-{festival.number}.png"
+    heading={
+      if festival.outcome() == :won { "The festival is won" } else { "The festival is lost" }
+    }
+    summary={story.of_festival(festival)}
+    best={@best else "You have yet to win a festival."}
+  >
+    <Figures totals={Totals { ..@totals, coins: festival.purse }} coins_label="Score"/>
+    <p id="takings" class="muted">
+      "In festival {festival.number} the stalls paid {@totals.coins.with_noun("coin", "coins")},"
+      " and you spent {@totals.coins - festival.purse}."
+    </p>
+    <div class="row">
+      <button class="primary" on.click={game.begin_festival(festival.number)}>
+        "Replay this festival"
+      </button>
+      <button on.click={game.begin(game.number)}>"Back to the welcome"</button>
+    </div>
+  </Recap>
+}
+
+pub fn festival_tree(festival: Festival, chronicle: Chronicle, from: Size) -> Tree {
+  title = "From a Single Match, festival {festival.number}"
+  Tree(chronicle, festival.shape, title, from: from, marks_nights: true)
+}
+
+// A tree to explore, with its children beside it. The heir is chosen first, unless another is
+// named.
+pub view Recap(
+  chronicle: Chronicle,
+  drawing: Tree,
+  first_chosen: Int? = none,
+  file_name: Str,
+  heading: Str,
+  summary: Str,
+  best: Str? = none,
+  children: view(),
+) {
+  live kin = chronicle.family()
+  live lineage = chronicle.lineage(@chosen)
+  live items = [item_of(chronicle, drawing.flames(), drawing.flames()[0])]
+  var chosen = first_chosen else (@kin.heir() else 0)
 
   <div class="ending">
     <hgroup tabindex="-1" autofocus>
-      <h1>
-        if game.phase == :dawn { "Dawn" } else { "The square goes dark" }
-      </h1>
-      <p>{story.of_night(game.night)}</p>
+      <h1>{heading}</h1>
+      <p>{summary}</p>
     </hgroup>
-    <Picture drawing={@drawing} lineage={@chronicle.lineage(@chosen)} chosen={edit @chosen}/>
+    <Picture drawing={drawing} lineage={@lineage} chosen={edit @chosen}/>
     <div class="account">
-      <Figures totals={@chronicle.totals(0)}/>
-      <div class="row">
-        <button class="primary" on.click={game.begin_another()}>"Another night"</button>
-        <button on.click={game.begin(game.number)}>"Same wind again"</button>
-      </div>
+      children()
       <div id="story" role="status">
         <h2>"Generation {@kin.branches[@chosen].generation}"</h2>
-        <p>{story.of_flame(@chronicle, @chosen)}</p>
+        <p>{story.of_flame(chronicle, @chosen)}</p>
       </div>
       <p class="muted">"Point at any branch to trace it back to the match."</p>
       <div class="row">
-        <button on.click={await save_picture(@drawing, @chronicle.lineage(@chosen))}>
+        <button on.click={await save_picture(drawing, @lineage, file_name)}>
           <Icon name={icons.download}/>"Save the tree"
         </button>
-        <small id="record" class="muted">
-          "Your best is {record.most_coins.with_noun("coin", "coins")}."
-        </small>
+        if best is some(words) { <small id="record" class="muted">{words}</small> }
       </div>
       <details>
         <summary>"Every flame, as a list"</summary>
         <tree_view.Tree
-          items={descendants(@chronicle, none)}
+          items={@items}
           label="Flames"
           selected="{@chosen}"
           selects_branches={true}
@@ -64,43 +122,38 @@ pub view Ending() {
   </div>
 }
 
-// The tree on the page may still be growing, so this paints its own.
-fn save_picture(drawing: Tree, lineage: [Int]) {
+// The tree on the page may still be growing, so this paints its own. Another night may begin while
+// the picture is being encoded, so it takes its name first.
+fn save_picture(drawing: Tree, lineage: [Int], take name: Text) {
   pen = shapes.new_layer(drawing.extent, picture_density)
   drawing.draw(pen, lineage, 1.0)
-
-  // Another night may begin while the picture is being encoded.
-  name = "night-{game.number}.png"
   picture = await pen.canvas.blob("image/png") else panic("the tree has pixels")
   Files.download(File([picture], name))
 }
 
-fn descendants(chronicle: Chronicle, parent: Int?) -> List<tree_view.Item> {
-  var items = List<tree_view.Item>()
-  for id, flame in chronicle.flames {
-    if flame.parent != parent { continue }
-    label = chronicle.owner_of_flame(id).title()
-    items.push(tree_view.Item {
-      id: "{id}",
-      label,
-      detail: story.moment(chronicle, flame.born),
-      children: descendants(chronicle, id),
-    })
+// A flame, with its descendants among those that are `shown`.
+fn item_of(chronicle: Chronicle, shown: [Int], id: Int) -> tree_view.Item {
+  tree_view.Item {
+    id: "{id}",
+    label: chronicle.owner_of_flame(id).title(),
+    detail: story.moment(chronicle, chronicle.flames[id].born),
+    children: shown
+      .filter(other => chronicle.flames[other].parent == id)
+      .map(child => item_of(chronicle, shown, child)),
   }
-
-  items
 }
 
-view Figures(totals: Totals) {
+pub view Figures(totals: Totals, coins_label: Str = "Coins", flames_label: Str = "Flames") {
   <dl class="totals">
-    <div><dt>"Coins"</dt><dd>{totals.coins}</dd></div>
-    <div><dt>"Flames"</dt><dd>{totals.flames_lit}</dd></div>
+    <div><dt>{coins_label}</dt><dd>{totals.coins}</dd></div>
+    <div><dt>{flames_label}</dt><dd>{totals.flames_lit}</dd></div>
     <div><dt>"Generations"</dt><dd>{totals.generations}</dd></div>
     <div><dt>"Stalls lost"</dt><dd>{totals.walkouts}</dd></div>
   </dl>
 }
 
 view Picture(drawing: Tree, lineage: [Int], edit chosen: Int) {
+  live night_count = drawing.night_count()
   var growth = if Window.matches_media("(prefers-reduced-motion: reduce)") { 1.0 } else { 0.0 }
 
   task grow {
@@ -125,11 +178,18 @@ view Picture(drawing: Tree, lineage: [Int], edit chosen: Int) {
     @chosen = drawing.flame_at(place) else return
   }
 
-  <Zoomable class="picture picture-{game.night.shape.name}" label="The family tree" most={4.0}>
+  // Several nights share a single night's frame, so they zoom that many times as far.
+  <Zoomable
+    class="picture picture-{drawing.shape.name}"
+    class.several-nights={@night_count > 1}
+    label="The family tree"
+    fills={@night_count > 1}
+    most={4.0 * F64(@night_count)}
+  >
     <canvas
       id="tree"
       role="img"
-      aria-label="Every flame of the night, branching from the match"
+      aria-label="Every flame of the {if @night_count > 1 { "festival" } else { "night" }}, branching from the match"
       on.pointermove={choose(event)}
       on.pointerdown={choose(event)}
     ></canvas>

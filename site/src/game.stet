@@ -4,6 +4,7 @@ import ./record
 import ./rules/bubbles { Bubble }
 import ./rules/candle { ticks_a_second }
 import ./rules/chores
+import ./rules/festival { Festival }
 import ./rules/geometry { Point }
 import ./rules/night { Night }
 import ./rules/pointing
@@ -18,8 +19,13 @@ const longest_frame_ms = 250.0
 // The same number gives the same weather and stallholders.
 pub var number = router.query("night")?.to_int() else random_number()
 pub var night = Night(@number, fitting_shape())
+
+// The festival that the night belongs to, as it stood when the night began.
+pub var festival: Festival? = none
 pub var smoke = Smoke()
 pub var is_paused = false
+
+// The square has given way to its tree, at the end or on a festival's morning.
 pub var shows_ending = false
 
 // The seconds for which things have been moving, which unlike the night's clock include dusk.
@@ -28,6 +34,7 @@ pub var time = 0.0
 pub live phase = @night.phase()
 live is_over = @phase is :dark | :dawn
 pub live is_playing = @phase == :burning and not @is_paused
+pub live coins = (@festival?.purse else 0) + @night.market.coins
 
 fn random_number() -> Int { 1 + Random.below(9999) }
 
@@ -98,12 +105,26 @@ task pause_when_away {
 
 pub fn begin(seed: Int) {
   @number = seed
-  @night = Night(seed, fitting_shape())
+  @festival = none
+  show(Night(seed, fitting_shape()))
+}
+
+pub fn begin_another() { begin(random_number()) }
+
+fn show(take next: Night) {
+  @night = next
   @smoke = Smoke()
   @shows_ending = false
 }
 
-pub fn begin_another() { begin(random_number()) }
+pub fn chosen_festival() -> Int { router.query("festival")?.to_int() else random_number() }
+
+pub fn begin_festival(seed: Int) {
+  @festival = Festival(seed, fitting_shape())
+  open_market()
+}
+
+pub fn open_market() { show(@festival?.dusk() else return) }
 
 // Until the match is struck, the square is laid out afresh if a phone is turned.
 task follow_window {
@@ -119,7 +140,15 @@ task follow_window {
 task linger {
   run while @is_over
 
-  record.offer(@night.market.coins)
+  var at_dawn = @festival
+  if edit at_dawn is some(played) {
+    played.finish(@night)
+    if played.outcome() == :won { record.offer_score(played.purse) }
+  } else {
+    record.offer(@night.market.coins)
+  }
+
   await sleep(2s)
+  @festival = at_dawn
   @shows_ending = true
 }

@@ -1,6 +1,7 @@
 // What a player does and sees, for the page's tests. Places are in the square's own units.
 import test_tabs { BrowserTab, TestColor, css, open_blank_tab, wait }
 import ./rules/geometry { Point, point }
+import ./rules/night { Night }
 import ./rules/square { Shape }
 
 pub const shrine = point(600.0, 360.0)
@@ -9,10 +10,14 @@ pub const second_screen = point(430.0, 366.0)
 
 // The page has been painted once, but no time has passed in it. The tall square is on a phone.
 pub fn load_night(shape: Shape = :wide, number: Int = 1) -> BrowserTab {
+  load("/?night={number}", shape: shape)
+}
+
+pub fn load(address: Str, shape: Shape = :wide) -> BrowserTab {
   tab = open_blank_tab()
   if shape == :tall { tab.resize(390, 800) }
   tab.set_frame_rate(4)
-  tab.visit("/?night={number}")
+  tab.visit(address)
   tab
 }
 
@@ -71,4 +76,21 @@ pub fn shows_screen(tab: BrowserTab, place: Point) -> Bool {
   [-13.0, 13.0, -3.0, 3.0].any(
     x => [-10.0, 10.0].any(y => color_at(tab, place + point(x, y)).b > 115)
   )
+}
+
+// Holds a screen upwind of the lantern that the lamplighter is at, and tends it every 20 seconds,
+// over these seconds of a night with the same weather as `night`.
+pub fn guard(tab: BrowserTab, night: Night, lantern: Point, from: Int, to: Int) {
+  for second in from..to by 5 {
+    point_at(tab, lantern - night.weather.open_wind(F64(second) + 2.5).heading * 30.0)
+    if second % 20 == 10 { tab.press("e") }
+    if second % 20 == 15 { tab.press("x") }
+    wait(5s)
+  }
+}
+
+// Takes the second screen from its starting place, for `guard` to move.
+pub fn take_screen(tab: BrowserTab, shape: Shape = :wide) {
+  point_at(tab, shape.place(430.0, 366.0))
+  tab.pointer_down()
 }

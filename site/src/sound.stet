@@ -79,8 +79,9 @@ task follow_wind {
 task greet_flame {
   restart on @flame_count
 
-  if @flame_count == 0 { return }
-  generation = game.night.fire.lineage(@flame_count - 1).size
+  if @flame_count == 0 or game.night.is_kept(@flame_count - 1) { return }
+  elders = game.festival?.kept_ancestors() else 0
+  generation = elders + game.night.fire.lineage(@flame_count - 1).size
   ring(scale[(generation - 1) % scale.size], 1.8)
 }
 

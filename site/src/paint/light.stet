@@ -30,7 +30,8 @@ pub fn draw_illumination(pen: Pen, night: Night, time: F64) {
 
   for held in night.fire.candles {
     flame = held.flame else continue
-    growth = ease(0.0, 25.0, F64(night.fire.now - night.fire.flames[flame].born))
+    age = F64(night.fire.now - night.fire.flames[flame].born)
+    growth = if night.is_kept(flame) { 1.0 } else { ease(0.0, 25.0, age) }
     radius = if held.kind == :taper { 150.0 } else { 270.0 }
     glow(pen, held.position, radius * growth * brightness(held, time), "255 168 52", 1.0)
   }

@@ -52,9 +52,9 @@ fn draw_errand(pen: Pen, night: Night) {
 }
 
 fn draw_sparks(pen: Pen, night: Night) {
-  for flame in night.fire.flames {
+  for id, flame in night.fire.flames {
     flight = F64(night.fire.now - flame.born) / F64(spark_ticks)
-    if flight >= 1.0 { continue }
+    if flight >= 1.0 or night.is_kept(id) { continue }
     for i in 0..11 {
       throw = direction(F64(i) * tau / 11.0 + F64(flame.born)) * F64(34 + i % 3 * 11)
       disc(

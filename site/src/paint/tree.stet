@@ -40,6 +40,7 @@ fn Panel.height_of(self, tick: Int) -> F64 {
 }
 
 pub type Tree {
+  pub readonly shape: Shape,
   pub readonly extent: Point,
   limbs: List<Limb> = [],
   panels: List<Panel> = [],
@@ -57,7 +58,7 @@ pub fn Tree.new(
 ) -> Tree {
   size = if shape == :wide { point(920.0, 800.0) } else { point(640.0, 820.0) }
   count = chronicle.chapters.size
-  var tree = Tree { extent: point(size.x, size.y * F64(count - from)), title, marks_nights }
+  var tree = Tree { shape, extent: point(size.x, size.y * F64(count - from)), title, marks_nights }
   for at in from..count {
     chapter = chronicle.chapters[at]
     panel = Panel {
@@ -151,6 +152,9 @@ fn across_the_day(from: Point, to: Point) -> List<Point> {
 }
 
 pub fn Tree.night_count(self) -> Int { @panels.size }
+
+// The numbers of the flames that it shows, with the eldest first.
+pub fn Tree.flames(self) -> List<Int> { @limbs.map(limb => limb.flame) }
 
 // The flame whose line passes close to a place.
 pub fn Tree.flame_at(self, place: Point) -> Int? {

@@ -2,6 +2,7 @@
 // is being played, so a night that's never finished leaves no trace in it.
 import ./annal { Annal }
 import ./candle { Kind }
+import ./fire
 import ./night { Night }
 import ./square { Shape }
 import ./supplies { Supplies }
@@ -63,6 +64,11 @@ pub fn Festival.outcome(self) -> Outcome? {
 }
 
 pub fn Festival.is_morning(self) -> Bool { not @nights.is_empty() and @outcome() is none }
+
+// How many flames came before the coming night's first, on its line from the match.
+pub fn Festival.kept_ancestors(self) -> Int {
+  @nights.sum(night => night.shrine_flame.map(id => fire.lineage(night.flames, id).size - 1) else 0)
+}
 
 // How many of a ware have been bought this morning.
 pub fn Festival.in_basket(self, ware: Ware) -> Size { @basket.count(other => other == ware) }

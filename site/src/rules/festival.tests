@@ -150,6 +150,7 @@ test "a kept flame of generation 7 lights a taper of generation 8" {
 
   branches = Chronicle(festival.nights).family().branches
   expect branches.size == 11 and branches[6].generation == 7
+  expect festival.kept_ancestors() == 6
   expect branches[10].generation == 8 and branches[10].parent == 6
 }
 

@@ -197,6 +197,9 @@ pub fn Night.candle_of(self, owner: Owner) -> Candle { @fire.candles[@candle_id(
 
 pub fn Night.owner_of_flame(self, id: Int) -> Owner { @owners[@fire.flames[id].candle] }
 
+// Whether a flame was already burning at dusk.
+pub fn Night.is_kept(self, id: Int) -> Bool { @has_kept_flame and id == 0 }
+
 // What's left of the stock. The stallholders' candles are their own.
 pub fn Night.leftovers(self) -> Supplies {
   Supplies {

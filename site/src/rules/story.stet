@@ -1,7 +1,10 @@
-// A finished night, in words.
+// A finished night or festival, in words.
 import ./chronicle { Chronicle, ticks_a_day }
+import ./festival { Festival }
 import ./fire { Cause }
 import ./night { Night, Owner, clock }
+
+pub const festival_terms = "You lose if the square goes dark, or the shrine is dark at any dawn, and win if it's lit at the fifth."
 
 table fate(cause: Cause) -> Str {
   :blown_out   => "blew out"
@@ -36,4 +39,15 @@ pub fn of_night(night: Night) -> Text {
   living = night.fire.living_count()
   if living == 0 { return "The last flame died at {clock(night.fire.now)}." }
   "One match lasted the night, and left {living.with_noun("flame", "flames")} burning."
+}
+
+pub fn of_festival(festival: Festival) -> Text {
+  count = festival.nights.size
+  match festival.outcome() {
+    some(:won) => "The shrine was lit at the fifth dawn. One match lasted all five nights."
+    some(:shrine_dark) => "The shrine was dark at dawn, after night {count}."
+    some(:square_dark) =>
+      "The square went dark at {clock(festival.nights[count - 1].ticks)} on night {count}."
+    none => "The shrine's flame has seen out night {count} of 5, and is kept through the day."
+  }
 }

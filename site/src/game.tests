@@ -1,0 +1,51 @@
+// Festivals, played on the page.
+import test_tabs { BrowserTab, becomes_true, css, role, wait }
+import ./player { first_lantern, go_to, guard, load, shows_flame, shrine, take_screen }
+
+with test_tabs
+
+test "the address chooses the festival, whose match is struck at once" {
+  set_time_limit(120s)
+  tab = load("/?festival=42&night=7")
+  expect tab.has_text(css(".welcome"), "the shrine is dark at any dawn")
+  tab.click("Begin the festival")
+  wait(1s)
+  expect tab.texts(css("#festival > *")) == ["Festival 42", "Night 1 of 5"]
+  expect shows_flame(tab, shrine) and not tab.is_visible("Strike the match")
+}
+
+test "a festival goes from its match through a morning to its end, and can be replayed" {
+  set_time_limit(10m)
+  tab = load("/?festival=1")
+  wait(500ms)
+  tab.click("Begin the festival")
+  tab.resize(660, 400)
+
+  // These are the moves and the figures of night 1 in bars.tests.
+  go_to(tab, shrine)
+  go_to(tab, first_lantern, time: 12.5s)
+  expect tab.texts(css(".figures dd")) == ["10:29 pm", "1 of 2", "3", "south", "4", "6"]
+  go_to(tab, shrine, time: 5.5s)
+  take_screen(tab)
+  guard(tab, Night(1, :wide), shrine, 20, 240)
+  wait(3s)
+  tab.pointer_up()
+  expect tab.texts(css("h1")) == ["Morning"]
+
+  // The taper was lit eleven times. It lit the plum stall, and the shrine's second candle.
+  expect tab.texts(css(".totals dd")) == ["16", "14", "4", "16"]
+
+  // The second night is left to itself, and lasts long enough for two more stalls to leave.
+  tab.click("Open the market")
+  expect tab.texts(css("#festival > *")) == ["Festival 1", "Night 2 of 5"]
+  expect tab.texts(css(".figures dd")) == ["10:00 pm", "0 of 0", "16", "northwest", "3", "5"]
+  expect becomes_true(120s, () => tab.is_visible("The festival is lost"))
+  expect tab.texts(css("hgroup p")) == ["The square went dark at 11:48 pm on night 2."]
+  expect tab.texts(css(".totals dd")) == ["16", "14", "4", "18"]
+  expect tab.is_visible("You have yet to win a festival.")
+  expect tab.stored(:local, "most-coins") is none
+
+  tab.click("Replay this festival")
+  expect tab.texts(css("#festival > *")) == ["Festival 1", "Night 1 of 5"]
+  expect tab.texts(css(".figures dd")) == ["10:00 pm", "0 of 0", "0", "south", "4", "6"]
+}
