@@ -1,4 +1,5 @@
 import site
+import widgets/dialog
 import ./bars
 import ./ending { Ending, FestivalEnding }
 import ./game
@@ -8,6 +9,7 @@ import ./morning { Morning }
 import ./rules/night { Night }
 import ./rules/smoke { Smoke }
 import ./rules/story
+import ./saved
 import ./sound
 import ./stage
 
@@ -20,6 +22,9 @@ claim never uses Night.tend except [Night.tick]
 // Nothing moves the flames on without the smoke, or the smoke without the flames.
 claim never uses Night.tick except [game.tick]
 claim never uses Smoke.tick except [game.tick]
+
+// A saved festival is given up only when the player has agreed to it, or has finished it.
+claim never uses saved.discard except [game.begin_festival, saved.forget]
 
 view Page() {
   <main class="dark night" on.keydown={keys.press(event)} on.keyup={keys.release(event)}>
@@ -34,6 +39,7 @@ view Page() {
     } else {
       <Ending/>
     }
+    <dialog.ConfirmDialog/>
   </main>
 }
 
@@ -67,6 +73,9 @@ view Welcome() {
       </div>
       <div class="festive">
         <div class="row">
+          if saved.morning is not none {
+            <button on.click={game.continue_festival()}>"Continue the festival"</button>
+          }
           <button
             on.click={
               sound.wake()

@@ -1,5 +1,6 @@
 // The night that's being played, and the ways in which the page can change it.
 import router
+import widgets/dialog
 import ./record
 import ./rules/bubbles { Bubble }
 import ./rules/candle { ticks_a_second }
@@ -10,6 +11,7 @@ import ./rules/night { Night }
 import ./rules/pointing
 import ./rules/smoke { Smoke }
 import ./rules/square { Shape }
+import ./saved
 
 const tick_ms = 1000.0 / F64(ticks_a_second)
 
@@ -119,16 +121,37 @@ fn show(take next: Night) {
 
 pub fn chosen_festival() -> Int { router.query("festival")?.to_int() else random_number() }
 
-pub fn begin_festival(seed: Int) {
+pub action begin_festival(seed: Int) {
+  skip if running
+
+  claim before saved.discard() { dialog.confirm returned true }
+
+  if saved.morning is some(morning) {
+    is_sure = await dialog.confirm(
+      "Discard your saved festival?",
+      detail: "Festival {morning.number} is waiting for night {morning.nights.size + 1}. Only one can be saved.",
+      accept: "Discard it and begin",
+      decline: "Keep it",
+      is_destructive: true,
+    )
+    if not is_sure { return }
+    saved.discard()
+  }
+
   @festival = Festival(seed, fitting_shape())
   open_market()
+}
+
+pub fn continue_festival() {
+  @festival = saved.morning else return
+  @shows_ending = true
 }
 
 pub fn open_market() { show(@festival?.dusk() else return) }
 
 // Until the match is struck, the square is laid out afresh if a phone is turned.
 task follow_window {
-  run while @phase == :dusk
+  run while @phase == :dusk and @festival is none
 
   loop {
     await Window.wait_for(["resize"])
@@ -136,13 +159,14 @@ task follow_window {
   }
 }
 
-// The square stays in view for a moment, while the last smoke drifts off.
+// The result is saved at once, but the square stays in view while the last smoke drifts off.
 task linger {
   run while @is_over
 
   var at_dawn = @festival
   if edit at_dawn is some(played) {
     played.finish(@night)
+    if played.is_morning() { saved.keep(played) } else { saved.forget(played) }
     if played.outcome() == :won { record.offer_score(played.purse) }
   } else {
     record.offer(@night.market.coins)

@@ -28,6 +28,9 @@ test "a festival goes from its match through a morning to its end, and can be re
   go_to(tab, shrine, time: 5.5s)
   take_screen(tab)
   guard(tab, Night(1, :wide), shrine, 20, 240)
+
+  // The morning is saved while the square is still in view.
+  expect tab.is_visible(css("#square")) and tab.stored(:local, "festival") is not none
   wait(3s)
   tab.pointer_up()
   expect tab.texts(css("h1")) == ["Morning"]
@@ -43,7 +46,7 @@ test "a festival goes from its match through a morning to its end, and can be re
   expect tab.texts(css("hgroup p")) == ["The square went dark at 11:48 pm on night 2."]
   expect tab.texts(css(".totals dd")) == ["16", "14", "4", "18"]
   expect tab.is_visible("You have yet to win a festival.")
-  expect tab.stored(:local, "most-coins") is none
+  expect tab.stored(:local, "most-coins") is none and tab.stored(:local, "festival") == "null"
 
   tab.click("Replay this festival")
   expect tab.texts(css("#festival > *")) == ["Festival 1", "Night 1 of 5"]

@@ -1,5 +1,7 @@
 // What a player does and sees, for the page's tests. Places are in the square's own units.
+import json
 import test_tabs { BrowserTab, TestColor, css, open_blank_tab, wait }
+import ./rules/festival { Festival }
 import ./rules/geometry { Point, point }
 import ./rules/night { Night }
 import ./rules/square { Shape }
@@ -18,6 +20,20 @@ pub fn load(address: Str, shape: Shape = :wide) -> BrowserTab {
   if shape == :tall { tab.resize(390, 800) }
   tab.set_frame_rate(4)
   tab.visit(address)
+  tab
+}
+
+// The welcome, with a festival saved.
+pub fn load_saved(festival: Festival, shape: Shape = :wide) -> BrowserTab {
+  tab = load("/?night=1", shape: shape)
+  tab.store(:local, "festival", json.encode(festival))
+  tab
+}
+
+// The saved festival's morning, in a window that suits its square.
+pub fn continued(festival: Festival) -> BrowserTab {
+  tab = load_saved(festival, shape: festival.shape)
+  tab.click("Continue the festival")
   tab
 }
 

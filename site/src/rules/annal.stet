@@ -1,4 +1,5 @@
 // What's remembered of a night. Its flames keep the numbers and the times that they had in it.
+import json { Json }
 import ./fire { Death, Flame, is_one_family }
 import ./night { Night, Owner, dawn }
 
@@ -21,6 +22,8 @@ pub type Annal {
       and 0 <= flame.born <= (flame.death?.tick else @ticks) <= @ticks
   }
   claim if @shrine_flame is some(id) { 0 <= id < @flames.size and @flames[id].death is none }
+
+pub Annal is Json
 
 pub fn Annal.new(night: Night) -> Annal {
   require night.phase() != :dusk

@@ -1,5 +1,6 @@
 // Five nights on one match, and the mornings between them. A Festival doesn't change while a night
 // is being played, so a night that's never finished leaves no trace in it.
+import json { Json }
 import ./annal { Annal }
 import ./candle { Kind }
 import ./fire
@@ -16,6 +17,8 @@ pub table Ware | title: Str | price: Int {
   candle       | "Candle"   | 30
   screen       | "Screen"   | 80
 }
+
+pub Ware is Json
 
 pub type Refusal = short_of(coins: Int) | has_all_screens
 
@@ -45,6 +48,9 @@ pub type Festival {
   claim every at in 0..@nights.size - 1 { @nights[at].shrine_flame is not none }
   claim if @nights.last()?.shrine_flame is not none { @left.shrine_wax > 0 }
   claim every method { @number == old @number and @shape == old @shape }
+
+// What's saved is read back only if it keeps the claims above.
+pub Festival is Json
 
 // The claims state the prices for themselves, so that a slip in the table would show.
 spec fn cost(wares: [Ware]) -> Int {

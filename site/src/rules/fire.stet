@@ -1,5 +1,6 @@
 // Every candle in the square, and every flame that has burned tonight. Other files can read a Fire
 // but only change it by the methods here, so its claims hold for the whole page.
+import json { Json }
 import ./candle { Candle, Kind, full_vigor }
 import ./geometry { Point }
 import ./wind { Wind }
@@ -14,6 +15,10 @@ pub data Death { tick: Int, cause: Cause }
 // A flame lasts from being lit until it goes out. Lighting its candle again makes a new one.
 // Candles and flames are known by their positions in a Fire's lists.
 pub data Flame { candle: Int, parent: Int?, born: Int, death: Death? = none }
+
+pub Cause is Json
+pub Death is Json
+pub Flame is Json
 
 pub type Fire {
   pub readonly candles: List<Candle> = [],

@@ -1,4 +1,5 @@
 // The stallholders, who arrive, pay for light, and leave if they're kept in the dark.
+import json { Json }
 import random { Rng }
 import ./candle { ticks_a_second }
 import ./square { Pitch }
@@ -27,6 +28,8 @@ pub table Trade | title: Str  | call: Str                   | hue: Int {
   chestnuts     | "Chestnuts" | "A light for chestnuts!"    | 16
   jade          | "Jade"      | "Let my jade shine!"        | 160
 }
+
+pub Trade is Json
 
 pub data Stall {
   trade: Trade,

@@ -1,5 +1,6 @@
 // One night in the square, from the match to the last flame or the dawn. Other files may move
 // its screens, but change the rest only by the methods here. chores.stet decides when to call them.
+import json { Json }
 import random
 import ./burning { each_burned_once, none_burned }
 import ./candle { Candle, Kind, ticks_a_second }
@@ -22,6 +23,7 @@ const night_hours = 8
 pub type Phase = dusk | burning | dark | dawn
 
 pub type Owner = shrine | lamplighter | stall(Trade)
+pub Owner is Json
 
 pub fn Owner.title(self) -> Str {
   match self {

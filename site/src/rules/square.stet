@@ -1,4 +1,5 @@
 // The plan of the market square: its pitches, its shrine, and the carts that cross it.
+import json { Json }
 import ./geometry { Point, direction, point }
 
 pub const stall_radius = 48.0
@@ -17,6 +18,7 @@ const cart_margin = 200.0
 
 // On a phone, the square is laid out with its long side upright.
 pub type Shape = wide | tall
+pub Shape is Json
 
 // The place for one stall, and for the lantern that stands beside it.
 pub data Pitch { center: Point, lantern: Point }

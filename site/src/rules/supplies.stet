@@ -1,4 +1,5 @@
 // What a night begins with, which in a festival is what the last one left and the morning added.
+import json { Json }
 import ./candle { Kind }
 
 pub type ScreenCount = Int where 4 <= it <= 6
@@ -11,6 +12,8 @@ pub data Supplies {
   spare_candles: Size,
   screens: ScreenCount,
 } where shrine_wax <= Kind.lantern.wax and taper_wax <= Kind.taper.wax
+
+pub Supplies is Json
 
 // These go with the match.
 pub const fresh = Supplies {

@@ -1,0 +1,98 @@
+import json
+import test_tabs { becomes_true, css, open_tab, wait }
+import ./player { continued, load, load_saved }
+import ./rules/annal { made_up }
+import ./rules/festival { morning_after, morning_with }
+
+with test_tabs
+
+const offer = "Continue the festival"
+
+test "a saved morning is offered whatever the address, and keeps its number and its square" {
+  set_time_limit(120s)
+  tab = load("/")
+  expect not tab.is_visible(offer)
+  tab.store(:local, "festival", json.encode(morning_with(500, shape: :tall)))
+  tab.visit(each("/", "/?night=7", "/?festival=42"))
+  tab.click(offer)
+
+  // Turning the window lays the welcome's square out afresh, but it leaves a festival alone.
+  tab.resize(390, 800)
+  tab.resize(1280, 800)
+  wait(10s)
+  tab.click("Open the market")
+  expect tab.texts(css("#festival > *")) == ["Festival 1", "Night 2 of 5"]
+  expect tab.texts(css("#clock, #coins")) == ["10:00 pm", "500"]
+  square = tab.bounding_box(css("#square"))
+  expect square.height > square.width
+}
+
+test "beginning another festival asks first, and discards the saved one only on a yes" {
+  set_time_limit(120s)
+  tab = load_saved(morning_with(500))
+  before = tab.stored(:local, "festival")
+  tab.click("Begin the festival")
+  expect tab.is_visible("Discard your saved festival?")
+  if each(true, false) { tab.click("Keep it") } else { tab.press("escape") }
+  expect tab.is_visible(offer) and tab.stored(:local, "festival") == before
+
+  tab.click("Begin the festival")
+  tab.click("Discard it and begin")
+  expect tab.texts(css("#festival strong, #coins")) == ["Night 1 of 5", "0"]
+  tab.reload()
+  expect tab.is_visible("Begin the festival") and not tab.is_visible(offer)
+}
+
+test "a festival that can't be read isn't offered, and isn't asked about" {
+  set_time_limit(120s)
+  good = json.encode(morning_with(500))
+  tab = load_saved(morning_with(500))
+  expect tab.is_visible(offer)
+  for damaged in [
+    "",
+    "\{}",
+    good.first_bytes(good.size - 1),
+    good.replace(`"purse":500`, `"purse":501`),
+    good.replace(`"parent":5`, `"parent":8`),
+    good.replace(`"candle":1`, `"candle":2`),
+    good.replace(`"shrine_flame":6`, `"shrine_flame":5`),
+    good.replace(`"ticks":14400`, `"ticks":100`),
+    good.replace(`"shrine_wax":2400`, `"shrine_wax":0`),
+    good.replace(`"screens":4`, `"screens":5`),
+    good.replace(`"spare_candles":2`, `"spare_candles":7`),
+    json.encode(Festival(1, :wide)),
+    json.encode(morning_after(List.filled(5, made_up(0)))),
+  ] {
+    tab.store(:local, "festival", damaged)
+    tab.reload()
+    expect tab.is_visible("Begin the festival") and not tab.is_visible(offer)
+  }
+
+  tab.click("Begin the festival")
+  expect tab.is_visible("Night 1 of 5")
+}
+
+test "losing clears the saved festival at once, unless another tab has saved a different one" {
+  set_time_limit(120s)
+  is_replaced = each(false, true)
+  tab = continued(morning_with(500))
+  tab.click("Open the market")
+  tab.resize(660, 400)
+  other = open_tab("/")
+  other.set_frame_rate(4)
+  if is_replaced {
+    other.store(
+      :local,
+      "festival",
+      json.encode(morning_with(9)).replace(`"number":1`, `"number":2`),
+    )
+  }
+
+  wait(34s)
+  expect other.is_visible(offer) and tab.texts(css("#clock")) == ["11:08 pm"]
+  wait(1500ms)
+  expect tab.is_visible(css("#square")) and other.is_visible(offer) == is_replaced
+  expect becomes_true(5s, () => tab.is_visible("The festival is lost"))
+  tab.click("Back to the welcome")
+  expect tab.is_visible("Strike the match") and tab.is_visible(offer) == is_replaced
+}
