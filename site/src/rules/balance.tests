@@ -1,8 +1,10 @@
 // Whole nights, played by a simple player, to show that the game can be won but isn't given away.
 import ./chores
+import ./festival { Festival }
 import ./geometry { distance, point }
 import ./night { Night, Owner }
 import ./nights { let_pass, struck }
+import ./square { Shape }
 
 pub fn play(seed: Int, uses_screens: Bool) -> Night {
   var night = struck(seed: seed)
@@ -49,4 +51,47 @@ test "a player who moves the screens sees the dawn, and earns more than one who 
   careful = play(seed, true)
   careless = play(seed, false)
   expect careful.phase() == :dawn and careful.market.coins > careless.market.coins
+}
+
+// This player keeps one screen at the shrine, and goes back to it for the last hour or the last
+// taper.
+fn mind_the_shrine(edit night: Night) {
+  var second = 0
+  while night.phase() == :burning {
+    shrine = night.candle_of(:shrine)
+    is_late = second >= 210 or night.lamplighter.spare_tapers == 0
+    shelter(edit night, if second % 2 == 0 { 0 } else { second / 2 % night.screens.size })
+    if shrine.is_lit() and (shrine.needs_trim() or chores.is_stub(shrine)) {
+      night.set_errand(:tend(:shrine))
+    } else if not (is_late and shrine.is_lit()) and next_stop(night) is some(owner) {
+      night.set_errand(:tend(owner))
+    } else {
+      night.pinch_taper()
+    }
+
+    let_pass(edit night, 1)
+    second += 1
+  }
+}
+
+// Plays up to this many nights, and buys back up to four tapers and four candles each morning.
+pub fn play_festival(seed: Int, shape: Shape, nights: Int) -> Festival {
+  var festival = Festival(seed, shape)
+  while festival.outcome() is none and festival.nights.size < nights {
+    var night = festival.dusk()
+    mind_the_shrine(edit night)
+    festival.finish(night)
+    if not festival.is_morning() { break }
+    for _ in festival.stock().spare_tapers..4 { festival.buy(:taper) }
+    for _ in festival.stock().spare_candles..4 { festival.buy(:candle) }
+    festival.buy(:screen)
+  }
+
+  festival
+}
+
+test "a player who minds the shrine and goes shopping wins the festival" {
+  set_time_limit(120s)
+  festival = play_festival(each(1..4), each(Shape.wide, Shape.tall), 5)
+  expect festival.outcome() == :won and festival.purse > 0
 }
