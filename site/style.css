@@ -148,6 +148,17 @@ button:not(.primary) { background: #191c38; border-color: #34395f; color: var(--
 .totals dt { font-size: 0.85rem; color: var(--ash) }
 .totals dd { margin: 0; font-size: 2rem; line-height: 1.1 }
 
+.stock { display: grid; grid-template-columns: repeat(3, auto); justify-content: space-between; gap: 0.4rem 0.75rem; margin: 0 }
+.stock dt { font-size: 0.85rem; line-height: 1.2; color: var(--ash) }
+.stock dd { margin: 0; font-size: 1.15rem; line-height: 1.25 }
+
+.chandler, .outlook { display: grid; gap: 0.5rem; outline: none }
+.chandler h2 { font-size: 1.1rem; font-weight: 400; color: var(--ember) }
+.ware { display: grid; grid-template-columns: 1fr auto auto; align-items: center; gap: 0.4rem; min-height: 2.5rem; line-height: 1.15 }
+.ware small { display: block; font-size: 0.85rem; color: var(--ash) }
+.ware button { padding-inline: 0.6rem }
+.outlook strong { font-weight: 400; color: var(--ember) }
+
 #story { min-height: 6.5rem; padding: 0.7rem 1rem; border-radius: 10px; background: #151830 }
 #story h2 { font-size: 1.1rem; font-weight: 400; color: var(--ember) }
 

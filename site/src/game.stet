@@ -5,7 +5,7 @@ import ./record
 import ./rules/bubbles { Bubble }
 import ./rules/candle { ticks_a_second }
 import ./rules/chores
-import ./rules/festival { Festival }
+import ./rules/festival { Festival, Ware }
 import ./rules/geometry { Point }
 import ./rules/night { Night }
 import ./rules/pointing
@@ -145,6 +145,17 @@ pub action begin_festival(seed: Int) {
 pub fn continue_festival() {
   @festival = saved.morning else return
   @shows_ending = true
+}
+
+pub fn buy(ware: Ware) { trade(it => it.buy(ware)) }
+
+pub fn take_back(ware: Ware) { trade(it => it.take_back(ware)) }
+
+fn trade(deal: fn(edit Festival)) {
+  var morning = @festival else return
+  deal(edit morning)
+  saved.keep(morning)
+  @festival = morning
 }
 
 pub fn open_market() { show(@festival?.dusk() else return) }

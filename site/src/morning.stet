@@ -1,9 +1,11 @@
 // A festival's morning: how the night went, and what the next one will begin with.
 import ./ending { Figures, Recap }
 import ./game
+import ./rules/candle { ticks_a_second }
 import ./rules/chronicle { Chronicle }
-import ./rules/festival { Festival }
+import ./rules/festival { Festival, Refusal, Ware, night_count }
 import ./rules/story
+import ./rules/weather { quarter }
 import ./sound
 
 pub view Morning(festival: Festival) {
@@ -24,6 +26,80 @@ pub view Morning(festival: Festival) {
       coins_label="Earned"
       flames_label="Flames lit"
     />
+    <Stock festival={festival}/>
+    <Chandler festival={festival}/>
+    <Outlook festival={festival}/>
+  </Recap>
+}
+
+// It's rounded down, so that it never promises wax that isn't there.
+fn in_seconds(wax: Size) -> Text {
+  if 0 < wax < ticks_a_second { return "under 1 second" }
+  (wax / ticks_a_second).with_noun("second", "seconds")
+}
+
+view Stock(festival: Festival) {
+  live stock = festival.stock()
+
+  <dl class="stock">
+    <div><dt>"Purse"</dt><dd id="coins">{festival.purse}</dd></div>
+    <div><dt>"Wax in the shrine"</dt><dd>{in_seconds(@stock.shrine_wax)}</dd></div>
+    <div><dt>"Wax in your taper"</dt><dd>{in_seconds(@stock.taper_wax)}</dd></div>
+    <div><dt>"Screens"</dt><dd>{@stock.screens}</dd></div>
+    <div><dt>"Spare candles"</dt><dd>{@stock.spare_candles}</dd></div>
+    <div><dt>"Spare tapers"</dt><dd>{@stock.spare_tapers}</dd></div>
+  </dl>
+}
+
+fn why_not(refusal: Refusal) -> Text {
+  match refusal {
+    :short_of(coins) => "You need {coins.with_noun("more coin", "more coins")}."
+    :has_all_screens => "Six screens is the most."
+  }
+}
+
+view Chandler(festival: Festival) {
+  <section class="chandler" aria-label="The chandler" tabindex="-1">
+    <h2>"The chandler"</h2>
+    for ware in Ware.all {
+      refusal = festival.refusal(ware)
+      count = festival.in_basket(ware)
+      <div class="ware">
+        <div>
+          "{ware.title}, {ware.price} coins"
+          <small id="why-{ware.name}">{refusal.map(why_not) else ""}</small>
+        </div>
+        <button
+          aria-label="Buy a {ware.name}"
+          aria-describedby="why-{ware.name}"
+          disabled={refusal is not none}
+          on.click={game.buy(ware)}
+        >
+          "Buy"
+        </button>
+        <button
+          aria-label="Take back a {ware.name}"
+          disabled={count == 0}
+          on.click={game.take_back(ware)}
+        >
+          "Take back"
+        </button>
+      </div>
+    }
+  </section>
+}
+
+view Outlook(festival: Festival) {
+  live weather = festival.dusk().weather
+
+  <div class="outlook">
+    <p id="outlook">
+      <strong>
+        "Festival {festival.number}, night {festival.nights.size + 1} of {night_count}."
+      </strong>
+      " The wind begins in the {quarter(@weather.open_wind(0.0).heading)},"
+      " with {@weather.added_speed} added to its speed."
+    </p>
     <button
       class="primary"
       on.click={
@@ -33,5 +109,5 @@ pub view Morning(festival: Festival) {
     >
       "Open the market"
     </button>
-  </Recap>
+  </div>
 }

@@ -1,0 +1,147 @@
+import test_tabs { BrowserTab, css, role, wait }
+import ./player { continued, load_saved, shows_flame, shows_screen, shrine }
+import ./rules/annal { made_up }
+import ./rules/festival { morning_after, morning_with, well_used }
+import ./rules/geometry { point }
+import ./rules/night { Night }
+import ./rules/supplies { Supplies }
+
+with test_tabs
+
+expect [0, 1, 59, 60, 119, 2400].map(wax => in_seconds(wax))
+  == ["0 seconds", "under 1 second", "under 1 second", "1 second", "1 second", "40 seconds"]
+
+// The purse, the shrine's wax, the taper's, the screens, the spare candles and the spare tapers.
+fn stock(tab: BrowserTab) -> List<Text> { tab.texts(css(".stock dd")) }
+
+fn purse(tab: BrowserTab) -> Text { stock(tab)[0] }
+
+// The ticket's second case, up to the opening of the market.
+fn after_shopping() -> BrowserTab {
+  tab = continued(morning_with(500))
+  expect stock(tab) == ["500", "40 seconds", "12 seconds", "4", "2", "1"]
+  for _ in 0..3 { tab.click("Buy a taper") }
+  for _ in 0..4 { tab.click("Buy a candle") }
+  tab.click("Buy a screen")
+  expect purse(tab) == "240"
+  tab.click("Take back a candle")
+  expect stock(tab) == ["270", "40 seconds", "12 seconds", "5", "5", "4"]
+  tab
+}
+
+test "the night opens with what was bought, a burning shrine and an unlit taper" {
+  set_time_limit(120s)
+  tab = after_shopping()
+  wait(1m)
+  tab.click("Open the market")
+  expect tab.texts(css(".figures dd")) == ["10:00 pm", "0 of 0", "270", "northwest", "4", "5"]
+  wait(250ms)
+  expect shows_flame(tab, shrine) and not shows_flame(tab, point(544.0, 382.0))
+  expect shows_screen(tab, point(120.0, 565.0)) and not shows_screen(tab, point(1080.0, 565.0))
+}
+
+test "what can't be bought is disabled, and says why" {
+  set_time_limit(120s)
+  tab = continued(morning_with(29))
+  expect tab.is_disabled("Buy a candle") and tab.is_disabled("Take back a taper")
+  expect tab.texts(css(".ware small")) == ["", "You need 1 more coin.", "You need 51 more coins."]
+  tab.click("Buy a taper")
+  expect purse(tab) == "9" and tab.is_disabled("Buy a taper")
+}
+
+test "the market opens on an empty purse" {
+  set_time_limit(120s)
+  tab = continued(morning_with(30))
+  tab.click("Buy a candle")
+  expect purse(tab) == "0"
+  tab.click("Open the market")
+  expect tab.texts(css("#coins, #candles")) == ["0", "3"]
+}
+
+test "a seventh screen is disabled until one is taken back" {
+  set_time_limit(120s)
+  tab = continued(morning_with(1000))
+  for _ in 0..2 { tab.click("Buy a screen") }
+  expect purse(tab) == "840" and tab.is_disabled("Buy a screen")
+  expect tab.texts(css("#why-screen")) == ["Six screens is the most."]
+  tab.click("Take back a screen")
+  expect purse(tab) == "920" and tab.is_enabled("Buy a screen")
+}
+
+test "a reload returns to the morning with its purchases, which can still be taken back" {
+  set_time_limit(120s)
+  tab = after_shopping()
+  before = tab.screen()
+  tab.reload()
+  tab.click("Continue the festival")
+  expect tab.screen() == before
+  tab.click("Take back a screen")
+  expect stock(tab) == ["350", "40 seconds", "12 seconds", "4", "5", "4"]
+}
+
+test "a later morning has its own night's flames and totals, and counts generations from the match" {
+  set_time_limit(120s)
+  nights = [made_up(9, handed_on: 6, coins: 50), made_up(3, handed_on: 2, coins: 7)]
+  tab = continued(morning_after(nights))
+  expect tab.texts(css(".totals dd")) == ["7", "3", "10", "1"] and purse(tab) == "57"
+  expect tab.texts(css("#story h2")) == ["Generation 9"]
+  expect tab.has_text(css("#outlook"), "Festival 1, night 3 of 5.")
+  expect tab.has_text(
+    css("#outlook"),
+    "begins in the {quarter(Night(3, :wide).wind.heading)}, with 16 added",
+  )
+  tab.click("Every flame, as a list")
+  expect tab.texts(role(:treeitem))
+    == ["Shrine 2:21 am on night 1", "Taper 11:36 pm on night 2", "Shrine 1:12 am on night 2"]
+}
+
+test "a morning works by keyboard alone, even when the button that's pressed becomes disabled" {
+  set_time_limit(120s)
+  tab = load_saved(morning_with(25))
+  tab.press("tab")
+  tab.press("enter")
+  tab_to(tab, "Buy a taper")
+  tab.press("enter")
+  expect purse(tab) == "5"
+  tab.press("tab")
+  expect tab.is_focused("Take back a taper")
+  tab.press("tab")
+  tab.press("enter")
+  tab.press("e")
+  wait(1s)
+  expect tab.texts(css("#tapers")) == ["2"] and tab.is_enabled("Pinch taper")
+}
+
+fn tab_to(tab: BrowserTab, target: Str) {
+  for _ in 0..8 {
+    if not tab.is_focused(target) { tab.press("tab") }
+  }
+}
+
+const parts = "h1, hgroup p, .picture, dt, dd, .ware > *, h2, .account p, .account .row > *, .outlook button, summary"
+
+test "in either window, every figure and button of a morning is whole, apart and within reach" {
+  set_time_limit(120s)
+  left = Supplies { ..well_used, shrine_wax: 190 * 60, taper_wax: 30 }
+  nights = List.filled(4, made_up(120, handed_on: 100, coins: 700))
+  var festival = morning_after(nights, shape: each(:tall, :wide), left: left)
+  for _ in 0..2 { festival.buy(:screen) }
+  tab = load_saved(festival)
+  (width, height) = each((390, 800), (1280, 800), (800, 390))
+  tab.resize(width, height)
+  tab.click("Continue the festival")
+  wait(3s)
+
+  boxes = tab.bounding_boxes(css(parts))
+  expect boxes.size > 35
+  expect boxes.filter(box => box.x < 0.0 or box.x + box.width > F64(width)) == []
+  expect boxes.filter(box => boxes.any(other => other != box and other.overlaps(box))) == []
+  expect not tab.overflows_horizontally(css("main, .account, {parts}"))
+  for button in [
+    "Zoom in", "Buy a taper", "Take back a screen", "Open the market", "Save the tree",
+  ] {
+    tab.focus(button)
+    box = tab.bounding_box(button)
+    expect box.y > -1.0 and box.y + box.height < F64(height) + 1.0
+  }
+}
