@@ -50,17 +50,36 @@ button.primary { background: var(--ember); color: #2a1503 }
 .choices { display: flex; flex-wrap: wrap; justify-content: center; align-content: start; gap: 1rem 2rem }
 .choices > div { flex: 0 1 27rem }
 .festive .row { justify-content: center }
-.festive button { box-shadow: none }
+.festive .row button { border-color: var(--ember); padding-inline: 0.8em; box-shadow: none }
+
+/* On a phone there's less room for the two choices. */
+@media (max-width: 40rem), (max-height: 30rem) {
+  .welcome { gap: 16cqh; padding-inline: 1rem }
+  .choices { gap: 0.8rem 1rem }
+  .choices > div { flex-basis: 22rem }
+  .choices p { margin-top: 0.5rem; font-size: 1rem; line-height: 1.25 }
+  .festive .row button { padding: 0.55em 0.6em; font-size: 1rem }
+}
+@media (max-height: 30rem) {
+  .welcome { gap: 6cqh }
+  .choices { flex-wrap: nowrap }
+}
 
 /* In the tall square the words lie over the screens, which have to be dimmed. */
 @media (orientation: portrait) {
   .welcome { background: linear-gradient(#0b0d1c00, #0b0d1ce0 22% 38%, #0b0d1c00 50%, #0b0d1ce0 62% 80%, #0b0d1c00) }
 }
 
-.help { width: 38rem; background: #151830; color: var(--paper) }
+.help, dialog.confirm { background: #151830; color: var(--paper) }
+.help { width: 38rem }
 .help h2 { font-size: 1.6rem; font-weight: 400 }
 .help :is(h2, strong) { color: var(--ember) }
 .help ul { display: grid; gap: 0.5rem; padding: 0; list-style: none }
+.help h3 { font-size: 1.3rem; font-weight: 400; color: var(--ember) }
+
+/* The help is longer than a screen, and its button stays in view while it scrolls. */
+.help { padding-bottom: 0 }
+.help footer { position: sticky; bottom: 0; padding-block: 0.75rem; background: inherit }
 
 .bar {
   display: flex;

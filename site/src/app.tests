@@ -1,5 +1,6 @@
 import test_tabs { css, wait }
-import ./player { go_to, open_night, shows_flame, shrine }
+import ./player { go_to, load_saved, open_night, shows_flame, shrine }
+import ./rules/festival { morning_with }
 import ./rules/geometry { point }
 
 with test_tabs
@@ -24,4 +25,18 @@ test "on a phone the square stands upright, fits, and can be played" {
   go_to(tab, point(360.0, 600.0))
   go_to(tab, point(201.0, 434.0))
   expect tab.texts(css("#lit")) == ["1 of 1"]
+}
+
+test "the welcome's three choices fit a phone, whichever way up it is" {
+  set_time_limit(120s)
+  tab = load_saved(morning_with(0))
+  (width, height) = each((390, 800), (360, 640), (800, 390), (660, 400))
+  tab.resize(width, height)
+  wait(500ms)
+  boxes = tab.bounding_boxes(css(".welcome :is(h1, p, button)"))
+  expect boxes.size == 7
+  for box in boxes {
+    expect 0.0 <= box.x <= F64(width) - box.width and 0.0 <= box.y <= F64(height) - box.height
+    expect boxes.all(other => other == box or not other.overlaps(box))
+  }
 }

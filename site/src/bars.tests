@@ -1,5 +1,5 @@
 import test_tabs { BrowserTab, css, wait }
-import ./player { first_lantern, go_to, load_night, shrine, start_night }
+import ./player { first_lantern, go_to, load, load_night, shrine, start_night }
 import ./rules/night { Night }
 import ./rules/weather { quarter }
 
@@ -87,4 +87,18 @@ test "the sound stays off after a reload" {
   tab.reload()
   tab.click("Strike the match")
   expect tab.attribute("Sound", "aria-pressed") == "false"
+}
+
+test "a festival's bar fits a phone, whichever way up it is, even during a veer" {
+  set_time_limit(120s)
+  tab = load("/?festival=15", shape: :tall)
+  tab.click("Begin the festival")
+  wait(20s)
+  expect tab.texts(css(".vane > *")) == ["Now southeast,", "soon southwest"]
+  for (width, height) in [(390, 800), (660, 400), (800, 390), (900, 700), (1280, 800)] {
+    tab.resize(width, height)
+    boxes = tab.bounding_boxes(css("#festival, .figures > div"))
+    expect boxes.all(box => boxes.all(other => other == box or not other.overlaps(box)))
+    expect not tab.overflows_horizontally(css("main, .bar, .figures, .figures > div, .vane > *"))
+  }
 }

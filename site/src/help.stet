@@ -3,6 +3,7 @@ import widgets/dialog
 import widgets/shortcuts
 import ./game
 import ./keys
+import ./rules/story
 
 pub view Help() {
   <dialog.Dialog
@@ -32,6 +33,23 @@ pub view Help() {
         " A long wick burns twice as fast and blows out sooner. Pinch out an idle taper to save it."
       </li>
       <li><strong>"Lit stalls pay you."</strong>" Those left in the dark pack up and go."</li>
+    </ul>
+    <h3>"The festival"</h3>
+    <ul id="festival-help">
+      <li>
+        <strong>"Five nights on one match,"</strong>
+        " each windier than the last. Only the shrine's flame is kept through the day."
+        " {story.festival_terms}"
+      </li>
+      <li>
+        <strong>"Each morning,"</strong>
+        " spend your coins on tapers, candles and screens, since nothing is restocked free. Your"
+        " score is what's left in the purse."
+      </li>
+      <li>
+        <strong>"Each morning is saved,"</strong>
+        " and you can continue from the welcome. An unfinished night is dropped."
+      </li>
     </ul>
     <p class="muted">"By keyboard, walk with the arrows or W, A, S and D."</p>
     <shortcuts.Sheet commands={keys.commands}/>

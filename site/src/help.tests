@@ -1,4 +1,4 @@
-import test_tabs { css }
+import test_tabs { css, wait }
 import ./player { start_night }
 
 with test_tabs
@@ -11,4 +11,16 @@ test "the help says whom the threads warn, and who gutters without a warning" {
     "Read the smoke. It hangs where the air is calm. Bright threads mean danger even to a trimmed"
       + " lantern, and a taper or a long wick gutters sooner.",
   ]
+}
+
+test "the help explains the festival, and opens at its top with its button in view on a phone" {
+  set_time_limit(120s)
+  tab = start_night(shape: :tall)
+  tab.click("Pause and help")
+  wait(500ms)
+  expect tab.has_text(css("#festival-help"), "Only the shrine's flame is kept through the day.")
+  expect tab.has_text(css("#festival-help"), "dark at any dawn, and win if it's lit at the fifth.")
+  (title, button) = (tab.bounding_box(css(".help h2")), tab.bounding_box("Back to the square"))
+  expect title.y > 0.0 and button.y + button.height < 800.0
+  expect tab.bounding_box(css(".help h3")).y < button.y - 100.0
 }

@@ -99,6 +99,7 @@ view Outlook(festival: Festival) {
       </strong>
       " The wind begins in the {quarter(@weather.open_wind(0.0).heading)},"
       " with {@weather.added_speed} added to its speed."
+      " A gust comes at once, so be ready to shelter the shrine."
     </p>
     <button
       class="primary"
