@@ -2,7 +2,7 @@
 import browser
 import icons { Icon }
 import extra/tree_view
-import extra/zoomable { Zoomable }
+import extra/zoomable { Zoom, Zoomable }
 import ./game
 import ./paint/shapes
 import ./paint/tree { Tree }
@@ -154,6 +154,11 @@ pub view Figures(totals: Totals, coins_label: Str = "Coins", flames_label: Str =
 
 view Picture(drawing: Tree, lineage: [Int], edit chosen: Int) {
   live night_count = drawing.night_count()
+  var zoom = Zoom()
+
+  // A festival that's seen whole needs far fewer pixels, and the browser would shrink more crudely.
+  live nearness = [1.0, 2.0, 4.0].first_where(step => @zoom.scale <= step) else F64.infinity()
+  live density = picture_density * min(1.0, @nearness / F64(@night_count))
   var growth = if Window.matches_media("(prefers-reduced-motion: reduce)") { 1.0 } else { 0.0 }
 
   task grow {
@@ -165,11 +170,11 @@ view Picture(drawing: Tree, lineage: [Int], edit chosen: Int) {
   }
 
   task paint {
-    restart on @chosen, @growth
+    restart on @chosen, @growth, @density
 
     await next_draw()
     pen = document.element("canvas#tree").get_context("2d") else return
-    shapes.fit(pen, drawing.extent, picture_density)
+    shapes.fit(pen, drawing.extent, @density)
     drawing.draw(pen, lineage, @growth)
   }
 
@@ -183,6 +188,7 @@ view Picture(drawing: Tree, lineage: [Int], edit chosen: Int) {
     class="picture picture-{drawing.shape.name}"
     class.several-nights={@night_count > 1}
     label="The family tree"
+    zoom={edit @zoom}
     fills={@night_count > 1}
     most={4.0 * F64(@night_count)}
   >

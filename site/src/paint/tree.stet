@@ -203,12 +203,15 @@ fn Tree.draw_hours(self, pen: Pen, panel: Panel) {
     write(pen, clock(tick), point(left_margin - 22.0, y), 15.0, "#cfc8dc", align: :right)
   }
 
-  // With several nights, the mark is large enough to read while they're all in view.
-  if @marks_nights {
-    size = 16.0 + 10.0 * F64(@panels.size)
-    corner = point(@extent.x - 24.0, panel.bottom - 50.0)
-    write(pen, "Night {panel.number}", corner, size, "#f6e8cd", align: :right)
-  }
+  if @marks_nights { @mark_night(pen, panel) }
+}
+
+// With several nights, the mark is large enough to read while they're all in view.
+fn Tree.mark_night(self, pen: Pen, panel: Panel) {
+  words = "Night {panel.number}"
+  if @panels.size == 1 { return write(pen, words, point(20.0, 36.0), 24.0, "#f6e8cd", align: :left) }
+  corner = point(@extent.x - 24.0, panel.bottom - 45.0)
+  write(pen, words, corner, 20.0 + 10.0 * F64(@panels.size), "#f6e8cd", align: :right)
 }
 
 // Each ancestor is gilded only up to where the flame left it.
