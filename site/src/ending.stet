@@ -56,7 +56,7 @@ pub view FestivalEnding(festival: Festival) {
     <Figures totals={Totals { ..@totals, coins: festival.purse }} coins_label="Score"/>
     <p id="takings" class="muted">
       "In festival {festival.number} the stalls paid {@totals.coins.with_noun("coin", "coins")},"
-      " and you spent {@totals.coins - festival.purse}."
+      " and you spent {(@totals.coins - festival.purse).with_commas()}."
     </p>
     <div class="row">
       <button class="primary" on.click={game.begin_festival(festival.number)}>

@@ -1,7 +1,12 @@
 import test_tabs { BrowserTab, TestColor, TestFile, becomes_true, css, role, wait }
 import ./paint/tree { paths_of }
 import ./pictures { Pixels, decode_png }
-import ./player { first_lantern, go_to, point_at, second_screen, shrine, start_night }
+import ./player {
+  continued, first_lantern, go_to, point_at, second_screen, shrine, start_night, take_screen,
+}
+import ./rules/annal { made_up }
+import ./rules/chores
+import ./rules/festival { morning_after }
 import ./rules/geometry { Point }
 import ./rules/night { Night }
 import ./rules/nights { let_pass, struck }
@@ -209,4 +214,124 @@ test "a candle that's sheltered, trimmed and replaced sees the dawn" {
   tab.pointer_up()
   tab.click("Another night")
   expect tab.is_visible("Strike the match")
+}
+
+// Plays a festival's last night on the page and by the rules alone. It holds a screen upwind of the
+// shrine, and relights the taper every three seconds until 70 flames have been lit.
+fn light_seventy(tab: BrowserTab, edit festival: Festival) {
+  var night = festival.dusk()
+  tab.click("Open the market")
+  take_screen(tab, shape: night.shape)
+  night.set_grip(:dragging(1, point(0.0, 0.0)))
+  for second in 0..240 {
+    upwind = night.shape.shrine() - night.wind.heading * 30.0
+    point_at(tab, upwind)
+    chores.drag_to(edit night, upwind)
+    if second % 3 == 0 and night.fire.flames.size < 1 + 70 {
+      tab.press("e")
+      chores.tend_nearest(edit night)
+    } else if night.can_pinch() {
+      tab.press("x")
+      night.pinch_taper()
+    }
+
+    wait(1s)
+    let_pass(edit night, 1)
+  }
+
+  tab.pointer_up()
+  festival.finish(night)
+}
+
+fn count_items(item: tree_view.Item) -> Int { 1 + item.children.sum(count_items) }
+
+test "a festival that's won has its 400 flames in its tree, its list and its saved picture" {
+  set_time_limit(20m)
+  nights = [79, 75, 90, 85].map(lit => made_up(lit, handed_on: 10, coins: 500))
+  var festival = morning_after(nights, shape: :tall)
+  for _ in 0..22 {
+    festival.buy(:taper)
+    festival.buy(:candle)
+  }
+
+  tab = continued(festival)
+  tab.store(:local, "best-festival-score", "899")
+  light_seventy(tab, edit festival)
+  expect tab.stored(:local, "festival") == "null"
+  wait(6s)
+  expect tab.texts(css("hgroup > *")) == [
+    "The festival is won",
+    "The shrine was lit at the fifth dawn. One match lasted all five nights.",
+  ]
+
+  // Each made-up night adds ten generations, and each of the fifth night's two new candles adds
+  // two.
+  expect tab.texts(css(".totals dd")) == ["900", "400", "46", "20"]
+  expect tab.texts(css("#takings"))
+    == ["In festival 1 the stalls paid 2,000 coins, and you spent 1,100."]
+  expect tab.is_visible("Your best festival scored 900.")
+  expect tab.stored(:local, "most-coins") is none
+
+  chronicle = Chronicle(festival.nights)
+  drawing = festival_tree(festival, chronicle, 0)
+  expect count_items(item_of(chronicle, drawing.flames(), 0)) == 400
+  for id in 330..400 {
+    expect chronicle.lineage(id).last() == 0 and chronicle.lineage(id).size > 41
+  }
+
+  file = save_tree(tab)
+  picture = decode_png(file.body)
+  paths = paths_of(drawing)
+  expect file.name == "festival-1.png" and (picture.width, picture.height) == (1600, 10_250)
+  expect paths.size == 400
+  for path in paths {
+    expect path.filter(place => is_sky(saved_color(picture, place))) == []
+  }
+
+  // A match's red head is under the first night, and under no other.
+  heads = [0, 1, 2, 3, 4].map(at => saved_color(picture, point(350.0, 4026.0 - 820.0 * F64(at))))
+  expect heads.map(color => color == TestColor { r: 226, g: 69, b: 47, a: 255 })
+    == [true, false, false, false, false]
+}
+
+// Even the dawn's sky is duller than this in every color but red, and no redder than this.
+fn is_sky(color: TestColor) -> Bool { color.r < 180 and max(color.g, color.b) < 150 }
+
+test "a festival's tree can be pointed at, and zooms as close as a single night's" {
+  set_time_limit(5m)
+  var festival = morning_after(List.filled(4, made_up(4, handed_on: 2)))
+  tab = continued(festival)
+  tab.click("Open the market")
+  var night = festival.dusk()
+  let_pass(edit night, 40)
+  festival.finish(night)
+  expect becomes_true(45s, () => tab.is_visible("The festival is lost"))
+  wait(3s)
+
+  // The whole tree is in view at first.
+  (frame, whole) = (tab.bounding_box(css(".picture")), tab.bounding_box(css("#tree")))
+  expect whole.y >= frame.y - 1.0 and whole.height <= frame.height + 1.0 and frame.height < 800.0
+
+  // This is the third night's last taper.
+  path = paths_of(festival_tree(festival, Chronicle(festival.nights), 0))[12]
+  tip = path[path.size - 1]
+  tab.click("Every flame, as a list")
+  for zooms in [0, 2] {
+    tab.click(css("[role=treeitem]", text: "Shrine 10:00 pm on night 1"))
+    expect tab.texts(css("#story h2")) == ["Generation 1"]
+    for _ in 0..zooms { tab.click("Zoom in") }
+    wait(1s)
+    (x, y) = on_tree(tab, tip.x, tip.y)
+    tab.point_at(css("#tree"), x, y)
+    wait(500ms)
+    expect tab.texts(css("#story > *")) == [
+      "Generation 8",
+      "At 3:20 am on night 3, the shrine lit your taper. It was pinched out at 4:40 am on night 3.",
+    ]
+  }
+
+  for _ in 0..3 { tab.click("Zoom in") }
+  wait(1s)
+  expect tab.bounding_box(css("#tree")).width.is_near(4.0 * frame.width, 5.0)
+  expect tab.attribute(css("#tree"), "width") == "2300"
 }

@@ -1,6 +1,7 @@
 // Festivals, played on the page.
-import test_tabs { BrowserTab, becomes_true, css, role, wait }
-import ./player { first_lantern, go_to, guard, load, shows_flame, shrine, take_screen }
+import test_tabs { becomes_true, css, role, wait }
+import ./player { continued, first_lantern, go_to, guard, load, shows_flame, shrine, take_screen }
+import ./rules/festival { morning_with }
 
 with test_tabs
 
@@ -51,4 +52,38 @@ test "a festival goes from its match through a morning to its end, and can be re
   tab.click("Replay this festival")
   expect tab.texts(css("#festival > *")) == ["Festival 1", "Night 1 of 5"]
   expect tab.texts(css(".figures dd")) == ["10:00 pm", "0 of 0", "0", "south", "4", "6"]
+}
+
+test "a dark shrine is warned of from 5 am, and loses the festival at dawn though others burn" {
+  set_time_limit(10m)
+  var morning = morning_with(500)
+  for ware in [Ware.taper, :taper, :candle] { morning.buy(ware) }
+  tab = continued(morning)
+  tab.store(:local, "most-coins", "5")
+  tab.store(:local, "best-festival-score", "6")
+  tab.click("Open the market")
+  tab.resize(660, 400)
+
+  // The herb stall is looked after, and the shrine is left to burn down.
+  go_to(tab, shrine)
+  go_to(tab, first_lantern, time: 3s)
+  take_screen(tab)
+  guard(tab, Night(2, :wide), first_lantern, 5, 205)
+  warning = "The shrine is dark! Relight it before dawn, or the festival is lost."
+  expect not shows_flame(tab, shrine) and not tab.is_visible(warning)
+  guard(tab, Night(2, :wide), first_lantern, 205, 215)
+  expect tab.texts(css("#clock, #advice.urgent")) == ["5:10 am", warning]
+  guard(tab, Night(2, :wide), first_lantern, 215, 240)
+  wait(3s)
+  tab.pointer_up()
+
+  expect tab.texts(css("hgroup > *"))
+    == ["The festival is lost", "The shrine was dark at dawn, after night 2."]
+  expect tab.has_text(css("#story"), "It ended with the dawn at 6:00 am on night 2.")
+  tab.resize(1280, 800)
+  tab.click("Every flame, as a list")
+  expect tab.texts(role(:treeitem))[0] == "Shrine 10:00 pm on night 1"
+  expect tab.stored(:local, "most-coins") == "5" and tab.is_visible("Your best festival scored 6.")
+  tab.reload()
+  expect tab.is_visible("Begin the festival") and not tab.is_visible("Continue the festival")
 }

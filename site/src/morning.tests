@@ -1,5 +1,8 @@
-import test_tabs { BrowserTab, css, role, wait }
-import ./player { continued, load_saved, shows_flame, shows_screen, shrine }
+import test_tabs { BrowserTab, becomes_true, css, role, wait }
+import ./player {
+  continued, first_lantern, go_to, guard, load_saved, shows_flame, shows_screen, shrine,
+  take_screen,
+}
 import ./rules/annal { made_up }
 import ./rules/festival { morning_after, morning_with, well_used }
 import ./rules/geometry { point }
@@ -77,6 +80,29 @@ test "a reload returns to the morning with its purchases, which can still be tak
   expect tab.screen() == before
   tab.click("Take back a screen")
   expect stock(tab) == ["350", "40 seconds", "12 seconds", "4", "5", "4"]
+}
+
+test "an unfinished night is dropped whole, and a single night in between changes nothing" {
+  set_time_limit(10m)
+  tab = after_shopping()
+  (before, stored) = (tab.screen(), tab.stored(:local, "festival"))
+  tab.click("Open the market")
+  tab.resize(660, 400)
+  go_to(tab, shrine)
+  go_to(tab, first_lantern, time: 3s)
+  take_screen(tab)
+  guard(tab, Night(2, :wide), first_lantern, 5, 100)
+  tab.pointer_up()
+  expect tab.texts(css("#clock, #coins")) == ["1:20 am", "302"]
+
+  tab.reload()
+  tab.click("Strike the match")
+  expect tab.texts(css("#coins, #tapers")) == ["0", "4"] and not tab.is_visible(css("#festival"))
+  wait(70s)
+  expect becomes_true(10s, () => tab.is_visible("Another night"))
+  tab.click("Another night")
+  tab.click("Continue the festival")
+  expect tab.screen() == before and tab.stored(:local, "festival") == stored
 }
 
 test "a later morning has its own night's flames and totals, and counts generations from the match" {
