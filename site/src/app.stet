@@ -23,8 +23,8 @@ claim never uses Night.tend except [Night.tick]
 claim never uses Night.tick except [game.tick]
 claim never uses Smoke.tick except [game.tick]
 
-// A saved festival is given up only when the player has agreed to it, or has finished it.
-claim never uses saved.discard except [game.begin_festival, saved.forget]
+// A saved festival is discarded for another only once the player has agreed to it.
+claim before saved.discard() { dialog.confirm returned true }
 
 view Page() {
   <main class="dark night" on.keydown={keys.press(event)} on.keyup={keys.release(event)}>

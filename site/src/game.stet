@@ -124,8 +124,6 @@ pub fn chosen_festival() -> Int { router.query("festival")?.to_int() else random
 pub action begin_festival(seed: Int) {
   skip if running
 
-  claim before saved.discard() { dialog.confirm returned true }
-
   if saved.morning is some(morning) {
     is_sure = await dialog.confirm(
       "Discard your saved festival?",

@@ -17,5 +17,5 @@ pub fn discard() { @slot.set(none) }
 
 // Another tab may have saved another festival meanwhile, and that one stays.
 pub fn forget(festival: Festival) {
-  if @morning?.number == festival.number { discard() }
+  if @morning?.number == festival.number { @slot.set(none) }
 }

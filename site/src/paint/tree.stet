@@ -209,7 +209,10 @@ fn Tree.draw_hours(self, pen: Pen, panel: Panel) {
 // With several nights, the mark is large enough to read while they're all in view.
 fn Tree.mark_night(self, pen: Pen, panel: Panel) {
   words = "Night {panel.number}"
-  if @panels.size == 1 { return write(pen, words, point(20.0, 36.0), 24.0, "#f6e8cd", align: :left) }
+  if @panels.size == 1 {
+    return write(pen, words, point(20.0, 36.0), 24.0, "#f6e8cd", align: :left)
+  }
+
   corner = point(@extent.x - 24.0, panel.bottom - 45.0)
   write(pen, words, corner, 20.0 + 10.0 * F64(@panels.size), "#f6e8cd", align: :right)
 }

@@ -27,11 +27,37 @@ pub type Chronicle {
     0 <= flame.candle < @owners.size and flame.born <= @chapters.size * ticks_a_day
   }
   claim if @shrine_flame is some(id) { 0 <= id < @flames.size and @flames[id].death is none }
+  // Each flame that a night lit has the parent that it had there.
+  claim every chapter in @chapters { is_told(chapter, @flames) }
+  // Each night begins with the flame that the one before left on the shrine, and its others are
+  // new.
+  claim @chapters.size > 0 and @chapters[0].root == 0 and @chapters[0].offset == 0
+  claim every at in 1..@chapters.size {
+    is_left_by(@chapters[at - 1], @chapters[at].root, @chapters[at].offset + 1)
+  }
+  claim is_left_by(@chapters[@chapters.size - 1], @shrine_flame, @flames.size)
+
+spec fn is_told(chapter: Chapter, flames: [Flame]) -> Bool {
+  told = chapter.annal.flames
+  chapter.offset + told.size <= flames.size and every id in 1..told.size {
+    told[id].parent is some(parent)
+      and flames[chapter.offset + id].parent
+        == if parent == 0 { chapter.root } else { chapter.offset + parent }
+  }
+}
+
+spec fn is_left_by(chapter: Chapter, kept: Int?, flame_count: Int) -> Bool {
+  flame_count == chapter.offset + chapter.annal.flames.size and match chapter.annal.shrine_flame {
+    none => kept is none
+    some(id) => kept == if id == 0 { chapter.root } else { chapter.offset + id }
+  }
+}
 
 // Every night but the last has to have left the shrine alight.
 pub fn Chronicle.new(nights: [Annal]) -> Chronicle {
   require nights.size > 0, every at in 0..nights.size - 1 { nights[at].shrine_flame is not none }
   claim result.chapters.size == nights.size
+  claim every at, night in nights { result.chapters[at].annal == night }
 
   // No flame is left out, and none is counted twice.
   claim result.flames.size == 1 + nights.sum(night => night.flames.size - 1)
@@ -77,7 +103,12 @@ pub fn Chronicle.last_night(self) -> read Annal { @chapters[@chapters.size - 1].
 
 pub fn Chronicle.owner_of_flame(self, id: Int) -> Owner { @owners[@flames[id].candle] }
 
-pub fn Chronicle.lineage(self, id: Int) -> List<Int> { fire.lineage(@flames, id) }
+pub fn Chronicle.lineage(self, id: Int) -> List<Int> {
+  require 0 <= id < @flames.size
+  claim result.first() == id and result.last() == 0
+
+  fire.lineage(@flames, id)
+}
 
 pub fn Chronicle.family(self) -> Family {
   Family(@flames, (@chapters.size - 1) * ticks_a_day + @last_night().ticks)

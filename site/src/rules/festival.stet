@@ -3,7 +3,7 @@
 import json { Json }
 import ./annal { Annal }
 import ./candle { Kind }
-import ./fire
+import ./fire { keeps_history }
 import ./night { Night }
 import ./square { Shape }
 import ./supplies { Supplies }
@@ -47,6 +47,7 @@ pub type Festival {
   claim @nights.size <= 5 and every night in @nights { night.has_only_the_shrine_lit() }
   claim every at in 0..@nights.size - 1 { @nights[at].shrine_flame is not none }
   claim if @nights.last()?.shrine_flame is not none { @left.shrine_wax > 0 }
+  claim if @nights.is_empty() { @left == supplies.fresh and @basket.is_empty() }
   claim every method { @number == old @number and @shape == old @shape }
 
 // What's saved is read back only if it keeps the claims above.
@@ -63,6 +64,11 @@ pub fn Festival.new(number: Int, shape: Shape) -> Festival { Festival { number, 
 
 // It's none for as long as there's another night to play.
 pub fn Festival.outcome(self) -> Outcome? {
+  // It's won just when the shrine has been lit at five dawns, and lost if it was dark at any.
+  spec was_always_lit = every night in @nights { night.shrine_flame is not none }
+  claim (result == :won) == (was_always_lit and @nights.size == 5 and @nights[4].saw_dawn)
+  claim if result is none { was_always_lit and @nights.size < 5 }
+
   last = try @nights.last()
   if not last.saw_dawn { return :square_dark }
   if last.shrine_flame is none { return :shrine_dark }
@@ -91,13 +97,28 @@ pub fn Festival.stock(self) -> Supplies {
 
 // Why a ware can't be bought, or none if it can.
 pub fn Festival.refusal(self, ware: Ware) -> Refusal? {
+  claim (result is none) == (@purse >= cost([ware]) and (ware != :screen or @stock().screens < 6))
+
   if ware == :screen and @stock().screens == most_screens { return :has_all_screens }
   if @purse < ware.price { :short_of(ware.price - @purse) } else { none }
+}
+
+// The two differ by one of a ware, and by its price.
+spec fn has_one_more(more: Festival, fewer: Festival, ware: Ware) -> Bool {
+  (larger, smaller) = (more.stock(), fewer.stock())
+  more.purse == fewer.purse - cost([ware])
+    and more.nights == fewer.nights
+    and more.left == fewer.left
+    and larger.spare_tapers == smaller.spare_tapers + count_of([ware], :taper)
+    and larger.spare_candles == smaller.spare_candles + count_of([ware], :candle)
+    and larger.screens == smaller.screens + count_of([ware], :screen)
 }
 
 // Does nothing if the ware is refused.
 pub fn Festival.buy(edit self, ware: Ware) {
   require @is_morning()
+  spec is_sold = (old self).refusal(ware) is none
+  claim if is_sold { has_one_more(self, old self, ware) } else { identical(self, old self) }
 
   if @refusal(ware) is not none { return }
   @basket.push(ware)
@@ -106,6 +127,12 @@ pub fn Festival.buy(edit self, ware: Ware) {
 
 // Does nothing unless the ware was bought this morning.
 pub fn Festival.take_back(edit self, ware: Ware) {
+  claim if (old @basket).has(ware) {
+    has_one_more(old self, self, ware)
+  } else {
+    identical(self, old self)
+  }
+
   at = @basket.find(ware) else return
   _ = @basket.remove(at)
   @purse += ware.price
@@ -114,6 +141,13 @@ pub fn Festival.take_back(edit self, ware: Ware) {
 // The coming night, with its first flame burning.
 pub fn Festival.dusk(self) -> Night {
   require @outcome() is none
+  claim result.shape == @shape and result.weather.added_speed == 8 * @nights.size
+  claim result.stock == @stock() and result.leftovers() == @stock() and result.wax_gone() == 0
+  claim result.market.coins == 0 and result.screens.size == @stock().screens
+  claim wax_in(result) == @stock().wax()
+
+  // Only the first night has a match, and each begins with one flame, which is the shrine's.
+  claim result.has_kept_flame == (@nights.size > 0) and result.has_just_the_shrine_lit()
 
   if @nights.is_empty() {
     var first = Night(@number, @shape)
@@ -129,6 +163,16 @@ pub fn Festival.dusk(self) -> Night {
 pub fn Festival.finish(edit self, night: Night) {
   require @outcome() is none, night.phase() is :dark | :dawn
   require night.stock == @stock() and night.has_kept_flame == @is_morning()
+  claim @purse == old @purse + night.market.coins and @basket.is_empty()
+  claim @stock() == night.leftovers()
+  claim @nights.size == old @nights.size + 1 and @nights[..old @nights.size] == old @nights
+
+  // The night is remembered with every flame's parent, and with the shrine's flame kept.
+  claim @nights.last() is some(last)
+    and last.shrine_flame == night.candle_of(:shrine).flame
+    and last.flames.size == night.fire.flames.size
+    and keeps_history(night.fire.flames, last.flames)
+  claim (@outcome() is none | some(:won)) == night.candle_of(:shrine).is_lit()
 
   var remembered = Annal(night)
   remembered.end_all_but_the_shrine()
@@ -137,4 +181,20 @@ pub fn Festival.finish(edit self, night: Night) {
   @left = night.leftovers()
   @bought.extend(@basket)
   @basket.clear()
+}
+
+// All the wax in the square's candles and the lamplighter's spares.
+spec fn wax_in(night: Night) -> Int {
+  night.fire.wax()
+    + night.lamplighter.spare_tapers * Kind.taper.wax
+    + night.lamplighter.spare_candles * Kind.lantern.wax
+}
+
+// Whatever a dawn leaves, the next dusk has no more wax than that and what the morning bought.
+pub proof fn no_wax_returns_overnight(dawn: Night, morning: Festival) {
+  require morning.is_morning() and morning.left == dawn.leftovers()
+
+  spec bought = count_of(morning.basket, :taper) * Kind.taper.wax
+    + count_of(morning.basket, :candle) * Kind.lantern.wax
+  claim if morning.dusk() returns next { wax_in(next) <= wax_in(dawn) + bought }
 }

@@ -121,12 +121,20 @@ spec fn is_in_use(owners: [Owner], id: Int) -> Bool {
   0 <= id < owners.size and every later in id + 1..owners.size { owners[later] != owners[id] }
 }
 
+// There has been one flame, which is burning on the shrine at full vigor.
+pub spec fn Night.has_just_the_shrine_lit(self) -> Bool {
+  @fire.flames.size == 1 and @candle_of(:shrine).flame == 0 and @candle_of(:shrine).vigor == 2000
+}
+
 // A night waits for the match, unless it's given what was `kept` from the night before. Then the
 // shrine is burning already.
 pub fn Night.new(seed: i128, shape: Shape, kept: Supplies? = none, added_speed: Int = 0) -> Night {
   require if kept is some(stock) { stock.shrine_wax > 0 }
   claim result.wax_gone() == 0
   claim result.stock == (kept else supplies.fresh) and result.leftovers() == result.stock
+
+  claim result.fire.flames.size == (if kept is none { 0 } else { 1 })
+  claim if kept is not none { result.has_just_the_shrine_lit() }
 
   // The match comes with five whole tapers, the shrine's candle and six spares.
   claim if kept is none {
@@ -204,6 +212,8 @@ pub fn Night.is_kept(self, id: Int) -> Bool { @has_kept_flame and id == 0 }
 
 // What's left of the stock. The stallholders' candles are their own.
 pub fn Night.leftovers(self) -> Supplies {
+  claim result.shrine_wax + result.taper_wax <= @fire.wax()
+
   Supplies {
     shrine_wax: @candle_of(:shrine).wax,
     shrine_wick: @candle_of(:shrine).wick,
@@ -231,9 +241,7 @@ pub fn Night.set_grip(edit self, grip: Grip) { @lamplighter.grip = grip }
 
 pub fn Night.strike_match(edit self) {
   claim if old @phase() != :dusk { identical(self, old self) }
-  claim if old @phase() == :dusk and old @candle_of(:shrine).wax > 0 {
-    @candle_of(:shrine).is_lit()
-  }
+  claim if old @phase() == :dusk and old @candle_of(:shrine).wax > 0 { @has_just_the_shrine_lit() }
 
   _ = @fire.strike_match(@candle_id(:shrine))
 }
