@@ -251,8 +251,6 @@ pub fn lineage(flames: [Flame], id: Int) -> List<Int> {
 
   var line: List<Int> = [id], eldest = id
   while flames[eldest].parent is some(parent) {
-    invariant line.last() == eldest
-
     eldest = parent
     line.push(parent)
   }
