@@ -161,6 +161,7 @@ button:not(.primary) { background: #191c38; border-color: #34395f; color: var(--
 
 /* A family can be thirty generations deep, so each is indented only a little. */
 .account [role="treeitem"] { padding-inline-start: min(var(--depth) * 5px, 9rem) }
+.account .names-nights [role="treeitem"] { padding-inline-start: min(var(--depth) * 2px, 3.5rem) }
 .account [role="treeitem"] > *, .account [role="treeitem"]::before { --depth: 0 }
 
 .totals { display: flex; justify-content: space-between; margin: 0 }

@@ -2,6 +2,7 @@
 import browser
 import icons { Icon }
 import extra/tree_view
+import extra/viewers/trees
 import extra/zoomable { Zoom, Zoomable }
 import ./game
 import ./paint/shapes
@@ -85,9 +86,15 @@ pub view Recap(
   children: view(),
 ) {
   live kin = chronicle.family()
-  live lineage = chronicle.lineage(@chosen)
-  live items = [item_of(chronicle, drawing.flames(), drawing.flames()[0])]
   var chosen = first_chosen else (@kin.heir() else 0)
+  live lineage = chronicle.lineage(@chosen)
+  live outline = outline_of(chronicle, drawing.flames())
+  live list = tree_view.tree(
+    @outline,
+    selected: "{@chosen}",
+    selects_branches: true,
+    on.select: @chosen = value.to_int() else panic("an item's id is its flame's number"),
+  )
 
   <div class="ending">
     <hgroup tabindex="-1" autofocus>
@@ -110,12 +117,10 @@ pub view Recap(
       </div>
       <details>
         <summary>"Every flame, as a list"</summary>
-        <tree_view.Tree
-          items={@items}
+        <tree_view.Rows
+          tree={@list}
           label="Flames"
-          selected="{@chosen}"
-          selects_branches={true}
-          on.select={@chosen = value.to_int() else panic("an item's id is its flame's number")}
+          class.names-nights={chronicle.chapters.size > 1}
         />
       </details>
     </div>
@@ -131,16 +136,17 @@ fn save_picture(drawing: Tree, lineage: [Int], take name: Text) {
   Files.download(File([picture], name))
 }
 
-// A flame, with its descendants among those that are `shown`.
-fn item_of(chronicle: Chronicle, shown: [Int], id: Int) -> tree_view.Item {
-  tree_view.Item {
-    id: "{id}",
-    label: chronicle.owner_of_flame(id).title(),
-    detail: story.moment(chronicle, chronicle.flames[id].born),
-    children: shown
-      .filter(other => chronicle.flames[other].parent == id)
-      .map(child => item_of(chronicle, shown, child)),
-  }
+// It's built from flat records, since nested items are cut off at 200 generations.
+fn outline_of(chronicle: Chronicle, shown: [Int]) -> trees.Tree {
+  trees.from_records(
+    shown,
+    id => trees.Item {
+      id: "{id}",
+      label: chronicle.owner_of_flame(id).title(),
+      detail: story.moment(chronicle, chronicle.flames[id].born),
+    },
+    id => chronicle.flames[id].parent.map(parent => "{parent}"),
+  )
 }
 
 pub view Figures(totals: Totals, coins_label: Str = "Coins", flames_label: Str = "Flames") {

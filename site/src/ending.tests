@@ -243,8 +243,6 @@ fn light_seventy(tab: BrowserTab, edit festival: Festival) {
   festival.finish(night)
 }
 
-fn count_items(item: tree_view.Item) -> Int { 1 + item.children.sum(count_items) }
-
 test "a festival that's won has its 400 flames in its tree, its list and its saved picture" {
   set_time_limit(20m)
   nights = [79, 75, 90, 85].map(lit => made_up(lit, handed_on: 10, coins: 500))
@@ -274,7 +272,12 @@ test "a festival that's won has its 400 flames in its tree, its list and its sav
 
   chronicle = Chronicle(festival.nights)
   drawing = festival_tree(festival, chronicle, 0)
-  expect count_items(item_of(chronicle, drawing.flames(), 0)) == 400
+  listed = outline_of(chronicle, drawing.flames())
+  for id in 0..400 {
+    expect trees.parent_id(listed, trees.find(listed, "{id}") else panic("it's listed"))
+      == chronicle.flames[id].parent.map(parent => "{parent}")
+  }
+
   for id in 330..400 {
     expect chronicle.lineage(id).last() == 0 and chronicle.lineage(id).size > 41
   }
@@ -334,4 +337,17 @@ test "a festival's tree can be pointed at, and zooms as close as a single night'
   wait(1s)
   expect tab.bounding_box(css("#tree")).width.is_near(4.0 * frame.width, 5.0)
   expect tab.attribute(css("#tree"), "width") == "2300"
+}
+
+test "the list reaches a flame that's more than 200 generations from the match" {
+  set_time_limit(5m)
+  tab = continued(morning_after(List.filled(4, made_up(60, handed_on: 60))))
+  tab.click("Open the market")
+  expect becomes_true(45s, () => tab.is_visible("The festival is lost"))
+  tab.click("Every flame, as a list")
+  tab.press_in(css("[role=tree]"), "end")
+  tab.press("up")
+  tab.press("enter")
+  expect tab.texts(css("#story h2")) == ["Generation 240"]
+  expect not tab.overflows_horizontally(css("[role=treeitem] *"))
 }
