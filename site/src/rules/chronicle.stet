@@ -58,6 +58,7 @@ pub fn Chronicle.new(nights: [Annal]) -> Chronicle {
   require nights.size > 0, every at in 0..nights.size - 1 { nights[at].shrine_flame is not none }
   claim result.chapters.size == nights.size
   claim every at, night in nights { result.chapters[at].annal == night }
+  claim if nights.size == 1 { result.flames == nights[0].flames }
 
   // No flame is left out, and none is counted twice.
   claim result.flames.size == 1 + nights.sum(night => night.flames.size - 1)
@@ -106,6 +107,8 @@ pub fn Chronicle.owner_of_flame(self, id: Int) -> Owner { @owners[@flames[id].ca
 pub fn Chronicle.lineage(self, id: Int) -> List<Int> {
   require 0 <= id < @flames.size
   claim result.first() == id and result.last() == 0
+  claim every member in result { 0 <= member < @flames.size }
+  claim every at in 1..result.size { @flames[result[at - 1]].parent == result[at] }
 
   fire.lineage(@flames, id)
 }
