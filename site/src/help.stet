@@ -47,6 +47,10 @@ pub view Help() {
         " score is what's left in the purse."
       </li>
       <li>
+        <strong>"The wind is gentle until 10:20 pm"</strong>
+        " on nights 2 to 5. Shelter the shrine then, since it's at full speed by 10:30."
+      </li>
+      <li>
         <strong>"Each morning is saved,"</strong>
         " and you can continue from the welcome. An unfinished night is dropped."
       </li>

@@ -4,8 +4,9 @@ import ./game
 import ./rules/candle { ticks_a_second }
 import ./rules/chronicle { Chronicle }
 import ./rules/festival { Festival, Refusal, Ware, night_count }
+import ./rules/night { clock }
 import ./rules/story
-import ./rules/weather { quarter }
+import ./rules/weather { gentle_seconds, quarter }
 import ./sound
 
 pub view Morning(festival: Festival) {
@@ -99,7 +100,7 @@ view Outlook(festival: Festival) {
       </strong>
       " The wind begins in the {quarter(@weather.open_wind(0.0).heading)},"
       " with {@weather.added_speed} added to its speed."
-      " A gust comes at once, so be ready to shelter the shrine."
+      " The wind is gentle until {clock(gentle_seconds * ticks_a_second)}."
     </p>
     <button
       class="primary"

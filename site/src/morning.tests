@@ -43,6 +43,14 @@ test "the night opens with what was bought, a burning shrine and an unlit taper"
   expect shows_screen(tab, point(120.0, 565.0)) and not shows_screen(tab, point(1080.0, 565.0))
 }
 
+test "the morning says how long the wind is gentle" {
+  set_time_limit(120s)
+  expect continued(morning_with(0)).texts(css("#outlook")) == [
+    "Festival 1, night 2 of 5. The wind begins in the northwest, with 8 added to its speed."
+      + " The wind is gentle until 10:20 pm.",
+  ]
+}
+
 test "what can't be bought is disabled, and says why" {
   set_time_limit(120s)
   tab = continued(morning_with(29))

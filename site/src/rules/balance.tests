@@ -53,6 +53,15 @@ test "a player who moves the screens sees the dawn, and earns more than one who 
   expect careful.phase() == :dawn and careful.market.coins > careless.market.coins
 }
 
+// The figures were taken from the game as it was before a festival's nights started gently.
+test "a single night plays as it always has" {
+  set_time_limit(120s)
+  (seed, figures) = each((1, (427, 71, 109_080)), (2, (452, 67, 83_611)), (3, (453, 70, 104_287)))
+  night = play(seed, true)
+  wax = night.fire.candles.sum(held => Int(held.wax))
+  expect (night.market.coins, night.fire.flames.size, wax) == figures
+}
+
 // This player keeps one screen at the shrine, and goes back to it for the last hour or the last
 // taper.
 fn mind_the_shrine(edit night: Night) {

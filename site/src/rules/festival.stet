@@ -142,6 +142,7 @@ pub fn Festival.take_back(edit self, ware: Ware) {
 pub fn Festival.dusk(self) -> Night {
   require @outcome() is none
   claim result.shape == @shape and result.weather.added_speed == 8 * @nights.size
+  claim result.weather.starts_gently == (@nights.size > 0)
   claim result.stock == @stock() and result.leftovers() == @stock() and result.wax_gone() == 0
   claim result.market.coins == 0 and result.screens.size == @stock().screens
   claim wax_in(result) == @stock().wax()

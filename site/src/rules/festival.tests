@@ -65,7 +65,8 @@ test "each later night has the next number's weather and stallholders, in a wind
     single.strike_match()
     for second in 0..=240 {
       (air, usual) = (night.weather.open_wind(F64(second)), single.weather.open_wind(F64(second)))
-      expect air == Wind { ..usual, speed: usual.speed + 8.0 * F64(at) }
+      share = if at == 0 or second >= 15 { 1.0 } else { 0.5 + F64(max(0, second - 10)) / 10.0 }
+      expect air == Wind { ..usual, speed: (usual.speed + 8.0 * F64(at)) * share }
     }
 
     expect night.market == single.market
@@ -76,7 +77,25 @@ test "each later night has the next number's weather and stallholders, in a wind
   }
 
   expect [seen[0], seen[1], seen[4]]
-    == ["south Plums 48 94", "northwest Herbs 56 102", "north Ink 80 126"]
+    == ["south Plums 48 94", "northwest Herbs 28 102", "north Ink 40 126"]
+}
+
+test "the fifth night's wind has half its speed for 10 seconds, and rises evenly to all of it at 15" {
+  weather = morning_after(List.filled(4, made_up(0))).dusk().weather
+  expect [0.0, 10.0, 12.0, 12.5, 15.0, 240.0].map(at => weather.open_wind(at).speed.to_fixed(3))
+    == ["40.000", "40.958", "57.610", "61.797", "82.875", "126.000"]
+}
+
+test "a shrine with a long wick that's left alone is still burning at 10:20 pm" {
+  set_time_limit(120s)
+  left = Supplies { ..well_used, shrine_wax: 100 * 60, shrine_wick: 50 * 60 }
+  nights = List.filled(each(1..5), made_up(0))
+  morning = morning_after(nights, shape: each(:wide, :tall), left: left)
+  for number in 1..=100 {
+    var night = Festival { ..morning, number }.dusk()
+    let_pass(edit night, 10)
+    expect clock(night.fire.now) == "10:20 pm" and night.candle_of(:shrine).is_lit()
+  }
 }
 
 test "a festival with the largest number has five nights too, and is won only at the fifth dawn" {

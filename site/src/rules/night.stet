@@ -127,7 +127,7 @@ pub spec fn Night.has_just_the_shrine_lit(self) -> Bool {
 }
 
 // A night waits for the match, unless it's given what was `kept` from the night before. Then the
-// shrine is burning already.
+// shrine is burning already, and the wind starts gently to leave time to shelter it.
 pub fn Night.new(seed: i128, shape: Shape, kept: Supplies? = none, added_speed: Int = 0) -> Night {
   require if kept is some(stock) { stock.shrine_wax > 0 }
   claim result.wax_gone() == 0
@@ -135,6 +135,7 @@ pub fn Night.new(seed: i128, shape: Shape, kept: Supplies? = none, added_speed: 
 
   claim result.fire.flames.size == (if kept is none { 0 } else { 1 })
   claim if kept is not none { result.has_just_the_shrine_lit() }
+  claim result.weather.starts_gently == (kept is not none)
 
   // The match comes with five whole tapers, the shrine's candle and six spares.
   claim if kept is none {
@@ -144,9 +145,9 @@ pub fn Night.new(seed: i128, shape: Shape, kept: Supplies? = none, added_speed: 
   }
 
   var rng = random.new(seed)
-  weather = Weather(edit rng, added_speed: added_speed)
   stock = kept else supplies.fresh
   has_kept_flame = kept is not none
+  weather = Weather(edit rng, added_speed: added_speed, starts_gently: has_kept_flame)
   lamplighter = Lamplighter(shape.shrine(), stock)
   candles: List<Candle> = [
     Candle {
