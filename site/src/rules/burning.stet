@@ -2,14 +2,21 @@
 import ./candle { Candle, full_vigor }
 import ./chores { Errand, is_stub }
 import ./night { Owner }
+import ./supplies { CandleWax }
 import ./wind { Wind }
 
-// A candle as it was when the tick began, but where it is now. One that's new was whole and dark.
-spec fn at_first(before: [Candle], id: Int, held: Candle) -> Candle {
+// A candle as it was when the tick began, but where it is now. One that's new was dark, and was
+// whole unless it's one of the part-burned spares.
+spec fn at_first(before: [Candle], id: Int, held: Candle, part_burned: [CandleWax]) -> Candle {
   if 0 <= id < before.size {
     Candle { ..before[id], position: held.position }
   } else {
-    Candle { kind: held.kind, position: held.position, wax: held.kind.wax }
+    is_part_burned = held.kind == :lantern and any wax in part_burned { wax == held.wax }
+    Candle {
+      kind: held.kind,
+      position: held.position,
+      wax: if is_part_burned { held.wax } else { held.kind.wax },
+    }
   }
 }
 
@@ -42,9 +49,10 @@ pub spec fn none_burned(
   after: [Candle],
   owners: [Owner],
   errand: Errand,
+  part_burned: [CandleWax],
 ) -> Bool {
   before.size <= after.size and after.size == owners.size and every id, held in after {
-    is_ready(at_first(before, id, held), held, owners[id], errand)
+    is_ready(at_first(before, id, held, part_burned), held, owners[id], errand)
   }
 }
 
@@ -54,11 +62,12 @@ pub spec fn each_burned_once(
   after: [Candle],
   owners: [Owner],
   errand: Errand,
+  part_burned: [CandleWax],
   air: Wind,
 ) -> Bool {
   before.size <= after.size and after.size == owners.size and every id, held in after {
     any ready: Candle {
-      is_ready(at_first(before, id, held), ready, owners[id], errand)
+      is_ready(at_first(before, id, ready, part_burned), ready, owners[id], errand)
         and identical(held, ready.after_tick(air.force_at(held.position)))
     }
   }

@@ -5,7 +5,7 @@ import ./fire { keeps_history, lanterns_stay, no_wax_returns }
 import ./geometry { Point, distance, point }
 import ./night { Night, Owner }
 import ./screens
-import ./supplies { Supplies }
+import ./supplies { CandleWax, Supplies }
 import ./walking
 
 pub const stride = 2.9
@@ -37,6 +37,8 @@ pub data Lamplighter {
   faces_east: Bool = true,
   spare_tapers: Size,
   spare_candles: Size,
+  // The wax in each of those spare candles that isn't whole.
+  part_burned: List<CandleWax>,
 }
 
 pub fn Lamplighter.new(shrine: Point, stock: Supplies) -> Lamplighter {
@@ -44,6 +46,7 @@ pub fn Lamplighter.new(shrine: Point, stock: Supplies) -> Lamplighter {
     position: shrine + point(-56.0, 22.0),
     spare_tapers: stock.spare_tapers,
     spare_candles: stock.spare_candles,
+    part_burned: stock.part_burned,
   }
 }
 
@@ -91,6 +94,7 @@ spec fn keeps_the_fire(before: Night, after: Night) -> Bool {
     and after.fire.now == before.fire.now
     and none_burned(
       before.fire.candles, after.fire.candles, after.owners, before.lamplighter.errand,
+      before.lamplighter.part_burned,
     )
     and no_wax_returns(before.fire.candles, after.fire.candles)
     and lanterns_stay(before.fire.candles, after.fire.candles)

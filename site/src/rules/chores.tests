@@ -1,4 +1,4 @@
-import ./night { blow, lose_spare_candles, lose_spare_tapers, put_out, stand_at }
+import ./night { blow, burn_down_to, lose_spare_candles, lose_spare_tapers, put_out, stand_at }
 import ./nights { first_stall, let_pass, struck, visit, with_one_stall_lit }
 
 test "the taper carries the shrine's flame to a stall" {
@@ -50,6 +50,29 @@ test "a stub is replaced by a spare candle, which descends from it through the t
   visit(edit night, :shrine)
   expect night.lamplighter.spare_candles == 5 and night.candle_of(:shrine).flame == 2
   expect night.fire.lineage(2) == [2, 1, 0] and night.fire.flames[0].death?.cause == :pinched
+}
+
+test "stubs get the fullest spare first, and a part-burned one has just the wax that it had" {
+  stock = Supplies { ..supplies.fresh, spare_candles: 4, part_burned: [3000, 6000, 2000] }
+  var night = Night(1, :wide, kept: stock), given = List<Size>()
+  let_pass(edit night, 2)
+  visit(edit night, :shrine)
+  owner = each(:shrine, first_stall(night))
+  visit(edit night, owner)
+  for _ in 0..4 {
+    // Until it's a stub, tending leaves it where it is.
+    spares = night.lamplighter.spare_candles
+    burn_down_to(edit night, owner, 1710)
+    night.tend(owner)
+    expect night.lamplighter.spare_candles == spares
+
+    burn_down_to(edit night, owner, 1709)
+    night.tend(owner)
+    expect night.candle_of(owner).is_lit() and night.lamplighter.spare_candles == spares - 1
+    given.push(night.candle_of(owner).wax)
+  }
+
+  expect given == [11_400, 6000, 3000, 2000] and night.leftovers().part_burned == []
 }
 
 test "a stub is left burning if there's no spare, or no taper to light one" {

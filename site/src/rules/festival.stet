@@ -6,7 +6,7 @@ import ./candle { Kind }
 import ./fire { keeps_history }
 import ./night { Night }
 import ./square { Shape }
-import ./supplies { Supplies }
+import ./supplies { Supplies, spare_wax }
 
 pub const night_count = 5
 const added_speed_a_night = 8
@@ -188,7 +188,7 @@ pub fn Festival.finish(edit self, night: Night) {
 spec fn wax_in(night: Night) -> Int {
   night.fire.wax()
     + night.lamplighter.spare_tapers * Kind.taper.wax
-    + night.lamplighter.spare_candles * Kind.lantern.wax
+    + spare_wax(night.lamplighter.spare_candles, night.lamplighter.part_burned)
 }
 
 // Whatever a dawn leaves, the next dusk has no more wax than that and what the morning bought.

@@ -142,11 +142,12 @@ pub spec fn Fire.all_touch_their_parents(self, from: Size) -> Bool {
 
 pub spec fn Fire.wax(self) -> Int { @candles.sum(held => Int(held.wax)) }
 
-// Sets out a whole, unlit candle, and returns its number.
-pub fn Fire.add_candle(edit self, kind: Kind, position: Point) -> Int {
-  claim @wax() == old @wax() + kind.wax
+// Sets out an unlit candle, which is whole unless its wax is given, and returns its number.
+pub fn Fire.add_candle(edit self, kind: Kind, position: Point, wax: Size? = none) -> Int {
+  proved require (wax else 0) <= kind.wax
+  claim @wax() == old @wax() + (wax else kind.wax)
 
-  @candles.push(Candle { kind, position, wax: kind.wax })
+  @candles.push(Candle { kind, position, wax: wax else kind.wax })
   @candles.size - 1
 }
 

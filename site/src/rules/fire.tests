@@ -2,6 +2,8 @@ import ./geometry { point }
 
 pub fn set_clock(edit fire: Fire, tick: Int) { fire.now = tick }
 
+pub fn set_wax(edit fire: Fire, id: Int, wax: Size) { fire.candles[id].wax = wax }
+
 // Three lanterns in a row. Each touches the next, and the match has lit the first.
 fn row() -> Fire {
   var fire = Fire()

@@ -10,7 +10,7 @@ import ./geometry { Point }
 import ./market { Market, Trade }
 import ./screens { Screen }
 import ./square { Cart, Shape, cart_radius, stall_radius }
-import ./supplies { Supplies }
+import ./supplies { Supplies, spare_wax, take_fullest }
 import ./walking
 import ./weather { Weather, night_seconds }
 import ./wind { Obstacle, Wind }
@@ -73,6 +73,7 @@ pub type Night {
     <= 1 + @stock.spare_candles + @market.arrivals()
   claim @lamplighter.spare_tapers <= @stock.spare_tapers
     and @lamplighter.spare_candles <= @stock.spare_candles
+  claim @lamplighter.part_burned.size <= @lamplighter.spare_candles
   claim every method {
     @stock == old @stock and @has_kept_flame == old @has_kept_flame
   }
@@ -86,7 +87,7 @@ pub type Night {
   }
   // No other method can light, burn, trim or put out a candle.
   claim every method except [strike_match, tend, pinch_taper, tick, blow] {
-    none_burned(old @fire.candles, @fire.candles, @owners, :rest)
+    none_burned(old @fire.candles, @fire.candles, @owners, :rest, [])
       and @fire.flames == old @fire.flames
       and @fire.now == old @fire.now
   }
@@ -111,7 +112,8 @@ spec fn set_out(candles: [Candle], kind: Kind) -> Int { candles.count(held => he
 // All the wax that has been brought to the square, less what's left in its candles and the spares.
 spec fn wax_gone(stock: Supplies, fire: Fire, lamplighter: Lamplighter, market: Market) -> Int {
   brought = stock.wax() + market.arrivals() * Kind.lantern.wax
-  spare = lamplighter.spare_tapers * Kind.taper.wax + lamplighter.spare_candles * Kind.lantern.wax
+  spare = lamplighter.spare_tapers * Kind.taper.wax
+    + spare_wax(lamplighter.spare_candles, lamplighter.part_burned)
   brought - spare - fire.wax()
 }
 
@@ -193,8 +195,14 @@ pub fn clock(tick: Int) -> Text {
   "{(hour + 11) % 12 + 1}:{(minutes % 60).zero_pad(2)} {if hour < 12 { "am" } else { "pm" }}"
 }
 
-fn give_candle(edit fire: Fire, edit owners: List<Owner>, owner: Owner, position: Point) {
-  _ = fire.add_candle(if owner == :lamplighter { :taper } else { :lantern }, position)
+fn give_candle(
+  edit fire: Fire,
+  edit owners: List<Owner>,
+  owner: Owner,
+  position: Point,
+  wax: Size? = none,
+) {
+  _ = fire.add_candle(if owner == :lamplighter { :taper } else { :lantern }, position, wax: wax)
   owners.push(owner)
 }
 
@@ -221,6 +229,7 @@ pub fn Night.leftovers(self) -> Supplies {
     taper_wax: @candle_of(:lamplighter).wax,
     spare_tapers: @lamplighter.spare_tapers,
     spare_candles: @lamplighter.spare_candles,
+    part_burned: @lamplighter.part_burned,
     screens: @stock.screens,
   }
 }
@@ -261,7 +270,13 @@ pub fn Night.walk(edit self, goal: Point) {
 pub fn Night.tend(edit self, owner: Owner) {
   proved require owner != :lamplighter and is_present(owner, @market)
   proved require are_touching(@lamplighter.position, @candle_of(owner).position)
-  claim none_burned(old @fire.candles, @fire.candles, @owners, :tend(owner))
+  claim none_burned(
+    old @fire.candles,
+    @fire.candles,
+    @owners,
+    :tend(owner),
+    old @lamplighter.part_burned,
+  )
   claim @fire.now == old @fire.now
   claim if old @fire.living_count() > 0 { @fire.living_count() > 0 }
   claim @fire.all_touch_their_parents(old @fire.flames.size)
@@ -284,9 +299,9 @@ pub fn Night.tend(edit self, owner: Owner) {
 
   has_light = @fire.candles[taper].is_lit()
   if has_light and chores.is_stub(@candle_of(owner)) and @lamplighter.spare_candles > 0 {
-    @lamplighter.spare_candles -= 1
+    wax = take_fullest(edit @lamplighter.spare_candles, edit @lamplighter.part_burned)
     @fire.pinch(lantern)
-    give_candle(edit @fire, edit @owners, owner, @candle_of(owner).position)
+    give_candle(edit @fire, edit @owners, owner, @candle_of(owner).position, wax: wax)
   }
 
   _ = @fire.pass_flame(taper, @candle_id(owner))
@@ -325,7 +340,14 @@ pub fn Night.tick(edit self) {
   }
 
   claim if is_burning {
-    each_burned_once(old @fire.candles, @fire.candles, @owners, old @lamplighter.errand, @wind)
+    each_burned_once(
+      old @fire.candles,
+      @fire.candles,
+      @owners,
+      old @lamplighter.errand,
+      old @lamplighter.part_burned,
+      @wind,
+    )
   }
 
   claim if is_burning { @is_wind_at(@wind, old @seconds()) }

@@ -1,9 +1,9 @@
 import ./festival { well_used }
-import ./fire { set_clock }
+import ./fire { set_clock, set_wax }
 import ./geometry { point }
 import ./nights { let_pass, struck }
 
-// These six set a scene for other files' tests, which can't write a Night's fields.
+// These seven set a scene for other files' tests, which can't write a Night's fields.
 
 // Burns the candles in an even wind, while nothing else happens.
 pub fn blow(edit night: Night, speed: F64 = 0.0, ticks: Int = 1) {
@@ -13,6 +13,11 @@ pub fn blow(edit night: Night, speed: F64 = 0.0, ticks: Int = 1) {
 
 // Puts the clock forward, and burns nothing.
 pub fn skip_to(edit night: Night, tick: Int) { set_clock(edit night.fire, tick) }
+
+// Takes wax from one candle, while no time passes.
+pub fn burn_down_to(edit night: Night, owner: Owner, wax: Size) {
+  set_wax(edit night.fire, night.candle_id(owner), wax)
+}
 
 pub fn put_out(edit night: Night, owner: Owner) { night.fire.pinch(night.candle_id(owner)) }
 
