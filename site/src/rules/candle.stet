@@ -18,6 +18,11 @@ pub table Kind | wax: Size            | bears: Int {
   taper        | 45 * ticks_a_second  | 85
 }
 
+// A candle with less than this much of its wax is a stub.
+const stub_percent = 15
+
+pub fn Kind.is_stub(self, wax: Size) -> Bool { wax < @wax * stub_percent / 100 }
+
 // A long wick gutters in this much wind.
 const long_wick_bears = 75
 

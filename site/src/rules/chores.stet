@@ -19,9 +19,6 @@ const arms_length = 70.0
 // A screen that's carried is held this far upwind of the taper.
 const carrying_gap = 30.0
 
-// A candle with less than this share of its wax is a stub, and is replaced when it's tended.
-const stub_share = 0.15
-
 pub type Errand = rest | walk_to(Point) | tend(Owner)
 
 // A screen is dragged by the pointer, or carried along by the lamplighter.
@@ -59,7 +56,8 @@ pub fn Lamplighter.held_screen(self) -> Int? {
   }
 }
 
-pub fn is_stub(held: Candle) -> Bool { held.fullness() < stub_share }
+// A stub is replaced when it's tended.
+pub fn is_stub(held: Candle) -> Bool { held.kind.is_stub(held.wax) }
 
 // The owner of the lantern that's closest to a place, if any is within this distance of it.
 pub fn lantern_near(night: Night, place: Point, within: F64) -> Owner? {

@@ -22,6 +22,9 @@ pub Ware is Json
 
 pub type Refusal = short_of(coins: Int) | has_all_screens
 
+// Why the shrine's candle can't be changed.
+pub type ChangeRefusal = already_changed | no_spare | spares_too_short
+
 pub type Outcome = won | square_dark | shrine_dark
 
 pub type Festival {
@@ -30,11 +33,13 @@ pub type Festival {
   // The nights that have been finished.
   pub readonly nights: List<Annal> = [],
   pub readonly purse: Int = 0,
-  // What the latest night left.
+  // What the latest night left, as it is after any change of the shrine's candle.
   left: Supplies = supplies.fresh,
-  // What was bought on earlier mornings, and what has been on this one.
+  // What has been bought for good, and what was bought this morning and can still be taken back.
   bought: List<Ware> = [],
   basket: List<Ware> = [],
+  // Whether the shrine's candle has been changed this morning.
+  has_changed_candle: Bool = false,
 }
   claim @purse == @nights.sum(night => Int(night.coins)) - cost(@bought) - cost(@basket)
   claim @purse >= 0 and @purse + cost(@basket) >= 0
@@ -49,6 +54,11 @@ pub type Festival {
   claim if @nights.last()?.shrine_flame is not none { @left.shrine_wax > 0 }
   claim if @nights.is_empty() { @left == supplies.fresh and @basket.is_empty() }
   claim every method { @number == old @number and @shape == old @shape }
+  claim every method except [finish] { makes_no_wax(old self, self) }
+  // A change of candle lasts until the next night has been played.
+  claim every method except [finish] {
+    if old @has_changed_candle { @has_changed_candle and @left == old @left }
+  }
 
 // What's saved is read back only if it keeps the claims above.
 pub Festival is Json
@@ -59,6 +69,15 @@ spec fn cost(wares: [Ware]) -> Int {
 }
 
 spec fn count_of(wares: [Ware], ware: Ware) -> Int { wares.count(other => other == ware) }
+
+spec fn wax_of(wares: [Ware]) -> Int {
+  count_of(wares, :taper) * Kind.taper.wax + count_of(wares, :candle) * Kind.lantern.wax
+}
+
+// Any wax that it has gained was paid for.
+spec fn makes_no_wax(before: Festival, after: Festival) -> Bool {
+  after.left.wax() - before.left.wax() <= wax_of(after.bought) - wax_of(before.bought)
+}
 
 pub fn Festival.new(number: Int, shape: Shape) -> Festival { Festival { number, shape } }
 
@@ -82,7 +101,7 @@ pub fn Festival.kept_ancestors(self) -> Int {
   @nights.sum(night => night.shrine_flame.map(id => fire.lineage(night.flames, id).size - 1) else 0)
 }
 
-// How many of a ware have been bought this morning.
+// How many of a ware were bought this morning, and can still be taken back.
 pub fn Festival.in_basket(self, ware: Ware) -> Size { @basket.count(other => other == ware) }
 
 // What the coming night will begin with.
@@ -125,7 +144,7 @@ pub fn Festival.buy(edit self, ware: Ware) {
   @purse -= ware.price
 }
 
-// Does nothing unless the ware was bought this morning.
+// Does nothing unless the ware is in the basket.
 pub fn Festival.take_back(edit self, ware: Ware) {
   claim if (old @basket).has(ware) {
     has_one_more(old self, self, ware)
@@ -136,6 +155,65 @@ pub fn Festival.take_back(edit self, ware: Ware) {
   at = @basket.find(ware) else return
   _ = @basket.remove(at)
   @purse += ware.price
+}
+
+// One of the spares has at least as much wax as the shrine's candle.
+spec fn has_one_as_full(stock: Supplies) -> Bool {
+  stock.spare_candles > stock.part_burned.size
+    or any wax in stock.part_burned { wax >= stock.shrine_wax }
+}
+
+// Why the shrine's candle can't be changed, or none if it can.
+pub fn Festival.change_refusal(self) -> ChangeRefusal? {
+  claim (result is none) == (not @has_changed_candle and has_one_as_full(@stock()))
+  claim (result == :already_changed) == @has_changed_candle
+  claim if not @has_changed_candle { (result == :no_spare) == (@stock().spare_candles == 0) }
+
+  if @has_changed_candle { return :already_changed }
+  if @stock().spare_candles == 0 { return :no_spare }
+  if @stock().has_spare_for_shrine() { none } else { :spares_too_short }
+}
+
+// Gives the shrine a spare candle, unless that's refused.
+pub fn Festival.change_candle(edit self) {
+  require @is_morning()
+  spec is_done = (old self).change_refusal() is none
+  spec was = (old self).stock()
+  claim if not is_done { identical(self, old self) }
+
+  // It never changes the purse or the tree, and never leaves the shrine with less wax.
+  claim @purse == old @purse and @nights == old @nights and @stock().shrine_wax >= was.shrine_wax
+
+  // The shrine has a trimmed spare, and no wax is gained or lost but a stub's, which is under 28.5
+  // seconds.
+  spec is_stub = was.shrine_wax < 1710
+  claim if is_done {
+    @has_changed_candle
+      and @stock().shrine_wick == 0
+      and @stock().spare_candles == was.spare_candles - (if is_stub { 1 } else { 0 })
+      and @stock().wax() == was.wax() - (if is_stub { was.shrine_wax } else { 0 })
+      and (is_stub or @stock().part_burned.last() == was.shrine_wax)
+  }
+
+  claim @stock().taper_wax == was.taper_wax
+    and @stock().spare_tapers == was.spare_tapers
+    and @stock().screens == was.screens
+
+  // A candle leaves the basket just when no other will do.
+  spec takes_bought = is_done and not has_one_as_full(old @left)
+  claim @in_basket(:candle) == old @in_basket(:candle) - (if takes_bought { 1 } else { 0 })
+  claim @in_basket(:taper) == old @in_basket(:taper)
+    and @in_basket(:screen) == old @in_basket(:screen)
+
+  if @change_refusal() is not none { return }
+  if not @left.has_spare_for_shrine() {
+    at = @basket.find(:candle) else panic("the only spare that will do was bought this morning")
+    @bought.push(@basket.remove(at))
+    @left.spare_candles += 1
+  }
+
+  @left = @left.with_shrine_changed()
+  @has_changed_candle = true
 }
 
 // The coming night, with its first flame burning.
@@ -165,7 +243,7 @@ pub fn Festival.finish(edit self, night: Night) {
   require @outcome() is none, night.phase() is :dark | :dawn
   require night.stock == @stock() and night.has_kept_flame == @is_morning()
   claim @purse == old @purse + night.market.coins and @basket.is_empty()
-  claim @stock() == night.leftovers()
+  claim @stock() == night.leftovers() and not @has_changed_candle
   claim @nights.size == old @nights.size + 1 and @nights[..old @nights.size] == old @nights
 
   // The night is remembered with every flame's parent, and with the shrine's flame kept.
@@ -182,6 +260,7 @@ pub fn Festival.finish(edit self, night: Night) {
   @left = night.leftovers()
   @bought.extend(@basket)
   @basket.clear()
+  @has_changed_candle = false
 }
 
 // All the wax in the square's candles and the lamplighter's spares.
@@ -192,10 +271,11 @@ spec fn wax_in(night: Night) -> Int {
 }
 
 // Whatever a dawn leaves, the next dusk has no more wax than that and what the morning bought.
-pub proof fn no_wax_returns_overnight(dawn: Night, morning: Festival) {
-  require morning.is_morning() and morning.left == dawn.leftovers()
+// `woken` is the festival as `finish` left it, and `morning` is what any other methods made of
+// that.
+pub proof fn no_wax_returns_overnight(dawn: Night, woken: Festival, morning: Festival) {
+  require woken.left == dawn.leftovers() and morning.is_morning() and makes_no_wax(woken, morning)
 
-  spec bought = count_of(morning.basket, :taper) * Kind.taper.wax
-    + count_of(morning.basket, :candle) * Kind.lantern.wax
+  spec bought = wax_of(morning.basket) + wax_of(morning.bought) - wax_of(woken.bought)
   claim if morning.dusk() returns next { wax_in(next) <= wax_in(dawn) + bought }
 }

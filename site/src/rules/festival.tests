@@ -5,12 +5,13 @@ import ./candle { Candle }
 import ./chronicle { Chronicle }
 import ./fire { Death }
 import ./geometry { point }
-import ./night { blow, clock, put_out, skip_to, stand_at }
+import ./night { blow, burn_down_to, clock, put_out, skip_to, stand_at }
 import ./nights { first_stall, let_pass, visit }
+import ./supplies { CandleWax }
 import ./weather { quarter }
 import ./wind { Wind }
 
-// These three set a scene for other files' tests too.
+// These four set a scene for other files' tests too.
 
 // What a night might leave.
 pub const well_used = Supplies {
@@ -34,6 +35,18 @@ pub fn morning_after(
 // The shrine's flame is of generation 7, and ten flames have been lit.
 pub fn morning_with(coins: Size, shape: Shape = :wide) -> Festival {
   morning_after([made_up(9, handed_on: 6, coins: coins)], shape: shape)
+}
+
+// The same, with a long wick in the shrine, and these spare candles.
+pub fn morning_with_candles(
+  coins: Size,
+  shrine_wax: Size,
+  whole: Size,
+  part_burned: List<CandleWax> = [],
+) -> Festival {
+  spare_candles = whole + part_burned.size
+  left = Supplies { ..well_used, shrine_wax, shrine_wick: 50 * 60, spare_candles, part_burned }
+  Festival { ..morning_with(coins), left }
 }
 
 // Plays the coming night as if nothing had burned until its last tick.
@@ -215,6 +228,131 @@ test "six stalls and a taper can't save a second night whose shrine is dark from
   chronicle = Chronicle(festival.nights)
   expect festival.outcome() == :shrine_dark and chronicle.chapters.size == 2
   expect chronicle.flames.count(flame => flame.death?.cause == :dawn) == 7
+}
+
+// The purse, the shrine's seconds of wax and the spare candles.
+fn figures(festival: Festival) -> (Int, Int, Int) {
+  (festival.purse, festival.stock().shrine_wax / 60, festival.stock().spare_candles)
+}
+
+test "the shrine's flame moves to a whole, trimmed candle, which lasts 120 seconds untended" {
+  var festival = morning_with_candles(500, 2 * 60, 2)
+  festival.change_candle()
+  expect figures(festival) == (500, 190, 1) and festival.change_refusal() == :already_changed
+  expect festival.nights == morning_with(500).nights and festival.kept_ancestors() == 6
+
+  var night = festival.dusk()
+  expect night.fire.living_count() == 1 and night.candle_of(:shrine).vigor == 2000
+  blow(edit night, ticks: 50 * 60)
+  expect night.candle_of(:shrine).wax == 140 * 60 and night.candle_of(:shrine).needs_trim()
+  blow(edit night, ticks: 70 * 60)
+  expect night.fire.flames[0].death == Death { tick: 120 * 60, cause: :burned_down }
+
+  festival.finish(night)
+  branches = Chronicle(festival.nights).family().branches
+  expect branches.size == 10 and branches[6].generation == 7
+}
+
+test "a bought candle that goes in the shrine can't be taken back" {
+  var festival = morning_with_candles(100, 20 * 60, 0)
+  expect festival.change_refusal() == :no_spare
+  buy_all(edit festival, [:candle, :candle])
+  festival.change_candle()
+  expect figures(festival) == (40, 190, 1)
+  for _ in 0..2 {
+    festival.take_back(:candle)
+    expect figures(festival) == (70, 190, 0)
+  }
+}
+
+test "the shrine gets an older spare before a bought one, even if it's part burned" {
+  (whole, part_burned, seconds) = each((1, List<CandleWax>(), 190), (0, [60 * 60], 60))
+  var festival = morning_with_candles(100, 20 * 60, whole, part_burned: part_burned)
+  festival.buy(:candle)
+  festival.change_candle()
+  festival.take_back(:candle)
+  expect figures(festival) == (100, seconds, 0)
+}
+
+test "a spare with less wax than the shrine's candle won't do, so a bought one is used" {
+  var festival = morning_with_candles(100, 6000, 0, part_burned: [5999])
+  expect festival.change_refusal() == :spares_too_short
+  festival.buy(:candle)
+  festival.change_candle()
+  festival.take_back(:candle)
+  expect figures(festival) == (70, 190, 2) and festival.stock().part_burned == [5999, 6000]
+  expect morning_with_candles(0, 6000, 0, part_burned: [6000]).change_refusal() is none
+}
+
+test "the candle that comes out is kept unless it's a stub" {
+  (wax, spares) = each((1, 0), (1709, 0), (1710, 1), (11_400, 1))
+  var festival = morning_with_candles(0, wax, 1)
+  festival.change_candle()
+  expect figures(festival) == (0, 190, spares)
+  expect festival.stock().part_burned.map(left => Int(left)) == List.filled(spares, wax)
+}
+
+test "the candle that came out can go back in on a later morning, with no more wax than it had" {
+  var festival = morning_with_candles(0, 100 * 60, 1)
+  festival.change_candle()
+  var night = festival.dusk()
+  blow(edit night, ticks: 110 * 60)
+  skip_to(edit night, 14_400)
+  festival.finish(night)
+  expect figures(festival) == (0, 20, 1)
+  festival.change_candle()
+  expect figures(festival) == (0, 100, 0)
+}
+
+type Chore = buy | take_back | change | burn(u8)
+
+test "the candles agree with a plain list of them" (
+  first_wax: u8,
+  spares: u8,
+  chores: List<Chore>,
+) {
+  var shrine = 1 + 44 * Int(first_wax), older = List.filled(spares % 3, 11_400)
+  var purse = 90, today = 0, is_changed = false
+  var festival = morning_with_candles(purse, shrine, older.size)
+  for chore in chores {
+    match chore {
+      :buy => {
+        festival.buy(:candle)
+        if purse >= 30 { (purse, today) = (purse - 30, today + 1) }
+      }
+      :take_back => {
+        festival.take_back(:candle)
+        if today > 0 { (purse, today) = (purse + 30, today - 1) }
+      }
+      :change => {
+        festival.change_candle()
+        has_older = older.any(wax => wax >= shrine)
+        if not is_changed and (has_older or today > 0) {
+          was = shrine
+          older.sort()
+          shrine = if has_older { older.remove(older.size - 1) } else { 11_400 }
+          if not has_older { today -= 1 }
+          if was >= 1710 { older.push(was) }
+          is_changed = true
+        }
+      }
+      :burn(share) => if festival.nights.size < 4 {
+        shrine = 1 + (shrine - 1) * share / 255
+        var night = festival.dusk()
+        burn_down_to(edit night, :shrine, shrine)
+        skip_to(edit night, 14_400)
+        festival.finish(night)
+        older.grow_by(today, 11_400)
+        (today, is_changed) = (0, false)
+      }
+    }
+
+    stock = festival.stock()
+    whole = List.filled(stock.spare_candles - stock.part_burned.size, 11_400)
+    expect (festival.purse, Int(stock.shrine_wax)) == (purse, shrine)
+    expect (stock.part_burned.map(wax => Int(wax)) + whole).sorted()
+      == older.sorted() + List.filled(today, 11_400)
+  }
 }
 
 type Deal = buy(Ware) | take_back(Ware) | sleep

@@ -59,3 +59,22 @@ pub fn take_fullest(edit spare_candles: Size, edit part_burned: List<CandleWax>)
   part_burned.sort()
   part_burned.pop() else panic("every spare is part burned, and there is one")
 }
+
+// A spare will do for the shrine unless it has less wax than the candle that's there.
+pub fn Supplies.has_spare_for_shrine(self) -> Bool {
+  @spare_candles > @part_burned.size or @part_burned.any(wax => wax >= @shrine_wax)
+}
+
+// Puts the fullest spare in the shrine. The one that comes out is a spare, unless it's a stub.
+pub fn Supplies.with_shrine_changed(take self) -> Supplies {
+  proved require @has_spare_for_shrine()
+
+  var spare_candles = @spare_candles, part_burned = @part_burned
+  shrine_wax = take_fullest(edit spare_candles, edit part_burned)
+  if not Kind.lantern.is_stub(@shrine_wax) {
+    spare_candles += 1
+    part_burned.push(@shrine_wax)
+  }
+
+  Supplies { ..self, shrine_wax, shrine_wick: 0, spare_candles, part_burned }
+}
