@@ -172,6 +172,12 @@ button:not(.primary) { background: #191c38; border-color: #34395f; color: var(--
 .stock dt { font-size: 0.85rem; line-height: 1.2; color: var(--ash) }
 .stock dd { margin: 0; font-size: 1.15rem; line-height: 1.25 }
 
+/* A morning has more to fit above the story of the flame that's pointed at. */
+.account:has(.chandler) { gap: 0.75rem }
+
+.shrine-candle { display: grid; gap: 0.25rem; outline: none }
+.shrine-candle small { font-size: 0.85rem; line-height: 1.15; color: var(--ash) }
+
 .chandler, .outlook { display: grid; gap: 0.5rem; outline: none }
 .chandler h2 { font-size: 1.1rem; font-weight: 400; color: var(--ember) }
 .ware { display: grid; grid-template-columns: 1fr auto auto; align-items: center; gap: 0.4rem; min-height: 2.5rem; line-height: 1.15 }

@@ -149,6 +149,8 @@ pub fn buy(ware: Ware) { trade(it => it.buy(ware)) }
 
 pub fn take_back(ware: Ware) { trade(it => it.take_back(ware)) }
 
+pub fn change_candle() { trade(it => it.change_candle()) }
+
 fn trade(deal: fn(edit Festival)) {
   var morning = @festival else return
   deal(edit morning)

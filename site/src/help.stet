@@ -47,6 +47,12 @@ pub view Help() {
         " score is what's left in the purse."
       </li>
       <li>
+        <strong>"Change the shrine's candle"</strong>
+        " once each morning, at no charge and with no undoing. It gets your fullest spare, trimmed,"
+        " and one that you've just bought only if no other has as much wax as the shrine's. The old"
+        " candle joins your spares with the wax that it has left, unless it's a stub."
+      </li>
+      <li>
         <strong>"The wind is gentle until 10:20 pm"</strong>
         " on nights 2 to 5. Shelter the shrine then, since it's at full speed by 10:30."
       </li>

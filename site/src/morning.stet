@@ -3,7 +3,7 @@ import ./ending { Figures, Recap }
 import ./game
 import ./rules/candle { ticks_a_second }
 import ./rules/chronicle { Chronicle }
-import ./rules/festival { Festival, Refusal, Ware, night_count }
+import ./rules/festival { ChangeRefusal, Festival, Refusal, Ware, night_count }
 import ./rules/night { clock }
 import ./rules/story
 import ./rules/weather { gentle_seconds, quarter }
@@ -28,6 +28,7 @@ pub view Morning(festival: Festival) {
       flames_label="Flames lit"
     />
     <Stock festival={festival}/>
+    <ShrineCandle festival={festival}/>
     <Chandler festival={festival}/>
     <Outlook festival={festival}/>
   </Recap>
@@ -50,6 +51,46 @@ view Stock(festival: Festival) {
     <div><dt>"Spare candles"</dt><dd>{@stock.spare_candles}</dd></div>
     <div><dt>"Spare tapers"</dt><dd>{@stock.spare_tapers}</dd></div>
   </dl>
+}
+
+table why_no_change(refusal: ChangeRefusal) -> Str {
+  :already_changed  => "You've already changed it this morning."
+  :no_spare         => "You have no spare candle."
+  :spares_too_short => "No spare has as much wax as the shrine's candle."
+}
+
+// A change can't be undone, so this says beforehand what it would do.
+fn about_change(festival: Festival) -> Text {
+  if festival.change_refusal() is some(refusal) { return why_no_change(refusal) }
+  var changed = copy festival
+  changed.change_candle()
+  spare = if changed.in_basket(:candle) < festival.in_basket(:candle) {
+    "a candle that you just bought"
+  } else {
+    "a spare with {in_seconds(changed.stock().shrine_wax)}"
+  }
+
+  "Uses {spare}. Can't be undone."
+}
+
+view ShrineCandle(festival: Festival) {
+  live part_burned = festival.stock().part_burned
+
+  <section class="shrine-candle" aria-label="The shrine's candle" tabindex="-1">
+    <button
+      aria-describedby="about-change"
+      disabled={festival.change_refusal() is not none}
+      on.click={game.change_candle()}
+    >
+      "Change the shrine's candle"
+    </button>
+    <small id="about-change" aria-live="polite">{about_change(festival)}</small>
+    if not @part_burned.is_empty() {
+      <small id="part-burned">
+        "Part burned, among your spares: {@part_burned.map(wax => in_seconds(wax)).join(", ")}."
+      </small>
+    }
+  </section>
 }
 
 fn why_not(refusal: Refusal) -> Text {

@@ -4,7 +4,7 @@ import ./player {
   take_screen,
 }
 import ./rules/annal { made_up }
-import ./rules/festival { morning_after, morning_with, well_used }
+import ./rules/festival { morning_after, morning_with, morning_with_candles, well_used }
 import ./rules/geometry { point }
 import ./rules/night { Night }
 import ./rules/supplies { Supplies }
@@ -113,6 +113,86 @@ test "an unfinished night is dropped whole, and a single night in between change
   expect tab.screen() == before and tab.stored(:local, "festival") == stored
 }
 
+const change = "Change the shrine's candle"
+
+fn notes(tab: BrowserTab) -> List<Text> { tab.texts(css(".shrine-candle small")) }
+
+test "a change of the shrine's candle shows at once, and outlasts a reload and an unfinished night" {
+  set_time_limit(10m)
+  tab = continued(morning_with_candles(500, 2 * 60, 2))
+  tree = tab.texts(css(".totals dd, #story > *"))
+  expect notes(tab) == ["Uses a spare with 190 seconds. Can't be undone."]
+  tab.click(change)
+  expect stock(tab) == ["500", "190 seconds", "12 seconds", "4", "1", "1"]
+  expect tab.is_disabled(change) and notes(tab) == ["You've already changed it this morning."]
+  expect tab.texts(css(".totals dd, #story > *")) == tree and tree.has("Generation 7")
+
+  changed = tab.screen()
+  tab.reload()
+  tab.click("Continue the festival")
+  expect tab.screen() == changed and tab.is_disabled(change)
+
+  tab.click("Open the market")
+  tab.resize(660, 400)
+  wait(250ms)
+  take_screen(tab)
+  guard(tab, Night(2, :wide), shrine, 0, 100)
+  tab.pointer_up()
+  expect tab.texts(css("#clock, #candles")) == ["1:20 am", "1"] and shows_flame(tab, shrine)
+  tab.reload()
+  tab.click("Continue the festival")
+  expect tab.screen() == changed and tab.is_disabled(change)
+}
+
+test "with no spare, the shrine gets a bought candle, which then can't be taken back" {
+  set_time_limit(120s)
+  tab = continued(morning_with_candles(100, 20 * 60, 0))
+  expect tab.is_disabled(change) and notes(tab) == ["You have no spare candle."]
+  for _ in 0..2 { tab.click("Buy a candle") }
+  expect purse(tab) == "40"
+    and notes(tab) == ["Uses a candle that you just bought. Can't be undone."]
+  tab.click(change)
+  tab.click("Take back a candle")
+  expect stock(tab) == ["70", "190 seconds", "12 seconds", "4", "0", "1"]
+  expect tab.is_disabled("Take back a candle")
+}
+
+test "with an older spare, a bought candle can still be taken back after the change" {
+  set_time_limit(120s)
+  tab = continued(morning_with_candles(100, 20 * 60, 1))
+  tab.click("Buy a candle")
+  tab.click(change)
+  tab.click("Take back a candle")
+  expect stock(tab) == ["100", "190 seconds", "12 seconds", "4", "0", "1"]
+}
+
+test "part-burned spares are shown and saved with their wax, and a shorter one won't do" {
+  set_time_limit(120s)
+  tab = continued(morning_with_candles(30, 100 * 60, 0, part_burned: [50 * 60]))
+  expect tab.is_disabled(change)
+  expect notes(tab) == [
+    "No spare has as much wax as the shrine's candle.",
+    "Part burned, among your spares: 50 seconds.",
+  ]
+  tab.click("Buy a candle")
+  tab.click(change)
+  tab.reload()
+  tab.click("Continue the festival")
+  expect stock(tab) == ["0", "190 seconds", "12 seconds", "4", "2", "1"]
+  expect notes(tab)[1] == "Part burned, among your spares: 50 seconds, 100 seconds."
+}
+
+test "the shrine's candle can be changed by keyboard, and Tab goes on from there" {
+  set_time_limit(120s)
+  tab = continued(morning_with_candles(100, 20 * 60, 0, part_burned: [50 * 60]))
+  expect notes(tab)[0] == "Uses a spare with 50 seconds. Can't be undone."
+  tab_to(tab, change)
+  tab.press(each("enter", "space"))
+  expect stock(tab) == ["100", "50 seconds", "12 seconds", "4", "0", "1"]
+  tab.press("tab")
+  expect tab.is_focused("Buy a taper")
+}
+
 test "a later morning has its own night's flames and totals, and counts generations from the match" {
   set_time_limit(120s)
   nights = [made_up(9, handed_on: 6, coins: 50), made_up(3, handed_on: 2, coins: 7)]
@@ -152,11 +232,18 @@ fn tab_to(tab: BrowserTab, target: Str) {
   }
 }
 
-const parts = "h1, hgroup p, .picture, dt, dd, .ware > *, h2, .account p, .account .row > *, .outlook button, summary"
+const parts = "h1, hgroup p, .picture, dt, dd, .shrine-candle > *, .ware > *, h2, .account p, .account .row > *, .outlook button, summary"
 
 test "in either window, every figure and button of a morning is whole, apart and within reach" {
   set_time_limit(120s)
-  left = Supplies { ..well_used, shrine_wax: 190 * 60, taper_wax: 30 }
+  left = Supplies {
+    ..well_used,
+    shrine_wax: 190 * 60,
+    taper_wax: 30,
+    spare_candles: 4,
+    part_burned: [11_000, 10_000, 9000],
+  }
+
   nights = List.filled(4, made_up(120, handed_on: 100, coins: 700))
   var festival = morning_after(nights, shape: each(:tall, :wide), left: left)
   for _ in 0..2 { festival.buy(:screen) }
@@ -172,7 +259,12 @@ test "in either window, every figure and button of a morning is whole, apart and
   expect boxes.filter(box => boxes.any(other => other != box and other.overlaps(box))) == []
   expect not tab.overflows_horizontally(css("main, .account, {parts}"))
   for button in [
-    "Zoom in", "Buy a taper", "Take back a screen", "Open the market", "Save the tree",
+    "Zoom in",
+    change,
+    "Buy a taper",
+    "Take back a screen",
+    "Open the market",
+    "Save the tree",
   ] {
     tab.focus(button)
     box = tab.bounding_box(button)

@@ -1,5 +1,5 @@
 import json
-import test_tabs { becomes_true, css, open_tab, wait }
+import test_tabs { becomes_true, css, open_tab, role, wait }
 import ./player { continued, load, load_saved }
 import ./rules/annal { made_up }
 import ./rules/festival { morning_after, morning_with }
@@ -25,6 +25,35 @@ test "a saved morning is offered whatever the address, and keeps its number and 
   expect tab.texts(css("#clock, #coins")) == ["10:00 pm", "500"]
   square = tab.bounding_box(css("#square"))
   expect square.height > square.width
+}
+
+// The game wrote this before the shrine's candle could be changed.
+const older_save = `{"number":1,"shape":"wide","nights":[{"flames":[`
+  + `{"candle":0,"born":0,"death":{"tick":2880,"cause":"pinched"}},`
+  + `{"candle":1,"parent":0,"born":2880,"death":{"tick":5760,"cause":"pinched"}},`
+  + `{"candle":0,"parent":1,"born":5760},`
+  + `{"candle":1,"parent":2,"born":8640,"death":{"tick":11520,"cause":"pinched"}}],`
+  + `"owners":["shrine","lamplighter"],"ticks":14400,"saw_dawn":true,"shrine_flame":2,`
+  + `"coins":350,"walkouts":1}],"purse":270,"left":{"shrine_wax":1200,"shrine_wick":1200,`
+  + `"taper_wax":720,"spare_tapers":1,"spare_candles":5,"screens":4},`
+  + `"bought":[],"basket":["screen"]}`
+
+test "a morning that an older version saved is continued, and its shrine's candle can be changed" {
+  set_time_limit(120s)
+  tab = load("/")
+  tab.store(:local, "festival", older_save)
+  tab.click(offer)
+  expect tab.texts(css(".stock dd")) == ["270", "20 seconds", "12 seconds", "5", "5", "1"]
+  tab.click("Take back a screen")
+  tab.click("Change the shrine's candle")
+  expect tab.texts(css(".stock dd")) == ["350", "190 seconds", "12 seconds", "4", "4", "1"]
+
+  // The list opens as far as the shrine's flame, and the right arrow shows that one's child.
+  tab.click("Every flame, as a list")
+  tab.press("tab")
+  tab.press("right")
+  expect tab.texts(role(:treeitem))
+    == ["Shrine 10:00 pm", "Taper 11:36 pm", "Shrine 1:12 am", "Taper 2:48 am"]
 }
 
 test "beginning another festival asks first, and discards the saved one only on a yes" {
@@ -60,6 +89,8 @@ test "a festival that can't be read isn't offered, and isn't asked about" {
     good.replace(`"shrine_wax":2400`, `"shrine_wax":0`),
     good.replace(`"screens":4`, `"screens":5`),
     good.replace(`"spare_candles":2`, `"spare_candles":7`),
+    good.replace(`"part_burned":[]`, `"part_burned":[3000,3000,3000]`),
+    good.replace(`"part_burned":[]`, `"part_burned":[11401]`),
     json.encode(Festival(1, :wide)),
     json.encode(morning_after(List.filled(5, made_up(0)))),
   ] {

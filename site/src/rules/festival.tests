@@ -292,6 +292,18 @@ test "the candle that comes out is kept unless it's a stub" {
   expect festival.stock().part_burned.map(left => Int(left)) == List.filled(spares, wax)
 }
 
+test "a stub can be changed each morning, but only once" {
+  var festival = morning_with_candles(0, 2 * 60, 3)
+  for spares in [2, 1] {
+    for _ in 0..2 { festival.change_candle() }
+    expect figures(festival) == (0, 190, spares)
+    var night = festival.dusk()
+    blow(edit night, ticks: 110 * 60)
+    skip_to(edit night, 14_400)
+    festival.finish(night)
+  }
+}
+
 test "the candle that came out can go back in on a later morning, with no more wax than it had" {
   var festival = morning_with_candles(0, 100 * 60, 1)
   festival.change_candle()
