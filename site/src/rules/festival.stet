@@ -195,6 +195,17 @@ pub fn Festival.change_candle(edit self) {
       and (is_stub or @stock().part_burned.last() == was.shrine_wax)
   }
 
+  // It's the fullest of those that the night left, unless it's a bought one, which is whole.
+  spec is_whole =
+    not has_one_as_full(old @left) or old @left.spare_candles > old @left.part_burned.size
+  claim if is_done {
+    if is_whole {
+      @stock().shrine_wax == 190 * 60
+    } else {
+      (old @left.part_burned).max() == @stock().shrine_wax
+    }
+  }
+
   claim @stock().taper_wax == was.taper_wax
     and @stock().spare_tapers == was.spare_tapers
     and @stock().screens == was.screens

@@ -202,6 +202,8 @@ fn give_candle(
   position: Point,
   wax: Size? = none,
 ) {
+  proved require if wax is some(left) { owner != :lamplighter and left <= Kind.lantern.wax }
+
   _ = fire.add_candle(if owner == :lamplighter { :taper } else { :lantern }, position, wax: wax)
   owners.push(owner)
 }
