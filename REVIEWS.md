@@ -64,3 +64,62 @@ These do what README.md or the ticket says, but each can cost a player something
   tests against these slips.
 
 I didn't listen to the sound, or try another browser or a real phone.
+
+## 2027-01-08, of a47f7c7
+
+This second review looked where the first didn't: at the list and the tree used together, the moment
+when a night ends, the keyboard's focus, and the rules as JavaScript. It found two more bugs. The code
+hasn't changed, so the two above still stand.
+
+### Bugs
+
+**1. With the list open, one tap on the tree can change the shrine's candle or open the market.**
+- Input: save `play_festival(1, :tall, 1)`, from balance.tests, and continue it on a touch screen of
+  390 by 800. Open "Every flame, as a list", and scroll back until the page is 296 pixels from its top.
+  Tap the gold trunk once, at (205, 120) in the window.
+- Right answer: the tap traces that branch and changes nothing else, as it does while the list is shut.
+  The page says "Point at any branch to trace it back to the match".
+- What it did: the page jumped about 400 pixels while the finger was down, and the same tap pressed
+  "Change the shrine's candle". That was saved, and can't be undone.
+- With the page at its very top, one tap at (270, 320) pressed "Open the market" instead. Night 2 began
+  with the shopping unfinished, and only a reload gets the morning back. Both happened with the finger
+  down for 50, 100 and 200 milliseconds.
+- Most taps press nothing, but still throw the traced tree out of view, and so does a pinch to zoom.
+  With a mouse, in a window of 800 by 1100, just moving over a branch scrolls most of the tree away.
+
+**2. A name is printed over an hour on the wide tree.** It's small, and akin to the last review's second.
+- Input: save `play_festival(1, :wide, 1)`, continue it in a window of 1280 by 800, and look at the
+  leftmost tip.
+- Right answer: "5:00 am" and "Fortunes" can both be read. There's room above the tip.
+- What it did: the name's first letters lie on top of the "am".
+
+### For the owner to decide
+
+- **Should an ending take clicks before it can be seen?** It replaces the square two seconds after the
+  night ends, and its buttons work while it's still fading in. At 1280 by 800, a click on what had just
+  been the square pressed an invisible "Another night", which dropped the unsaved tree. After a
+  festival's dawn, such a click changed the shrine's candle for good.
+- **Should the words about a flame stay in view?** On a morning they're below the window's edge at 1366
+  by 650 and at 390 by 800, so pointing gilds a branch but seems to name nothing. At 1280 by 800 they
+  show, until pointing with the list open scrolls them away.
+- **Should the letter keys work on a keyboard that isn't Latin?** With a Russian layout's letters, the
+  S key didn't walk and the P key didn't pause.
+
+### What I tried
+
+- **The released page, in Chromium:** I played a second night to its morning, and a fifth to the win.
+  The score, the best score, the cleared save and the replay were right. The list had no blank stretch
+  as I scrolled through that festival.
+- **Doing things twice:** double presses on "Continue the festival" and "Open the market" in five
+  windows, turning the phone six times, and three nights in a row. Nothing was pressed by mistake, and
+  no painting was left running.
+- **Keys and the focus:** letting go of a key after "Pinch taper" had become disabled, and leaving the
+  help by P, Escape and a click outside it. No key stuck.
+- **Saving:** storage that's refused outright, which gets a warning and still plays, and saved festival
+  numbers just past 2^53 and at both ends of 64 bits, which came back exactly.
+- **The rules:** their 123 tests pass as JavaScript too. In 200 nights of random errands on both squares,
+  among the carts and carrying screens, no errand took 9 seconds and no screen left the square.
+- **The sound,** by watching the wind's volume. It goes to zero on muting, on a pause and at the end.
+
+Touch and the Russian keys were emulated. I didn't listen, or try another browser or a real phone. As
+the issue asked, I didn't check again what README.md calls proved.
