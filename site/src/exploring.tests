@@ -1,8 +1,11 @@
 // Exploring the tree of a morning or an ending, by mouse, by touch and in its list.
-import test_tabs { BrowserTab, css, wait }
+import random
+import test_tabs { BoundingBox, BrowserTab, css, wait }
 import ./player { load_saved }
 import ./rules/balance { play_festival }
 import ./rules/festival { Festival }
+import ./rules/geometry { Point, point }
+import ./rules/square { Shape }
 
 with test_tabs
 
@@ -28,9 +31,13 @@ fn open_list(tab: BrowserTab, scrolled: F64 = 0.0) {
   expect tab.bounding_box(css(".ending")).y == -scrolled
 }
 
+// A test's step scrolls its target into view, so these aim at the page, which fills the window.
+const page = css("main")
+
 // `x` and `y` are pixels from the tree's corner.
 fn touch(tab: BrowserTab, x: F64, y: F64) {
-  tab.finger_down(css("#tree"), x, y)
+  tree = tab.bounding_box(css("#tree"))
+  tab.finger_down(page, tree.x + x, tree.y + y)
   wait(100ms)
   tab.finger_up()
   wait(500ms)
@@ -68,4 +75,117 @@ test "with the list open, a mouse that passes over a fork leaves the tree where 
   tab.point_at(css("#tree"), 386.0, 263.0)
   wait(500ms)
   expect tab.bounding_box(css("#tree")) == box and words(tab) != before
+}
+
+type Gesture = hover | click | tap | pinch
+
+// `at` is a place in the window.
+fn perform(tab: BrowserTab, gesture: Gesture, at: Point) {
+  match gesture {
+    :hover => tab.point_at(page, at.x, at.y)
+    :click => {
+      tab.point_at(page, at.x, at.y)
+      tab.pointer_down()
+      wait(100ms)
+      tab.pointer_up()
+    }
+    :tap => {
+      tab.finger_down(page, at.x, at.y)
+      wait(100ms)
+      tab.finger_up()
+    }
+    :pinch => {
+      tab.finger_down(page, at.x, at.y - 10.0)
+      tab.finger_down(page, at.x, at.y + 10.0, finger: 2)
+      tab.finger_move(page, at.x, at.y + 20.0, finger: 2)
+      tab.finger_up(finger: 2)
+      tab.finger_up()
+    }
+  }
+
+  wait(500ms)
+}
+
+// All that exploring has to leave alone. The list may grow longer, to show the chosen flame.
+fn surroundings(tab: BrowserTab) -> (List<BoundingBox>, List<Text>, Text?) {
+  (
+    tab.bounding_boxes(css("h1, .picture, button, summary")),
+    tab.texts(css("h1, dd, .shrine-candle small")),
+    tab.stored(:local, "festival"),
+  )
+}
+
+test "no gesture on the tree moves or presses anything, in any window, however it's scrolled" {
+  set_time_limit(10m)
+  (shape, width, height) = each(
+    (Shape.tall, 390, 800),
+    (Shape.tall, 800, 1100),
+    (Shape.wide, 1280, 800),
+    (Shape.wide, 1366, 650),
+    (Shape.wide, 800, 390),
+  )
+  tab = morning_in(play_festival(2, shape, 2), width, height)
+  var rng = random.new(width), traced = Set<List<Text>>()
+
+  // The list is shut at first. Beside the tree, the last scroll goes well down into its rows.
+  for scroll in [none, some(-5000.0), some(if width < height { 300.0 } else { 900.0 })] {
+    if scroll is some(pixels) {
+      if pixels < 0.0 { tab.click(list) }
+      wait(500ms)
+      tab.scroll_by(css(if pixels < 0.0 { "summary" } else { ".totals" }), 0.0, pixels)
+      wait(500ms)
+    }
+
+    (before, frame) = (surroundings(tab), tab.bounding_box(css(".picture")))
+    (top, bottom) = (max(20.0, frame.y + 0.15 * frame.height), frame.y + 0.75 * frame.height)
+    for _ in 0..2 {
+      for gesture in Gesture.all {
+        x = frame.x + frame.width * (0.35 + 0.35 * rng.float())
+        perform(tab, gesture, point(x, top + (bottom - top) * rng.float()))
+        expect surroundings(tab) == before
+        traced.add(words(tab))
+      }
+    }
+
+    tab.click("Show all")
+  }
+
+  expect traced.size > 5
+}
+
+const marked = "[role=treeitem][aria-selected=true]"
+
+test "the list marks the flame that's pointed at, and its keys go on from there and stay in view" {
+  set_time_limit(5m)
+  (width, height) = each((390, 800), (1280, 800))
+  tab = morning_in(play_festival(1, :tall, 1), width, height)
+  open_list(tab)
+  scale = tab.bounding_box(css("#tree")).width / 358.0
+  tab.point_at(css("#tree"), 156.0 * scale, 284.0 * scale)
+  wait(500ms)
+  expect words(tab)[1] == "At 11:28 pm, your taper lit the spices stall. It blew out at 12:51 am."
+  tab.scroll_by(css(".totals"), 0.0, 800.0)
+  wait(500ms)
+  expect tab.texts(css(marked)) == ["Spices 11:28 pm"]
+
+  // The keys may be on the list already, while the mouse is on the tree.
+  tab.focus(list)
+  tab.press("tab")
+  if each(false, true) {
+    tab.press("home")
+    tab.press("enter")
+    tab.point_at(css("#tree"), 156.0 * scale, 285.0 * scale)
+    wait(500ms)
+  }
+
+  tab.press("left")
+  tab.press("enter")
+  expect words(tab)[0] == "Generation 8" and words(tab)[1].contains("lit your taper")
+  for key in ["end", "up", "home", "pagedown", "down"] {
+    tab.press(key)
+    wait(500ms)
+    row = tab.attribute(css("[role=tree]"), "aria-activedescendant") else panic("a row is current")
+    box = tab.bounding_box(css("[id='{row}']"))
+    expect -1.0 < box.y < F64(height) - box.height + 1.0
+  }
 }
