@@ -16,7 +16,7 @@ body, main { background: var(--sky); color: var(--paper) }
 
 button.primary { background: var(--ember); color: #2a1503 }
 
-.night { display: flex; flex-direction: column; height: 100dvh; overflow-y: auto }
+.night { display: flex; flex-direction: column; height: 100dvh; overflow-y: auto; scrollbar-color: #34395f transparent }
 
 /* The square is as large as fits, in its own proportions. */
 .stage { flex: 1; position: relative; display: grid; place-content: center; container-type: size }
@@ -154,9 +154,14 @@ button:not(.primary) { background: #191c38; border-color: #34395f; color: var(--
 .several-nights.picture-wide { height: auto; aspect-ratio: 920 / 800 }
 .several-nights.picture-tall { height: auto; aspect-ratio: 640 / 820 }
 
-.account { grid-area: account; display: grid; align-content: start; gap: 1.25rem; margin: -4px; padding: 4px; overflow-y: auto }
+.account { grid-area: account; display: grid; align-content: start; gap: 1.25rem; margin: -4px; padding: 4px }
 .account p { margin: 0 }
-.account details { min-width: 0 }
+
+/* The list grows to show the flame that's pointed at, which mustn't scroll or narrow what it's in. */
+.account details { min-width: 0; overflow-anchor: none }
+@media (orientation: landscape) { .account { overflow-y: scroll } }
+@media (orientation: portrait) { .night:has(.ending) { overflow-y: scroll } }
+
 .account [role="tree"] { overflow-x: auto }
 
 /* A family can be thirty generations deep, so each is indented only a little. */
@@ -185,8 +190,11 @@ button:not(.primary) { background: #191c38; border-color: #34395f; color: var(--
 .ware button { padding-inline: 0.6rem }
 .outlook strong { font-weight: 400; color: var(--ember) }
 
-#story { min-height: 6.5rem; padding: 0.7rem 1rem; border-radius: 10px; background: #151830 }
-#story h2 { font-size: 1.1rem; font-weight: 400; color: var(--ember) }
+/* It has room for the longest words about a flame, so that other words never move anything. */
+#story { height: calc(4lh + 1rem); padding: 0.5rem 0.75rem; border-radius: 10px; background: #151830; font-size: 1rem; line-height: 1.25; overflow-y: auto }
+#story h2 { font: inherit; color: var(--ember) }
+#story p { margin: 0 }
+@media (max-width: 23rem) { #story { height: calc(5lh + 1rem) } }
 
 @media (orientation: portrait) {
   .ending { grid-template: "title" "picture" "account" / minmax(0, 34rem); height: auto }
