@@ -1,3 +1,4 @@
+import browser
 import site
 import widgets/dialog
 import ./bars
@@ -6,6 +7,7 @@ import ./game
 import ./help { Help }
 import ./keys
 import ./morning { Morning }
+import ./presses
 import ./rules/night { Night }
 import ./rules/smoke { Smoke }
 import ./rules/story
@@ -27,7 +29,12 @@ claim never uses Smoke.tick except [game.tick]
 claim before saved.discard() { dialog.confirm returned true }
 
 view Page() {
-  <main class="dark night" on.keydown={keys.press(event)} on.keyup={keys.release(event)}>
+  <main
+    class="dark night"
+    on.mount={presses.screen_out_early(element)}
+    on.keydown={keys.press(event)}
+    on.keyup={keys.release(event)}
+  >
     if not game.shows_ending {
       <Play/>
     } else if game.festival is some(festival) {

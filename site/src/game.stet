@@ -34,7 +34,7 @@ pub var shows_ending = false
 pub var time = 0.0
 
 pub live phase = @night.phase()
-live is_over = @phase is :dark | :dawn
+pub live is_over = @phase is :dark | :dawn
 pub live is_playing = @phase == :burning and not @is_paused
 pub live coins = (@festival?.purse else 0) + @night.market.coins
 
