@@ -1,7 +1,7 @@
 // Exploring the tree of a morning or an ending, by mouse, by touch and in its list.
 import random
-import test_tabs { BoundingBox, BrowserTab, css, wait }
-import ./player { load_saved }
+import test_tabs { BoundingBox, BrowserTab, becomes_true, css, wait }
+import ./player { load_saved, start_night }
 import ./rules/balance { play_festival }
 import ./rules/festival { Festival }
 import ./rules/geometry { Point, point }
@@ -188,4 +188,39 @@ test "the list marks the flame that's pointed at, and its keys go on from there 
     box = tab.bounding_box(css("[id='{row}']"))
     expect -1.0 < box.y < F64(height) - box.height + 1.0
   }
+}
+
+test "a brief taper's level branch names the taper all along its length" {
+  set_time_limit(10m)
+  tab = start_night()
+  tab.resize(330, 200)
+  for (dark, lit) in [(0s, 2s), (20s, 250ms)] {
+    wait(dark)
+    tab.press("e")
+    wait(lit)
+    tab.press("x")
+  }
+
+  expect becomes_true(120s, () => tab.is_visible("Another night"))
+  tab.resize(1280, 800)
+  wait(3s)
+  for x in [423.0, 435.0, 445.0, 452.0, 460.0, 466.0] {
+    tab.point_at(css("#tree"), 471.0, 200.0)
+    expect words(tab)[0] == "Generation 1"
+    tab.point_at(css("#tree"), x, 510.0)
+    expect words(tab)[1]
+      == "At 10:44 pm, the shrine lit your taper. It was pinched out at 10:44 pm."
+  }
+}
+
+const brief_taper: List<Text> = [
+  "Generation 6",
+  "At 5:41 am on night 2, the shrine lit your taper. It was pinched out at 5:42 am on night 2.",
+]
+
+test "the middle of a level branch names its own flame on a morning" {
+  set_time_limit(5m)
+  tab = morning_in(play_festival(2, :wide, 2), 1280, 800)
+  tab.point_at(page, 668.0, 134.0)
+  expect words(tab) == brief_taper
 }
