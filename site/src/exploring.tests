@@ -224,3 +224,29 @@ test "the middle of a level branch names its own flame on a morning" {
   tab.point_at(page, 668.0, 134.0)
   expect words(tab) == brief_taper
 }
+
+test "a level branch names its own flame when the tree is zoomed in" {
+  set_time_limit(5m)
+  tab = morning_in(play_festival(2, :wide, 2), 1280, 800)
+  for zoom in [2.0, 4.0] {
+    tab.click("Zoom in")
+    wait(1s)
+
+    // The branch is at (652, 118) from the corner of the whole tree, and is dragged into view.
+    from = tab.bounding_box(css("#tree"))
+    tab.point_at(page, 458.0, 400.0)
+    tab.pointer_down()
+    tab.point_at(page, 2.0 * 458.0 - from.x - 652.0 * zoom, min(790.0, 800.0 - from.y - 118.0 * zoom))
+    wait(500ms)
+    tab.pointer_up()
+    wait(1s)
+    tree = tab.bounding_box(css("#tree"))
+    expect tree.width.is_near(884.0 * zoom, 2.0)
+
+    // The shrine's flame burns at the top of the tree.
+    tab.point_at(page, tree.x + 600.0 * zoom, tree.y + 96.0 * zoom)
+    expect words(tab)[0] == "Generation 5"
+    tab.point_at(page, tree.x + 652.0 * zoom, tree.y + 118.0 * zoom)
+    expect words(tab) == brief_taper
+  }
+}
