@@ -228,6 +228,7 @@ test "the middle of a level branch names its own flame on a morning" {
 test "a level branch names its own flame when the tree is zoomed in" {
   set_time_limit(5m)
   tab = morning_in(play_festival(2, :wide, 2), 1280, 800)
+  whole = tab.bounding_box(css("#tree"))
   for zoom in [2.0, 4.0] {
     tab.click("Zoom in")
     wait(1s)
@@ -236,12 +237,16 @@ test "a level branch names its own flame when the tree is zoomed in" {
     from = tab.bounding_box(css("#tree"))
     tab.point_at(page, 458.0, 400.0)
     tab.pointer_down()
-    tab.point_at(page, 2.0 * 458.0 - from.x - 652.0 * zoom, min(790.0, 800.0 - from.y - 118.0 * zoom))
+    tab.point_at(
+      page,
+      2.0 * 458.0 - from.x - 652.0 * zoom,
+      min(790.0, 800.0 - from.y - 118.0 * zoom),
+    )
     wait(500ms)
     tab.pointer_up()
     wait(1s)
     tree = tab.bounding_box(css("#tree"))
-    expect tree.width.is_near(884.0 * zoom, 2.0)
+    expect tree.width.is_near(whole.width * zoom, 2.0)
 
     // The shrine's flame burns at the top of the tree.
     tab.point_at(page, tree.x + 600.0 * zoom, tree.y + 96.0 * zoom)

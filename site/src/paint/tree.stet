@@ -2,7 +2,7 @@
 import browser
 import ../rules/chronicle { Chapter, Chronicle }
 import ../rules/family { Family }
-import ../rules/geometry { Point, distance, ease, point }
+import ../rules/geometry { Point, distance, distance_to_stretch, ease, point }
 import ../rules/night { Owner, clock, dawn }
 import ../rules/square { Shape }
 import ./light
@@ -30,6 +30,15 @@ data Limb {
 }
 
 fn Limb.tip(self) -> Point { @path[@path.size - 1] }
+
+fn Limb.distance_to(self, place: Point) -> F64 {
+  var least = distance(place, @path[0])
+  for at in 1..@path.size {
+    least = min(least, distance_to_stretch(place, @path[at - 1], @path[at]))
+  }
+
+  least
+}
 
 // One night's part of the picture, which is as large as a single night's whole one.
 data Panel { number: Int, top: F64, bottom: F64, last_tick: Int, saw_dawn: Bool }
@@ -156,9 +165,9 @@ pub fn Tree.night_count(self) -> Int { @panels.size }
 // The numbers of the flames that it shows, with the eldest first.
 pub fn Tree.flames(self) -> List<Int> { @limbs.map(limb => limb.flame) }
 
-// The flame whose line passes close to a place.
+// The flame whose line is nearest to a place, if that's within reach. A tie goes to the elder.
 pub fn Tree.flame_at(self, place: Point) -> Int? {
-  gaps = @limbs.map(limb => limb.path.map(spot => distance(spot, place)).min() else F64.infinity())
+  gaps = @limbs.map(limb => limb.distance_to(place))
   least = try gaps.min()
   if least <= pointing_distance { @limbs[try gaps.find(least)].flame } else { none }
 }
