@@ -255,3 +255,28 @@ test "a level branch names its own flame when the tree is zoomed in" {
     expect words(tab) == brief_taper
   }
 }
+
+fn is_inside(box: BoundingBox, frame: BoundingBox) -> Bool {
+  frame.x - 0.5 <= box.x <= frame.x + frame.width - box.width + 0.5
+    and frame.y - 0.5 <= box.y <= frame.y + frame.height - box.height + 0.5
+}
+
+fn shows_tree_and_words(tab: BrowserTab) -> Bool {
+  tab.bounding_boxes(css("#tree, #story > *")).all(box => is_inside(box, tab.bounding_box(page)))
+}
+
+test "in a low window, the tree and the words about a flame are in view together" {
+  set_time_limit(5m)
+  tab = morning_in(play_festival(2, :wide, 2), 1366, 650)
+  tree = tab.bounding_box(css("#tree"))
+  tab.point_at(page, tree.x + tree.width * 652.0 / 883.0, tree.y + tree.height * 118.0 / 768.0)
+  expect words(tab) == brief_taper and shows_tree_and_words(tab)
+}
+
+test "on a phone, the tree and the words about a flame are in view together" {
+  set_time_limit(5m)
+  tab = morning_in(play_festival(1, :tall, 1), 390, 800)
+  if each(false, true) { open_list(tab) }
+  touch(tab, 254.0, 173.0)
+  expect words(tab)[1].contains("3:14 am") and shows_tree_and_words(tab)
+}
