@@ -1,4 +1,5 @@
 import test_tabs { BrowserTab, TestColor, TestFile, becomes_true, css, role, wait }
+import ./exploring { expect_words_beside_tree }
 import ./paint/tree { paths_of }
 import ./pictures { Pixels, decode_png }
 import ./player {
@@ -139,6 +140,7 @@ test "on either square, the saved picture has the whole line of every flame" {
   }
 
   expect becomes_true(5s, () => tab.is_visible("Save the tree"))
+  expect_words_beside_tree(tab, shape)
   picture = decode_png(save_tree(tab).body)
   paths = paths_of(Tree(Chronicle([Annal(night)]), shape, ""))
   expect paths.size == 5
@@ -269,6 +271,7 @@ test "a festival that's won has its 400 flames in its tree, its list and its sav
     == ["In festival 1 the stalls paid 2,000 coins, and you spent 1,100."]
   expect tab.is_visible("Your best festival scored 900.")
   expect tab.stored(:local, "most-coins") is none
+  expect_words_beside_tree(tab, :tall)
 
   chronicle = Chronicle(festival.nights)
   drawing = festival_tree(festival, chronicle, 0)

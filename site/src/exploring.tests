@@ -1,11 +1,16 @@
 // Exploring the tree of a morning or an ending, by mouse, by touch and in its list.
 import random
 import test_tabs { BoundingBox, BrowserTab, becomes_true, css, wait }
+import ./ending { festival_tree }
+import ./paint/tree { paths_of }
 import ./player { load_saved, start_night }
+import ./rules/annal { made_up, with_stall }
 import ./rules/balance { play_festival }
-import ./rules/festival { Festival }
+import ./rules/chronicle { Chronicle }
+import ./rules/festival { Festival, morning_after, well_used }
 import ./rules/geometry { Point, point }
 import ./rules/square { Shape }
+import ./rules/supplies { Supplies }
 
 with test_tabs
 
@@ -36,8 +41,8 @@ const page = css("main")
 
 // `x` and `y` are pixels from the tree's corner.
 fn touch(tab: BrowserTab, x: F64, y: F64) {
-  tree = tab.bounding_box(css("#tree"))
-  tab.finger_down(page, tree.x + x, tree.y + y)
+  box = tab.bounding_box(css("#tree"))
+  tab.finger_down(page, box.x + x, box.y + y)
   wait(100ms)
   tab.finger_up()
   wait(500ms)
@@ -245,13 +250,13 @@ test "a level branch names its own flame when the tree is zoomed in" {
     wait(500ms)
     tab.pointer_up()
     wait(1s)
-    tree = tab.bounding_box(css("#tree"))
-    expect tree.width.is_near(whole.width * zoom, 2.0)
+    box = tab.bounding_box(css("#tree"))
+    expect box.width.is_near(whole.width * zoom, 2.0)
 
     // The shrine's flame burns at the top of the tree.
-    tab.point_at(page, tree.x + 600.0 * zoom, tree.y + 96.0 * zoom)
+    tab.point_at(page, box.x + 600.0 * zoom, box.y + 96.0 * zoom)
     expect words(tab)[0] == "Generation 5"
-    tab.point_at(page, tree.x + 652.0 * zoom, tree.y + 118.0 * zoom)
+    tab.point_at(page, box.x + 652.0 * zoom, box.y + 118.0 * zoom)
     expect words(tab) == brief_taper
   }
 }
@@ -268,8 +273,8 @@ fn shows_tree_and_words(tab: BrowserTab) -> Bool {
 test "in a low window, the tree and the words about a flame are in view together" {
   set_time_limit(5m)
   tab = morning_in(play_festival(2, :wide, 2), 1366, 650)
-  tree = tab.bounding_box(css("#tree"))
-  tab.point_at(page, tree.x + tree.width * 652.0 / 883.0, tree.y + tree.height * 118.0 / 768.0)
+  box = tab.bounding_box(css("#tree"))
+  tab.point_at(page, box.x + box.width * 652.0 / 883.0, box.y + box.height * 118.0 / 768.0)
   expect words(tab) == brief_taper and shows_tree_and_words(tab)
 }
 
@@ -279,4 +284,59 @@ test "on a phone, the tree and the words about a flame are in view together" {
   if each(false, true) { open_list(tab) }
   touch(tab, 254.0, 173.0)
   expect words(tab)[1].contains("3:14 am") and shows_tree_and_words(tab)
+}
+
+// Checks the ending or the morning that's showing in three windows, and leaves it in the last.
+pub fn expect_words_beside_tree(tab: BrowserTab, shape: Shape) {
+  for (width, height, wide_frame, tall_frame) in [
+    (1366, 650, 710.0, 468.0),
+    (1280, 800, 883.0, 576.0),
+    (390, 800, 358.0, 358.0),
+  ] {
+    tab.resize(width, height)
+    wait(500ms)
+    (frame, story) = (tab.bounding_box(css(".picture")), tab.bounding_box(css("#story")))
+    expect shows_tree_and_words(tab)
+    expect tab.bounding_boxes(css("#story > *")).all(box => is_inside(box, story))
+    expect frame.width >= if shape == :wide { wide_frame } else { tall_frame }
+
+    // Buttons scroll only within the panel, or together with the words.
+    expect not tab.bounding_boxes(css(".picture, .account, hgroup")).any(box => box.overlaps(story))
+    if width == 1280 and tab.is_visible("Open the market") {
+      button = tab.bounding_box("Open the market")
+      expect is_inside(button, tab.bounding_box(css(".account")))
+        and is_inside(button, tab.bounding_box(page))
+    }
+  }
+}
+
+test "the longest words are in view with the tree, on the fullest morning and on an ending" {
+  set_time_limit(5m)
+  (shape, is_lost) = (each(Shape.wide, Shape.tall), each(false, true))
+  left = Supplies {
+    ..well_used,
+    shrine_wax: if is_lost { 2 * 60 } else { 190 * 60 },
+    spare_candles: 4,
+    part_burned: [11_000, 10_000, 9000, 8000],
+  }
+
+  night = with_stall(made_up(12, handed_on: 2), :dumplings)
+  var festival = morning_after(List.filled(4, night), shape: shape, left: left)
+  tab = morning_in(festival, 1280, 800)
+  if is_lost {
+    tab.click("Open the market")
+    expect becomes_true(10s, () => tab.is_visible("The festival is lost"))
+    wait(3s)
+    var last = festival.dusk()
+    while last.phase() == :burning { last.tick() }
+    festival.finish(last)
+  }
+
+  drawing = festival_tree(festival, Chronicle(festival.nights), if is_lost { 0 } else { 3 })
+  path = paths_of(drawing)[drawing.flames().find(3 * 12 + 4) else panic("it's shown")]
+  tip = path[path.size - 1] * (tab.bounding_box(css("#tree")).width / drawing.extent.x)
+  tab.point_at(css("#tree"), tip.x, tip.y)
+  expect words(tab)[1]
+    == "At 12:17 am on night 4, the shrine lit the dumplings stall. It was pinched out at 12:51 am on night 4."
+  expect_words_beside_tree(tab, shape)
 }

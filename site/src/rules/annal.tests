@@ -1,4 +1,5 @@
 import ./fire { Cause }
+import ./market { Trade }
 import ./night { put_out }
 import ./nights { with_one_stall_lit }
 
@@ -24,6 +25,11 @@ pub fn made_up(lit: Size, handed_on: Size = 0, coins: Size = 0) -> Annal {
     coins,
     walkouts: 1,
   }
+}
+
+// The same night, but with a stall in the taper's place.
+pub fn with_stall(night: Annal, trade: Trade) -> Annal {
+  Annal { ..night, owners: [:shrine, :stall(trade)] }
 }
 
 fn causes(night: Annal) -> List<Cause?> { night.flames.map(flame => flame.death?.cause) }
