@@ -54,12 +54,13 @@ fn saved_color(picture: Pixels, place: Point) -> TestColor {
   )
 }
 
-// The tree of three flames has only just begun to grow.
+// The ending has only just begun to take clicks, and its tree of three flames is still growing.
 fn just_gone_dark() -> BrowserTab {
   tab = start_small()
   go_to(tab, shrine)
   go_to(tab, first_lantern, time: 73s)
   expect becomes_true(5s, () => tab.is_visible("Save the tree"))
+  wait(1s)
   tab
 }
 
@@ -347,6 +348,7 @@ test "the list reaches a flame that's more than 200 generations from the match" 
   tab = continued(morning_after(List.filled(4, made_up(60, handed_on: 60))))
   tab.click("Open the market")
   expect becomes_true(45s, () => tab.is_visible("The festival is lost"))
+  wait(1s)
   tab.click("Every flame, as a list")
   tab.press_in(css("[role=tree]"), "end")
   tab.press("up")

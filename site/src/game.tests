@@ -49,6 +49,7 @@ test "a festival goes from its match through a morning to its end, and can be re
   expect tab.is_visible("You have yet to win a festival.")
   expect tab.stored(:local, "most-coins") is none and tab.stored(:local, "festival") == "null"
 
+  wait(1s)
   tab.click("Replay this festival")
   expect tab.texts(css("#festival > *")) == ["Festival 1", "Night 1 of 5"]
   expect tab.texts(css(".figures dd")) == ["10:00 pm", "0 of 0", "0", "south", "4", "6"]

@@ -108,6 +108,7 @@ test "an unfinished night is dropped whole, and a single night in between change
   expect tab.texts(css("#coins, #tapers")) == ["0", "4"] and not tab.is_visible(css("#festival"))
   wait(70s)
   expect becomes_true(10s, () => tab.is_visible("Another night"))
+  wait(1s)
   tab.click("Another night")
   tab.click("Continue the festival")
   expect tab.screen() == before and tab.stored(:local, "festival") == stored

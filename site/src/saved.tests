@@ -124,6 +124,7 @@ test "losing clears the saved festival at once, unless another tab has saved a d
   wait(1500ms)
   expect tab.is_visible(css("#square")) and other.is_visible(offer) == is_replaced
   expect becomes_true(5s, () => tab.is_visible("The festival is lost"))
+  wait(1s)
   tab.click("Back to the welcome")
   expect tab.is_visible("Strike the match") and tab.is_visible(offer) == is_replaced
 }
