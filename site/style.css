@@ -133,16 +133,16 @@ button:not(.primary) { background: #191c38; border-color: #34395f; color: var(--
 
 .ending {
   display: grid;
-  grid-template: "picture title" auto "picture account" 1fr / minmax(0, calc(115dvh - 2.3rem)) 21rem;
+  grid-template: "picture title" auto "picture story" auto "picture account" 1fr / minmax(0, calc(115dvh - 2.3rem)) 21rem;
   justify-content: center;
-  gap: 1.25rem 1.75rem;
+  gap: 0.75rem 1.75rem;
   height: 100dvh;
   padding: 1rem;
   animation: appear 1s;
 }
 @keyframes appear { from { opacity: 0 } }
 
-.ending hgroup { grid-area: title; padding-top: 1rem; outline: none }
+.ending hgroup { grid-area: title; outline: none }
 .ending h1 { font-size: 2.3rem; font-weight: 400; color: var(--ember) }
 .ending hgroup p { color: var(--paper) }
 
@@ -177,25 +177,45 @@ button:not(.primary) { background: #191c38; border-color: #34395f; color: var(--
 .stock dt { font-size: 0.85rem; line-height: 1.2; color: var(--ash) }
 .stock dd { margin: 0; font-size: 1.15rem; line-height: 1.25 }
 
-/* A morning has more to fit above the story of the flame that's pointed at. */
-.account:has(.chandler) { gap: 0.75rem }
+/* A morning has more to fit, down to the button that opens the market. */
+.account:has(.chandler) { gap: 0.6rem }
 
 .shrine-candle { display: grid; gap: 0.25rem; outline: none }
 .shrine-candle small { font-size: 0.85rem; line-height: 1.15; color: var(--ash) }
 
-.chandler, .outlook { display: grid; gap: 0.5rem; outline: none }
+.chandler, .outlook { display: grid; gap: 0.25rem; outline: none }
 .chandler h2 { font-size: 1.1rem; font-weight: 400; color: var(--ember) }
-.ware { display: grid; grid-template-columns: 1fr auto auto; align-items: center; gap: 0.4rem; min-height: 2.5rem; line-height: 1.15 }
+.ware { display: grid; grid-template-columns: 1fr auto auto; align-items: center; gap: 0.4rem; min-height: 2.25rem; line-height: 1.15 }
 .ware small { display: block; font-size: 0.85rem; color: var(--ash) }
 .ware button { padding-inline: 0.6rem }
+.outlook p { margin-bottom: 0.25rem; line-height: 1.25 }
 .outlook strong { font-weight: 400; color: var(--ember) }
 
 /* It has room for the longest words about a flame, so that other words never move anything. */
-#story { height: calc(4lh + 1rem); padding: 0.5rem 0.75rem; border-radius: 10px; background: #151830; font-size: 1rem; line-height: 1.25; overflow-y: auto }
-#story h2 { font: inherit; color: var(--ember) }
-#story p { margin: 0 }
+#story {
+  grid-area: story;
+  height: calc(4lh + 1rem);
+  padding: 0.5rem 0.75rem;
+  border-radius: 10px;
+  background: #151830;
+  font-size: 1rem;
+  line-height: 1.25;
+  overflow-y: auto;
+}
+#story > * { margin: 0; font: inherit }
+#story h2 { color: var(--ember) }
 @media (max-width: 23rem) { #story { height: calc(5lh + 1rem) } }
 
 @media (orientation: portrait) {
-  .ending { grid-template: "title" "picture" "account" / minmax(0, 34rem); height: auto }
+  .ending { grid-template: "title" "picture" "story" "account" / minmax(0, 34rem); gap: 1.25rem; height: auto }
+  .ending hgroup { padding-top: 1rem }
+  #story { margin-block: -0.5rem }
+}
+
+/* On a phone that's on its side, the panel would have too little room, so the words scroll with it. */
+@media (orientation: landscape) and (max-height: 30rem) {
+  .night:has(.ending) { overflow-y: scroll }
+  .ending { height: auto }
+  .picture { position: sticky; top: 1rem }
+  .account { overflow-y: visible }
 }

@@ -95,12 +95,12 @@ pub view Recap(
       <p>{summary}</p>
     </hgroup>
     <Picture drawing={drawing} lineage={@lineage} chosen={edit @chosen}/>
+    <div id="story" role="status">
+      <h2>"Generation {@kin.branches[@chosen].generation}"</h2>
+      <p>{story.of_flame(chronicle, @chosen)}</p>
+    </div>
     <div class="account">
       children()
-      <div id="story" role="status">
-        <h2>"Generation {@kin.branches[@chosen].generation}"</h2>
-        <p>{story.of_flame(chronicle, @chosen)}</p>
-      </div>
       <p class="muted">"Point at any branch to trace it back to the match."</p>
       <div class="row">
         <button on.click={await save_picture(drawing, @lineage, file_name)}>
