@@ -1,9 +1,40 @@
 import random
 import ../rules/annal { Annal, made_up }
 import ../rules/balance { play, play_festival }
+import ./name_tags { Print }
 
 // Where each flame's line runs, for the tests of the saved picture.
 pub fn paths_of(drawing: Tree) -> List<List<Point>> { drawing.limbs.map(limb => limb.path) }
+
+pub fn names_of(drawing: Tree) -> List<Print> {
+  drawing.limbs
+    .filter_map(limb => limb.tag)
+    .map(tag => Print { words: tag.words, start: tag.start, way: tag.way })
+}
+
+// The title, the hours and the nights' marks, where a reader sees them.
+pub fn captions_of(drawing: Tree) -> List<Print> {
+  (east, west, extent) = (point(1.0, 0.0), point(-1.0, 0.0), drawing.extent)
+  var prints: List<Print> = [
+    Print { words: drawing.title, start: point(24.0, extent.y - 28.0), way: east, size: 19.0 },
+  ]
+  for panel in drawing.panels {
+    for tick in 0..=panel.last_tick by 1800 {
+      prints.push(Print { words: clock(tick), start: point(83.0, panel.height_of(tick)), way: west })
+    }
+
+    if not drawing.marks_nights { continue }
+    (words, count) = ("Night {panel.number}", drawing.panels.size)
+    prints.push(if count == 1 {
+      Print { words, start: point(20.0, 36.0), way: east, size: 24.0 }
+    } else {
+      corner = point(extent.x - 24.0, panel.bottom - 45.0)
+      Print { words, start: corner, way: west, size: 20.0 + 10.0 * F64(count) }
+    })
+  }
+
+  prints
+}
 
 fn busy_night() -> Annal {
   var night = Annal(play(1, true))
