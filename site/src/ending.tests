@@ -1,11 +1,12 @@
 import test_tabs { BrowserTab, TestColor, TestFile, becomes_true, css, role, wait }
 import ./exploring { expect_words_beside_tree }
-import ./paint/tree { paths_of }
+import ./paint/tree { captions_of, is_on_a_line, names_of, paths_of }
 import ./pictures { Pixels, decode_png }
 import ./player {
   continued, first_lantern, go_to, point_at, second_screen, shrine, start_night, take_screen,
 }
 import ./rules/annal { made_up }
+import ./rules/balance { play_festival }
 import ./rules/chores
 import ./rules/festival { morning_after }
 import ./rules/geometry { Point }
@@ -303,6 +304,28 @@ test "a festival that's won has its 400 flames in its tree, its list and its sav
 
 // Even the dawn's sky is duller than this in every color but red, and no redder than this.
 fn is_sky(color: TestColor) -> Bool { color.r < 180 and max(color.g, color.b) < 150 }
+
+test "the saved picture has each name just where the layout put it" {
+  set_time_limit(5m)
+  festival = play_festival(5, :tall, 3)
+  drawing = festival_tree(festival, Chronicle(festival.nights), 2)
+  picture = decode_png(save_tree(continued(festival)).body)
+
+  // These rows are clear of the glows of the shrine's flame and the horizons.
+  ink = List
+    .filled_by(640 * 560, at => point(F64(at % 640), F64(160 + at / 640)))
+    .filter(place => not is_sky(saved_color(picture, place)))
+  names = names_of(drawing).filter(name => name.start.y > 180.0)
+  expect names.size > 20
+  for name in names {
+    expect ink.count(place => name.covers(place)) > 8 * name.words.size
+  }
+
+  words = names_of(drawing) + captions_of(drawing)
+  for place in ink {
+    expect words.any(print => print.covers(place, slack: 1.0)) or is_on_a_line(drawing, place)
+  }
+}
 
 test "a festival's tree can be pointed at, and zooms as close as a single night's" {
   set_time_limit(5m)

@@ -1,7 +1,11 @@
 // The words on a tree, measured here by a real typeface and not by the layout's own reckoning.
+import random
+import ../rules/annal { Annal, Life, Tick, of_lives }
 import ../rules/balance { play_festival }
 import ../rules/chronicle { Chronicle }
 import ../rules/festival { Festival }
+import ../rules/market { Trade }
+import ../rules/night { dawn }
 import ../rules/square { Shape }
 import ./tree { Tree, captions_of, names_of }
 
@@ -83,4 +87,61 @@ test "the outermost branches are named, inside the picture and clear of the hour
   drawing = tree_of(play_festival(seed, shape, nights), nights - 1)
   expect faults_of(drawing) == []
   expect names_of(drawing).max_by(name => name.start.x * side)?.words == words
+}
+
+// The counts are of the names that each morning had when they could overlap.
+test "every name of a played festival can be read, and few are left out to make room" {
+  set_time_limit(120s)
+  (seed, shape, counts) = each(
+    (1, Shape.wide, [35, 35, 32, 37, 36]),
+    (2, Shape.wide, [33, 38, 36, 34, 36]),
+    (3, Shape.wide, [32, 34, 41, 41, 51]),
+    (4, Shape.wide, [32, 37, 38, 38, 44]),
+    (5, Shape.wide, [31, 43, 36, 35, 40]),
+    (1, Shape.tall, [32, 28, 32, 32, 39]),
+    (2, Shape.tall, [26, 31, 34, 30, 34]),
+    (3, Shape.tall, [27, 29, 28, 35, 47]),
+    (4, Shape.tall, [30, 30, 27, 36, 35]),
+    (5, Shape.tall, [30, 34, 33, 37, 44]),
+  )
+  festival = play_festival(seed, shape, 5)
+  expect faults_of(tree_of(festival, 0)) == []
+  for at in 0..5 {
+    morning = Tree(Chronicle(festival.nights[..at + 1]), shape, "", from: at, marks_nights: true)
+    expect faults_of(morning) == [] and 10 * names_of(morning).size >= 9 * counts[at]
+  }
+}
+
+fn faults_of_nights(nights: [Annal], shape: Shape, from: Size) -> List<Text> {
+  title = "From a Single Match, festival {Int.min_value()}"
+  faults_of(Tree(Chronicle(nights), shape, title, from: from, marks_nights: true))
+}
+
+test "every name of any night can be read" (lives: List<Life>, ticks: Tick, shape: Shape) {
+  set_time_limit(120s)
+  expect faults_of_nights([of_lives(lives, ticks)], shape, 0) == []
+}
+
+test "every name can be read when nights are crowded from dusk to dawn" {
+  set_time_limit(120s)
+  (count, shape) = (each(8, 20, 50), each(Shape.wide, Shape.tall))
+  var rng = random.new(count)
+  nights = List.filled_by(
+    5,
+    night => of_lives(
+      List.filled_by(count, _ => Life {
+        parent: u8(rng.below(256)),
+        born: u8(rng.below(1 + 60 * night)),
+        span: if rng.below(3) == 0 {
+          none
+        } else {
+          u8(rng.below(if night % 2 == 0 { 20 } else { 256 }))
+        },
+        trade: Trade.all[rng.below(Trade.all.size)],
+      }),
+      dawn,
+    ),
+  )
+  expect faults_of_nights(nights, shape, 0) == []
+  for at in 0..5 { expect faults_of_nights(nights[..at + 1], shape, at) == [] }
 }

@@ -6,6 +6,11 @@ import ./name_tags { Print }
 // Where each flame's line runs, for the tests of the saved picture.
 pub fn paths_of(drawing: Tree) -> List<List<Point>> { drawing.limbs.map(limb => limb.path) }
 
+// That includes the dot at a line's tip.
+pub fn is_on_a_line(drawing: Tree, place: Point) -> Bool {
+  drawing.limbs.any(limb => limb.distance_to(place) < 6.0)
+}
+
 pub fn names_of(drawing: Tree) -> List<Print> {
   drawing.limbs
     .filter_map(limb => limb.tag)

@@ -32,6 +32,30 @@ pub fn with_stall(night: Annal, trade: Trade) -> Annal {
   Annal { ..night, owners: [:shrine, :stall(trade)] }
 }
 
+// A flame for `of_lives`. Its numbers are in 255ths of what's possible, and it may see the end.
+pub data Life { parent: u8, born: u8, span: u8?, trade: Trade }
+
+// A night of any shape and length. The shrine burns throughout, and each life is lit from a flame
+// that's burning.
+pub fn of_lives(lives: [Life], ticks: Tick) -> Annal {
+  var flames: List<Flame> = [Flame { candle: 0, parent: none, born: 0, death: none }]
+  var owners: List<Owner> = [:shrine]
+  for life in lives.sorted_by(life => life.born) {
+    born = ticks * Int(life.born) / 255
+    burning = List.filled_by(flames.size, id => id)
+      .filter(id => (flames[id].death?.tick else ticks) >= born)
+    flames.push(Flame {
+      candle: owners.size,
+      parent: burning[Int(life.parent) % burning.size],
+      born,
+      death: life.span.map(span => Death { tick: born + (ticks - born) * Int(span) / 255, cause: :blown_out }),
+    })
+    owners.push(:stall(life.trade))
+  }
+
+  Annal { flames, owners, ticks, saw_dawn: ticks == dawn, shrine_flame: 0, coins: 0, walkouts: 0 }
+}
+
 fn causes(night: Annal) -> List<Cause?> { night.flames.map(flame => flame.death?.cause) }
 
 test "dawn ends every flame that's still burning, but for the shrine's" {
