@@ -7,7 +7,7 @@ import ../rules/festival { Festival }
 import ../rules/market { Trade }
 import ../rules/night { dawn }
 import ../rules/square { Shape }
-import ./tree { Tree, captions_of, names_of }
+import ./tree { Tree, captions_of, is_on_a_line, names_of, unnamed_survivors }
 
 // In thousandths of an em, for Times, whose widths the tests' browser has.
 table advance(letter: Char) -> F64 {
@@ -109,6 +109,18 @@ test "every name of a played festival can be read, and few are left out to make 
   for at in 0..5 {
     morning = Tree(Chronicle(festival.nights[..at + 1]), shape, "", from: at, marks_nights: true)
     expect faults_of(morning) == [] and 10 * names_of(morning).size >= 9 * counts[at]
+  }
+}
+
+test "no line runs through a name, and every flame that saw a dawn has one" {
+  set_time_limit(120s)
+  drawing = tree_of(play_festival(each(1..3), each(Shape.wide, Shape.tall), 3), 0)
+  expect unnamed_survivors(drawing) == 0
+  for name in names_of(drawing) {
+    for step in 0..=10 {
+      along = 6.0 + (name.length() - 12.0) * F64(step) / 10.0
+      expect not is_on_a_line(drawing, name.start + name.way * along)
+    }
   }
 }
 

@@ -71,12 +71,13 @@ pub fn write(
   size: F64,
   color: Str,
   align: CanvasTextAlign = :center,
+  max_width: F64? = none,
 ) {
   pen.font = "{size}px {serif}"
   pen.text_align = align
   pen.text_baseline = :middle
   pen.fill_style = color
-  pen.fill_text(words, at.x, at.y)
+  pen.fill_text(words, at.x, at.y, max_width: max_width)
 }
 
 pub fn width_of(pen: Pen, words: Str, size: F64) -> F64 {

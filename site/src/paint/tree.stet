@@ -6,8 +6,8 @@ import ../rules/geometry { Point, distance, distance_to_stretch, ease, point }
 import ../rules/night { Owner, clock, dawn }
 import ../rules/square { Shape }
 import ./light
-import ./name_tags { Tag }
-import ./shapes { Pen, disc, line, oval, write }
+import ./name_tags { Patch, Sheet, Tag }
+import ./shapes { Pen, disc, line, oval }
 
 const ticks_an_hour = dawn / 8
 const left_margin = 105.0
@@ -18,6 +18,8 @@ const widest_lane = 120.0
 const curve_steps = 200
 const day_steps = 60
 const pointing_distance = 22.0
+const rightward = point(1.0, 0.0)
+const leftward = point(-1.0, 0.0)
 
 // One flame's line, which runs up from where it leaves its parent.
 data Limb {
@@ -30,6 +32,40 @@ data Limb {
 }
 
 fn Limb.tip(self) -> Point { @path[@path.size - 1] }
+
+fn Limb.thickness(self) -> F64 {
+  if @owner == :lamplighter { 1.5 } else { 3.5 }
+}
+
+fn Limb.dot_radius(self) -> F64 {
+  if @owner == :lamplighter { 2.5 } else { 5.0 }
+}
+
+// What its line and its tip cover, for names to keep off.
+fn Limb.patches_in(self, panel: Panel) -> List<Patch> {
+  var patches = List<Patch>()
+  for at in 1..@path.size {
+    (from, to) = (@path[at - 1], @path[at])
+    if not panel.holds(to) { continue }
+    way = (to - from).normalize() else continue
+    half_length = distance(from, to) / 2.0
+    patches.push(Patch {
+      center: from.mix(to, 0.5),
+      way,
+      half_length,
+      half_width: @thickness() / 2.0,
+    })
+  }
+
+  patches.push(
+    if @is_alive {
+      Patch { center: @tip() - point(0.0, 9.0), half_length: 6.0, half_width: 11.0 }
+    } else {
+      Patch { center: @tip(), half_length: @dot_radius(), half_width: @dot_radius() }
+    }
+  )
+  patches
+}
 
 fn Limb.distance_to(self, place: Point) -> F64 {
   var least = distance(place, @path[0])
@@ -46,6 +82,15 @@ data Panel { number: Int, top: F64, bottom: F64, last_tick: Int, saw_dawn: Bool 
 fn Panel.height_of(self, tick: Int) -> F64 {
   ground = @bottom - bottom_margin
   ground - (ground - @top - top_margin) * F64(tick) / F64(@last_tick)
+}
+
+fn Panel.holds(self, place: Point) -> Bool { @top <= place.y < @bottom }
+
+fn Panel.hours(self) -> List<Tag> {
+  List.filled_by(@last_tick / ticks_an_hour + 1, hour => {
+    tick = hour * ticks_an_hour
+    Tag { words: clock(tick), start: point(left_margin - 22.0, @height_of(tick)), way: leftward }
+  })
 }
 
 pub type Tree {
@@ -78,11 +123,10 @@ pub fn Tree.new(
       saw_dawn: chapter.annal.saw_dawn,
     }
 
-    var limbs = limbs_of(chapter, panel, size.x)
-    name_limbs(edit limbs)
-    tree.graft(limbs, panel)
+    tree.graft(limbs_of(chapter, panel, size.x), panel)
   }
 
+  for at in 0..tree.panels.size { tree.name_limbs(tree.panels[at]) }
   tree
 }
 
@@ -119,19 +163,24 @@ fn limbs_of(chapter: Chapter, panel: Panel, width: F64) -> List<Limb> {
   limbs
 }
 
-fn name_limbs(edit limbs: List<Limb>) {
-  var taken = limbs.flat_map(limb => limb.path)
+// Names the limbs that end in one panel. The names stay above the ground, where the page has the
+// zoom's buttons.
+fn Tree.name_limbs(edit self, panel: Panel) {
+  var sheet = Sheet(
+    point(4.0, panel.top + 4.0),
+    point(@extent.x - 4.0, panel.height_of(0) + 10.0),
+    panel.hours() + [@title_tag()] + if @marks_nights { [@night_mark(panel)] } else { [] },
+    @limbs.flat_map(limb => limb.patches_in(panel)),
+  )
 
-  // The survivors come first, since their names have only one place to go.
-  for edit limb in limbs {
-    if limb.saw_dawn {
-      limb.tag = name_tags.above_flame(limb.owner.title(), limb.tip(), edit taken)
+  // The survivors come first, so that their names stand in a row.
+  for saw_dawn in [true, false] {
+    for edit limb in @limbs {
+      if limb.saw_dawn != saw_dawn or not panel.holds(limb.tip()) { continue }
+      if saw_dawn or limb.owner != :lamplighter {
+        limb.tag = sheet.place(limb.owner.title(), limb.tip(), saw_dawn)
+      }
     }
-  }
-
-  for edit limb in limbs {
-    if limb.saw_dawn or limb.owner == :lamplighter { continue }
-    limb.tag = name_tags.place(limb.owner.title(), limb.tip(), edit taken)
   }
 }
 
@@ -176,17 +225,14 @@ pub fn Tree.flame_at(self, place: Point) -> Int? {
 pub fn Tree.draw(self, pen: Pen, lineage: [Int], growth: F64) {
   for panel in @panels { @draw_sky(pen, panel) }
   for panel in @panels { @draw_hours(pen, panel) }
-  write(pen, @title, point(24.0, @extent.y - 28.0), 19.0, "#ffc46b", align: :left)
+  @title_tag().draw(pen, "#ffc46b")
 
   pen.save()
   pen.begin_path()
   pen.rect(0, @panels[0].height_of(0) * (1.0 - growth), @extent.x, @extent.y)
   pen.clip()
   if @panels[0].number == 1 { draw_match(pen, @limbs[0].path[0]) }
-  for limb in reverse @limbs {
-    line(pen, limb.path, if limb.owner == :lamplighter { 1.5 } else { 3.5 }, color_of(limb))
-  }
-
+  for limb in reverse @limbs { line(pen, limb.path, limb.thickness(), color_of(limb)) }
   @draw_lineage(pen, lineage)
   for limb in @limbs { draw_tip(pen, limb) }
   pen.restore()
@@ -206,24 +252,28 @@ fn Tree.draw_sky(self, pen: Pen, panel: Panel) {
 }
 
 fn Tree.draw_hours(self, pen: Pen, panel: Panel) {
-  for tick in 0..=panel.last_tick by ticks_an_hour {
-    y = panel.height_of(tick)
+  for hour in panel.hours() {
+    y = hour.start.y
     line(pen, [point(left_margin - 12.0, y), point(@extent.x - 24.0, y)], 1.0, "#ffffff12")
-    write(pen, clock(tick), point(left_margin - 22.0, y), 15.0, "#cfc8dc", align: :right)
+    hour.draw(pen, "#cfc8dc")
   }
 
-  if @marks_nights { @mark_night(pen, panel) }
+  if @marks_nights { @night_mark(panel).draw(pen, "#f6e8cd") }
+}
+
+fn Tree.title_tag(self) -> Tag {
+  Tag { words: @title, start: point(24.0, @extent.y - 28.0), way: rightward, size: 19.0 }
 }
 
 // With several nights, the mark is large enough to read while they're all in view.
-fn Tree.mark_night(self, pen: Pen, panel: Panel) {
+fn Tree.night_mark(self, panel: Panel) -> Tag {
   words = "Night {panel.number}"
   if @panels.size == 1 {
-    return write(pen, words, point(20.0, 36.0), 24.0, "#f6e8cd", align: :left)
+    return Tag { words, start: point(20.0, 36.0), way: rightward, size: 24.0 }
   }
 
   corner = point(@extent.x - 24.0, panel.bottom - 45.0)
-  write(pen, words, corner, 20.0 + 10.0 * F64(@panels.size), "#f6e8cd", align: :right)
+  Tag { words, start: corner, way: leftward, size: 20.0 + 10.0 * F64(@panels.size) }
 }
 
 // Each ancestor is gilded only up to where the flame left it.
@@ -241,7 +291,7 @@ fn draw_tip(pen: Pen, limb: Limb) {
   if limb.is_alive {
     light.draw_flame(pen, limb.tip() - point(0.0, 7.0), 1.0, point(0.0, 0.0))
   } else {
-    disc(pen, limb.tip(), if limb.owner == :lamplighter { 2.5 } else { 5.0 }, color_of(limb))
+    disc(pen, limb.tip(), limb.dot_radius(), color_of(limb))
   }
 
   if limb.tag is some(tag) { tag.draw(pen, "hsl({light.hue_of(limb.owner)} 70% 84%)") }

@@ -11,6 +11,10 @@ pub fn is_on_a_line(drawing: Tree, place: Point) -> Bool {
   drawing.limbs.any(limb => limb.distance_to(place) < 6.0)
 }
 
+pub fn unnamed_survivors(drawing: Tree) -> Int {
+  drawing.limbs.count(limb => limb.saw_dawn and limb.tag is none)
+}
+
 pub fn names_of(drawing: Tree) -> List<Print> {
   drawing.limbs
     .filter_map(limb => limb.tag)
@@ -25,17 +29,23 @@ pub fn captions_of(drawing: Tree) -> List<Print> {
   ]
   for panel in drawing.panels {
     for tick in 0..=panel.last_tick by 1800 {
-      prints.push(Print { words: clock(tick), start: point(83.0, panel.height_of(tick)), way: west })
+      prints.push(Print {
+        words: clock(tick),
+        start: point(83.0, panel.height_of(tick)),
+        way: west,
+      })
     }
 
     if not drawing.marks_nights { continue }
     (words, count) = ("Night {panel.number}", drawing.panels.size)
-    prints.push(if count == 1 {
-      Print { words, start: point(20.0, 36.0), way: east, size: 24.0 }
-    } else {
-      corner = point(extent.x - 24.0, panel.bottom - 45.0)
-      Print { words, start: corner, way: west, size: 20.0 + 10.0 * F64(count) }
-    })
+    prints.push(
+      if count == 1 {
+        Print { words, start: point(20.0, 36.0), way: east, size: 24.0 }
+      } else {
+        corner = point(extent.x - 24.0, panel.bottom - 45.0)
+        Print { words, start: corner, way: west, size: 20.0 + 10.0 * F64(count) }
+      }
+    )
   }
 
   prints

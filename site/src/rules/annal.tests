@@ -42,14 +42,19 @@ pub fn of_lives(lives: [Life], ticks: Tick) -> Annal {
   var owners: List<Owner> = [:shrine]
   for life in lives.sorted_by(life => life.born) {
     born = ticks * Int(life.born) / 255
-    burning = List.filled_by(flames.size, id => id)
+    burning = List
+      .filled_by(flames.size, id => id)
       .filter(id => (flames[id].death?.tick else ticks) >= born)
     flames.push(Flame {
       candle: owners.size,
       parent: burning[Int(life.parent) % burning.size],
       born,
-      death: life.span.map(span => Death { tick: born + (ticks - born) * Int(span) / 255, cause: :blown_out }),
+      death: life.span.map(span => Death {
+        tick: born + (ticks - born) * Int(span) / 255,
+        cause: :blown_out,
+      }),
     })
+
     owners.push(:stall(life.trade))
   }
 
