@@ -133,7 +133,7 @@ test "no gesture on the tree moves or presses anything, in any window, however i
   var rng = random.new(width), traced = Set<List<Text>>()
 
   // The list is shut at first. Beside the tree, the last scroll goes well down into its rows.
-  for scroll in [none, some(-5000.0), some(if width < height { 300.0 } else { 900.0 })] {
+  for scroll in [none, some(-5000.0), some(if width < height { 300.0 } else { 1500.0 })] {
     if scroll is some(pixels) {
       if pixels < 0.0 { tab.click(list) }
       wait(500ms)
