@@ -1,9 +1,10 @@
 // The words on the family tree. Each name is tilted into whatever gap there is beside its tip.
 import browser
-import ../rules/geometry { Point, direction, distance, point }
+import ../rules/geometry { Point, direction, distance, distance_to_stretch, point }
 import ./shapes { Pen }
 
 const name_size = 15.0
+const elbow_room = 20.0
 
 // These are shares of a font's size, and are generous for most serif fonts.
 const half_letter_height = 0.53
@@ -14,6 +15,8 @@ table letter_width(letter: u8) -> F64 {
   else => 0.53
 }
 
+fn length_of(words: Str, size: F64) -> F64 { words.bytes.sum(letter_width) * size }
+
 // A name's distances from its tip, and its directions in degrees clockwise from the right. The
 // better ones come first.
 const margins = [11.0, 15.0, 20.0, 25.0]
@@ -21,6 +24,8 @@ const margins = [11.0, 15.0, 20.0, 25.0]
 const tilts = [
   0.0, 180.0, -30.0, -150.0, -55.0, -125.0, -75.0, -105.0, -89.0, -15.0, -165.0, -42.0, -138.0,
   -65.0, -115.0, 15.0, 165.0, 30.0, 150.0, 45.0, 135.0, 60.0, 120.0, 75.0, 105.0, 89.0,
+  -8.0, -172.0, -22.0, -158.0, -36.0, -144.0, -48.0, -132.0, -60.0, -120.0, -70.0, -110.0, -82.0,
+  -97.0,
 ]
 
 // The same, for a name that stands above a flame at dawn.
@@ -61,7 +66,7 @@ fn Patch.is_between(self, low: Point, high: Point) -> Bool {
 // The words run along the unit vector `way` from `start`, and are turned so as to read rightward.
 pub data Tag { words: Text, start: Point, way: Point, size: F64 = name_size }
 
-fn Tag.length(self) -> F64 { @words.bytes.sum(letter_width) * @size }
+fn Tag.length(self) -> F64 { length_of(@words, @size) }
 
 fn Tag.patch(self) -> Patch {
   half_length = @length() / 2.0
@@ -104,17 +109,17 @@ pub fn Sheet.new(
   Sheet { low, high, captions, marks }
 }
 
-// Claims a gap beside a tip. In a thicket there may be none.
-pub fn Sheet.place(edit self, words: Str, tip: Point, saw_dawn: Bool) -> Tag? {
+// Claims a gap beside a tip. In a thicket there may be none. `rivals` are the tips of flames that
+// have other names.
+pub fn Sheet.place(edit self, words: Str, tip: Point, saw_dawn: Bool, rivals: [Point]) -> Tag? {
   claim match result {
     some(tag) => @names.size == old @names.size + 1 and identical(@names[@names.size - 1], tag)
     none => identical(self, old self)
   }
 
-  choices = choices_for(words, tip, saw_dawn)
-  reach = dawn_height + choices[0].length() + name_size
+  reach = dawn_height + length_of(words, name_size) + name_size
   var nearby = @marks.filter(mark => mark.may_come_within(reach, tip))
-  for tag in choices {
+  for tag in choices_for(words, tip, saw_dawn, rivals.filter(it => distance(it, tip) < reach)) {
     patch = tag.patch()
 
     // In a thicket a few marks block most choices, so one that blocks is tried first next time.
@@ -132,7 +137,7 @@ pub fn Sheet.place(edit self, words: Str, tip: Point, saw_dawn: Bool) -> Tag? {
   none
 }
 
-fn choices_for(words: Str, tip: Point, saw_dawn: Bool) -> List<Tag> {
+fn choices_for(words: Str, tip: Point, saw_dawn: Bool, rivals: [Point]) -> List<Tag> {
   var choices = List<Tag>()
   if saw_dawn {
     for tilt in dawn_tilts {
@@ -147,9 +152,20 @@ fn choices_for(words: Str, tip: Point, saw_dawn: Bool) -> List<Tag> {
   for margin in margins {
     for tilt in tilts {
       way = direction(tilt.to_radians())
-      choices.push(Tag { words, start: tip + way * margin, way })
+      start = tip + way * margin
+
+      // A name that stands off from its own tip mustn't seem to be another's.
+      if margin == margins[0] or rivals.all(rival => distance(rival, start) >= margin) {
+        choices.push(Tag { words, start, way })
+      }
     }
   }
 
-  choices
+  // Passing close over another's tip is a last resort, which also leaves that one room for its own.
+  choices.filter(tag => not tag.crowds(rivals)) + choices.filter(tag => tag.crowds(rivals))
+}
+
+fn Tag.crowds(self, tips: [Point]) -> Bool {
+  end = @start + @way * @length()
+  tips.any(tip => distance_to_stretch(tip, @start, end) < elbow_room)
 }

@@ -33,6 +33,8 @@ data Limb {
 
 fn Limb.tip(self) -> Point { @path[@path.size - 1] }
 
+fn Limb.wants_name(self) -> Bool { @saw_dawn or @owner != :lamplighter }
+
 fn Limb.thickness(self) -> F64 {
   if @owner == :lamplighter { 1.5 } else { 3.5 }
 }
@@ -174,13 +176,14 @@ fn Tree.name_limbs(edit self, panel: Panel) {
   )
 
   // The survivors come first, so that their names stand in a row.
-  for saw_dawn in [true, false] {
-    for edit limb in @limbs {
-      if limb.saw_dawn != saw_dawn or not panel.holds(limb.tip()) { continue }
-      if saw_dawn or limb.owner != :lamplighter {
-        limb.tag = sheet.place(limb.owner.title(), limb.tip(), saw_dawn)
-      }
-    }
+  named = List
+    .filled_by(@limbs.size, at => at)
+    .filter(at => panel.holds(@limbs[at].tip()) and @limbs[at].wants_name())
+    .sorted_by(at => not @limbs[at].saw_dawn)
+  for at in named {
+    (owner, tip) = (@limbs[at].owner, @limbs[at].tip())
+    rivals = named.filter(other => @limbs[other].owner != owner).map(other => @limbs[other].tip())
+    @limbs[at].tag = sheet.place(owner.title(), tip, @limbs[at].saw_dawn, rivals)
   }
 }
 
