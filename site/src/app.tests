@@ -1,5 +1,5 @@
 import test_tabs { css, wait }
-import ./player { go_to, load_saved, open_night, shows_flame, shrine }
+import ./helpers/player { go_to, load_saved, open_night, shows_flame, shrine }
 import ./rules/festival { morning_with }
 import ./rules/geometry { point }
 

@@ -1,5 +1,5 @@
 import test_tabs { BrowserTab, css, wait }
-import ./player { first_lantern, go_to, load, load_night, shrine, start_night }
+import ./helpers/player { first_lantern, go_to, load, load_night, shrine, start_night }
 import ./rules/night { Night }
 import ./rules/weather { quarter }
 

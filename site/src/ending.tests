@@ -1,9 +1,11 @@
-import test_tabs { BrowserTab, TestColor, TestFile, becomes_true, css, role, wait }
-import ./exploring { expect_words_beside_tree }
+import test_tabs { BrowserTab, TestColor, TestFile, css, role, wait }
+import ./helpers/reader {
+  await_ending, download, expect_words_beside_tree, let_tree_grow, save_tree, words,
+}
 import ./paint/tree { captions_of, is_on_a_line, names_of, paths_of }
-import ./pictures { Pixels, decode_png }
-import ./player {
-  continued, first_lantern, go_to, point_at, second_screen, shrine, start_night, take_screen,
+import ./helpers/png { Pixels, decode_png }
+import ./helpers/player {
+  continued, first_lantern, go_to, guard, point_at, shrine, shrink, start_night, take_screen,
 }
 import ./rules/annal { made_up }
 import ./rules/balance { play_festival }
@@ -11,17 +13,10 @@ import ./rules/chores
 import ./rules/festival { morning_after }
 import ./rules/geometry { Point }
 import ./rules/night { Night }
-import ./rules/nights { let_pass, struck }
+import ./rules/helpers { let_pass, struck }
 import ./rules/square { Shape }
 
 with test_tabs
-
-// Whole nights are played in a small window, where a frame is quick to paint.
-fn start_small() -> BrowserTab {
-  tab = start_night()
-  tab.resize(660, 400)
-  tab
-}
 
 // Where a place in the tree's picture is on the screen.
 fn on_tree(tab: BrowserTab, x: F64, y: F64) -> (F64, F64) {
@@ -35,18 +30,6 @@ fn is_gilded(tab: BrowserTab, across: F64, down: F64) -> Bool {
   color.r > 240 and color.g > 220
 }
 
-// The browser encodes the picture in real time, which the test's clock doesn't wait for.
-fn download(tab: BrowserTab, at: Int) -> TestFile {
-  while tab.downloads().size <= at { wait(1ms) }
-  tab.downloads()[at]
-}
-
-fn save_tree(tab: BrowserTab) -> TestFile {
-  count = tab.downloads().size
-  tab.click("Save the tree")
-  download(tab, count)
-}
-
 fn saved_color(picture: Pixels, place: Point) -> TestColor {
   pixel = place * picture_density
   picture.color_at(
@@ -57,17 +40,18 @@ fn saved_color(picture: Pixels, place: Point) -> TestColor {
 
 // The ending has only just begun to take clicks, and its tree of three flames is still growing.
 fn just_gone_dark() -> BrowserTab {
-  tab = start_small()
+  tab = start_night()
+  shrink(tab)
   go_to(tab, shrine)
   go_to(tab, first_lantern, time: 73s)
-  expect becomes_true(5s, () => tab.is_visible("Save the tree"))
-  wait(1s)
+  await_ending(tab, "The square goes dark", within: 5s)
   tab
 }
 
 test "a neglected market goes dark, and its three flames are drawn and listed" {
   set_time_limit(10m)
-  tab = start_small()
+  tab = start_night()
+  shrink(tab)
   go_to(tab, shrine)
   go_to(tab, first_lantern, time: 80s)
   tab.resize(1280, 800)
@@ -82,7 +66,7 @@ test "a neglected market goes dark, and its three flames are drawn and listed" {
   (x, y) = on_tree(tab, 370.0, 460.0)
   tab.point_at(css("#tree"), x, y)
   wait(500ms)
-  expect tab.texts(css("#story > *"))
+  expect words(tab)
     == ["Generation 3", "At 10:06 pm, your taper lit the plums stall. It blew out at 11:47 pm."]
   expect is_gilded(tab, 370.0, 460.0) and not is_gilded(tab, 610.0, 460.0)
 
@@ -121,7 +105,7 @@ test "on either square, the saved picture has the whole line of every flame" {
   set_time_limit(10m)
   shape = each(Shape.wide, Shape.tall)
   tab = start_night(shape: shape)
-  if shape == :wide { tab.resize(660, 400) }
+  if shape == :wide { shrink(tab) }
 
   // The same night is played on the page and by the rules alone.
   var night = struck(shape: shape)
@@ -141,7 +125,7 @@ test "on either square, the saved picture has the whole line of every flame" {
     let_pass(edit night, 1)
   }
 
-  expect becomes_true(5s, () => tab.is_visible("Save the tree"))
+  await_ending(tab, "The square goes dark", within: 5s)
   expect_words_beside_tree(tab, shape)
   picture = decode_png(save_tree(tab).body)
   paths = paths_of(Tree(Chronicle([Annal(night)]), shape, ""))
@@ -193,19 +177,12 @@ test "the saved picture depends on the night and the chosen flame, and on nothin
 
 test "a candle that's sheltered, trimmed and replaced sees the dawn" {
   set_time_limit(10m)
-  tab = start_small()
+  tab = start_night()
+  shrink(tab)
   tab.store(:local, "most-coins", "120")
-  weather = Night(1, :wide).weather
-  point_at(tab, second_screen)
-  tab.pointer_down()
-  for second in 0..240 by 5 {
-    point_at(tab, shrine - weather.open_wind(F64(second) + 2.5).heading * 30.0)
-    if second % 20 == 10 { tab.press("e") }
-    if second % 20 == 15 { tab.press("x") }
-    wait(5s)
-  }
-
-  wait(3s)
+  take_screen(tab)
+  guard(tab, Night(1, :wide), shrine, 0, 240)
+  await_ending(tab, "Dawn")
   expect tab.texts(css("hgroup > *"))
     == ["Dawn", "One match lasted the night, and left 1 flame burning."]
 
@@ -260,7 +237,8 @@ test "a festival that's won has its 400 flames in its tree, its list and its sav
   tab.store(:local, "best-festival-score", "899")
   light_seventy(tab, edit festival)
   expect tab.stored(:local, "festival") == "null"
-  wait(6s)
+  await_ending(tab, "The festival is won")
+  let_tree_grow()
   expect tab.texts(css("hgroup > *")) == [
     "The festival is won",
     "The shrine was lit at the fifth dawn. One match lasted all five nights.",
@@ -321,9 +299,9 @@ test "the saved picture has each name just where the layout put it" {
     expect ink.count(place => name.covers(place)) > 8 * name.words.size
   }
 
-  words = names_of(drawing) + captions_of(drawing)
+  prints = names_of(drawing) + captions_of(drawing)
   for place in ink {
-    expect words.any(print => print.covers(place, slack: 1.0)) or is_on_a_line(drawing, place)
+    expect prints.any(print => print.covers(place, slack: 1.0)) or is_on_a_line(drawing, place)
   }
 }
 
@@ -335,8 +313,8 @@ test "a festival's tree can be pointed at, and zooms as close as a single night'
   var night = festival.dusk()
   let_pass(edit night, 40)
   festival.finish(night)
-  expect becomes_true(45s, () => tab.is_visible("The festival is lost"))
-  wait(3s)
+  await_ending(tab, "The festival is lost", within: 45s)
+  let_tree_grow()
 
   // The whole tree is in view at first.
   (frame, whole) = (tab.bounding_box(css(".picture")), tab.bounding_box(css("#tree")))
@@ -354,7 +332,7 @@ test "a festival's tree can be pointed at, and zooms as close as a single night'
     (x, y) = on_tree(tab, tip.x, tip.y)
     tab.point_at(css("#tree"), x, y)
     wait(500ms)
-    expect tab.texts(css("#story > *")) == [
+    expect words(tab) == [
       "Generation 8",
       "At 3:20 am on night 3, the shrine lit your taper. It was pinched out at 4:40 am on night 3.",
     ]
@@ -370,8 +348,7 @@ test "the list reaches a flame that's more than 200 generations from the match" 
   set_time_limit(5m)
   tab = continued(morning_after(List.filled(4, made_up(60, handed_on: 60))))
   tab.click("Open the market")
-  expect becomes_true(45s, () => tab.is_visible("The festival is lost"))
-  wait(1s)
+  await_ending(tab, "The festival is lost", within: 45s)
   tab.click("Every flame, as a list")
   tab.press_in(css("[role=tree]"), "end")
   tab.press("up")

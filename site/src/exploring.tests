@@ -1,13 +1,16 @@
 // Exploring the tree of a morning or an ending, by mouse, by touch and in its list.
 import random
-import test_tabs { BoundingBox, BrowserTab, becomes_true, css, wait }
+import test_tabs { BoundingBox, BrowserTab, css, wait }
 import ./ending { festival_tree }
+import ./helpers/player { continued, press, shrink, start_night }
+import ./helpers/reader {
+  await_ending, expect_words_beside_tree, let_tree_grow, page, shows_tree_and_words, stock, words,
+}
 import ./paint/tree { paths_of }
-import ./player { load_saved, start_night }
 import ./rules/annal { made_up, with_stall }
 import ./rules/balance { play_festival }
 import ./rules/chronicle { Chronicle }
-import ./rules/festival { Festival, morning_after, well_used }
+import ./rules/festival { morning_after, well_used }
 import ./rules/geometry { Point, point }
 import ./rules/square { Shape }
 import ./rules/supplies { Supplies }
@@ -15,17 +18,6 @@ import ./rules/supplies { Supplies }
 with test_tabs
 
 const list = "Every flame, as a list"
-
-// The saved festival's morning in a window of this size, once its tree has grown.
-fn morning_in(festival: Festival, width: Int, height: Int) -> BrowserTab {
-  tab = load_saved(festival)
-  tab.resize(width, height)
-  tab.click("Continue the festival")
-  wait(3s)
-  tab
-}
-
-fn words(tab: BrowserTab) -> List<Text> { tab.texts(css("#story > *")) }
 
 // Opens the list, and then scrolls until the page is this far from its top.
 fn open_list(tab: BrowserTab, scrolled: F64 = 0.0) {
@@ -36,69 +28,14 @@ fn open_list(tab: BrowserTab, scrolled: F64 = 0.0) {
   expect tab.bounding_box(css(".ending")).y == -scrolled
 }
 
-// A test's step scrolls its target into view, so these aim at the page, which fills the window.
-const page = css("main")
-
-// `x` and `y` are pixels from the tree's corner.
-fn touch(tab: BrowserTab, x: F64, y: F64) {
-  box = tab.bounding_box(css("#tree"))
-  tab.finger_down(page, box.x + x, box.y + y)
-  wait(100ms)
-  tab.finger_up()
-  wait(500ms)
-}
-
-test "with the list open, a tap beside a fork traces it and doesn't open the market" {
-  set_time_limit(5m)
-  tab = morning_in(play_festival(1, :tall, 1), 390, 800)
-  open_list(tab)
-  (box, saved, before) =
-    (tab.bounding_box(css("#tree")), tab.stored(:local, "festival"), words(tab))
-  touch(tab, 254.0, 173.0)
-  expect tab.texts(css("h1")) == ["Morning"] and tab.stored(:local, "festival") == saved
-  expect tab.bounding_box(css("#tree")) == box
-  expect words(tab) != before and words(tab)[1].contains("3:14 am")
-}
-
-test "with the list open, a tap on the trunk traces it and doesn't change the shrine's candle" {
-  set_time_limit(5m)
-  tab = morning_in(play_festival(1, :tall, 1), 390, 800)
-  open_list(tab, scrolled: 296.0)
-  boxes = tab.bounding_boxes(css("#tree, button"))
-  touch(tab, 189.0, 269.0)
-  expect tab.texts(css(".stock dd"))[1] == "105 seconds"
-  expect tab.is_enabled("Change the shrine's candle")
-  expect tab.bounding_boxes(css("#tree, button")) == boxes
-  expect words(tab)[1] == "At 10:00 pm, the match lit the shrine. It was pinched out at 3:14 am."
-}
-
-test "with the list open, a mouse that passes over a fork leaves the tree where it is" {
-  set_time_limit(5m)
-  tab = morning_in(play_festival(1, :tall, 1), 800, 1100)
-  open_list(tab)
-  (box, before) = (tab.bounding_box(css("#tree")), words(tab))
-  tab.point_at(css("#tree"), 386.0, 263.0)
-  wait(500ms)
-  expect tab.bounding_box(css("#tree")) == box and words(tab) != before
-}
-
 type Gesture = hover | click | tap | pinch
 
 // `at` is a place in the window.
-fn perform(tab: BrowserTab, gesture: Gesture, at: Point) {
+fn explore(tab: BrowserTab, gesture: Gesture, at: Point) {
   match gesture {
     :hover => tab.point_at(page, at.x, at.y)
-    :click => {
-      tab.point_at(page, at.x, at.y)
-      tab.pointer_down()
-      wait(100ms)
-      tab.pointer_up()
-    }
-    :tap => {
-      tab.finger_down(page, at.x, at.y)
-      wait(100ms)
-      tab.finger_up()
-    }
+    :click => press(tab, page, at: at, held: 100ms)
+    :tap => press(tab, page, at: at, hand: :finger, held: 100ms)
     :pinch => {
       tab.finger_down(page, at.x, at.y - 10.0)
       tab.finger_down(page, at.x, at.y + 10.0, finger: 2)
@@ -109,6 +46,49 @@ fn perform(tab: BrowserTab, gesture: Gesture, at: Point) {
   }
 
   wait(500ms)
+}
+
+// The place in the window that's this many pixels from the tree's corner.
+fn from_corner(tab: BrowserTab, x: F64, y: F64) -> Point {
+  box = tab.bounding_box(css("#tree"))
+  point(box.x + x, box.y + y)
+}
+
+test "with the list open, a tap beside a fork traces it and doesn't open the market" {
+  set_time_limit(5m)
+  tab = continued(play_festival(1, :tall, 1), window: (390, 800))
+  let_tree_grow()
+  open_list(tab)
+  (box, saved, before) =
+    (tab.bounding_box(css("#tree")), tab.stored(:local, "festival"), words(tab))
+  explore(tab, :tap, from_corner(tab, 254.0, 173.0))
+  expect tab.texts(css("h1")) == ["Morning"] and tab.stored(:local, "festival") == saved
+  expect tab.bounding_box(css("#tree")) == box
+  expect words(tab) != before and words(tab)[1].contains("3:14 am")
+}
+
+test "with the list open, a tap on the trunk traces it and doesn't change the shrine's candle" {
+  set_time_limit(5m)
+  tab = continued(play_festival(1, :tall, 1), window: (390, 800))
+  let_tree_grow()
+  open_list(tab, scrolled: 296.0)
+  boxes = tab.bounding_boxes(css("#tree, button"))
+  explore(tab, :tap, from_corner(tab, 189.0, 269.0))
+  expect stock(tab)[1] == "105 seconds"
+  expect tab.is_enabled("Change the shrine's candle")
+  expect tab.bounding_boxes(css("#tree, button")) == boxes
+  expect words(tab)[1] == "At 10:00 pm, the match lit the shrine. It was pinched out at 3:14 am."
+}
+
+test "with the list open, a mouse that passes over a fork leaves the tree where it is" {
+  set_time_limit(5m)
+  tab = continued(play_festival(1, :tall, 1), window: (800, 1100))
+  let_tree_grow()
+  open_list(tab)
+  (box, before) = (tab.bounding_box(css("#tree")), words(tab))
+  tab.point_at(css("#tree"), 386.0, 263.0)
+  wait(500ms)
+  expect tab.bounding_box(css("#tree")) == box and words(tab) != before
 }
 
 // All that exploring has to leave alone. The list may grow longer, to show the chosen flame.
@@ -129,7 +109,8 @@ test "no gesture on the tree moves or presses anything, in any window, however i
     (Shape.wide, 1366, 650),
     (Shape.wide, 800, 390),
   )
-  tab = morning_in(play_festival(2, shape, 2), width, height)
+  tab = continued(play_festival(2, shape, 2), window: (width, height))
+  let_tree_grow()
   var rng = random.new(width), traced = Set<List<Text>>()
 
   // The list is shut at first. Beside the tree, the last scroll goes well down into its rows.
@@ -146,7 +127,7 @@ test "no gesture on the tree moves or presses anything, in any window, however i
     for _ in 0..2 {
       for gesture in Gesture.all {
         x = frame.x + frame.width * (0.35 + 0.35 * rng.float())
-        perform(tab, gesture, point(x, top + (bottom - top) * rng.float()))
+        explore(tab, gesture, point(x, top + (bottom - top) * rng.float()))
         expect surroundings(tab) == before
         traced.add(words(tab))
       }
@@ -163,7 +144,8 @@ const marked = "[role=treeitem][aria-selected=true]"
 test "the list marks the flame that's pointed at, and its keys go on from there and stay in view" {
   set_time_limit(5m)
   (width, height) = each((390, 800), (1280, 800))
-  tab = morning_in(play_festival(1, :tall, 1), width, height)
+  tab = continued(play_festival(1, :tall, 1), window: (width, height))
+  let_tree_grow()
   open_list(tab)
   scale = tab.bounding_box(css("#tree")).width / 358.0
   tab.point_at(css("#tree"), 156.0 * scale, 284.0 * scale)
@@ -198,7 +180,7 @@ test "the list marks the flame that's pointed at, and its keys go on from there 
 test "a brief taper's level branch names the taper all along its length" {
   set_time_limit(10m)
   tab = start_night()
-  tab.resize(330, 200)
+  shrink(tab)
   for (dark, lit) in [(0s, 2s), (20s, 250ms)] {
     wait(dark)
     tab.press("e")
@@ -206,9 +188,9 @@ test "a brief taper's level branch names the taper all along its length" {
     tab.press("x")
   }
 
-  expect becomes_true(120s, () => tab.is_visible("Another night"))
+  await_ending(tab, "The square goes dark", within: 120s)
   tab.resize(1280, 800)
-  wait(3s)
+  let_tree_grow()
   for x in [423.0, 435.0, 445.0, 452.0, 460.0, 466.0] {
     tab.point_at(css("#tree"), 471.0, 200.0)
     expect words(tab)[0] == "Generation 1"
@@ -225,14 +207,16 @@ const brief_taper: List<Text> = [
 
 test "the middle of a level branch names its own flame on a morning" {
   set_time_limit(5m)
-  tab = morning_in(play_festival(2, :wide, 2), 1280, 800)
+  tab = continued(play_festival(2, :wide, 2), window: (1280, 800))
+  let_tree_grow()
   tab.point_at(page, 668.0, 134.0)
   expect words(tab) == brief_taper
 }
 
 test "a level branch names its own flame when the tree is zoomed in" {
   set_time_limit(5m)
-  tab = morning_in(play_festival(2, :wide, 2), 1280, 800)
+  tab = continued(play_festival(2, :wide, 2), window: (1280, 800))
+  let_tree_grow()
   whole = tab.bounding_box(css("#tree"))
   for zoom in [2.0, 4.0] {
     tab.click("Zoom in")
@@ -261,18 +245,10 @@ test "a level branch names its own flame when the tree is zoomed in" {
   }
 }
 
-fn is_inside(box: BoundingBox, frame: BoundingBox) -> Bool {
-  frame.x - 0.5 <= box.x <= frame.x + frame.width - box.width + 0.5
-    and frame.y - 0.5 <= box.y <= frame.y + frame.height - box.height + 0.5
-}
-
-fn shows_tree_and_words(tab: BrowserTab) -> Bool {
-  tab.bounding_boxes(css("#tree, #story > *")).all(box => is_inside(box, tab.bounding_box(page)))
-}
-
 test "in a low window, the tree and the words about a flame are in view together" {
   set_time_limit(5m)
-  tab = morning_in(play_festival(2, :wide, 2), 1366, 650)
+  tab = continued(play_festival(2, :wide, 2), window: (1366, 650))
+  let_tree_grow()
   box = tab.bounding_box(css("#tree"))
   tab.point_at(page, box.x + box.width * 652.0 / 883.0, box.y + box.height * 118.0 / 768.0)
   expect words(tab) == brief_taper and shows_tree_and_words(tab)
@@ -280,34 +256,11 @@ test "in a low window, the tree and the words about a flame are in view together
 
 test "on a phone, the tree and the words about a flame are in view together" {
   set_time_limit(5m)
-  tab = morning_in(play_festival(1, :tall, 1), 390, 800)
+  tab = continued(play_festival(1, :tall, 1), window: (390, 800))
+  let_tree_grow()
   if each(false, true) { open_list(tab) }
-  touch(tab, 254.0, 173.0)
+  explore(tab, :tap, from_corner(tab, 254.0, 173.0))
   expect words(tab)[1].contains("3:14 am") and shows_tree_and_words(tab)
-}
-
-// Checks the ending or the morning that's showing in three windows, and leaves it in the last.
-pub fn expect_words_beside_tree(tab: BrowserTab, shape: Shape) {
-  for (width, height, wide_frame, tall_frame) in [
-    (1366, 650, 710.0, 468.0),
-    (1280, 800, 883.0, 576.0),
-    (390, 800, 358.0, 358.0),
-  ] {
-    tab.resize(width, height)
-    wait(500ms)
-    (frame, story) = (tab.bounding_box(css(".picture")), tab.bounding_box(css("#story")))
-    expect shows_tree_and_words(tab)
-    expect tab.bounding_boxes(css("#story > *")).all(box => is_inside(box, story))
-    expect frame.width >= if shape == :wide { wide_frame } else { tall_frame }
-
-    // Buttons scroll only within the panel, or together with the words.
-    expect not tab.bounding_boxes(css(".picture, .account, hgroup")).any(box => box.overlaps(story))
-    if width == 1280 and tab.is_visible("Open the market") {
-      button = tab.bounding_box("Open the market")
-      expect is_inside(button, tab.bounding_box(css(".account")))
-        and is_inside(button, tab.bounding_box(page))
-    }
-  }
 }
 
 test "the longest words are in view with the tree, on the fullest morning and on an ending" {
@@ -322,11 +275,12 @@ test "the longest words are in view with the tree, on the fullest morning and on
 
   night = with_stall(made_up(12, handed_on: 2), :dumplings)
   var festival = morning_after(List.filled(4, night), shape: shape, left: left)
-  tab = morning_in(festival, 1280, 800)
+  tab = continued(festival, window: (1280, 800))
+  let_tree_grow()
   if is_lost {
     tab.click("Open the market")
-    expect becomes_true(10s, () => tab.is_visible("The festival is lost"))
-    wait(3s)
+    await_ending(tab, "The festival is lost", within: 10s)
+    let_tree_grow()
     var last = festival.dusk()
     while last.phase() == :burning { last.tick() }
     festival.finish(last)

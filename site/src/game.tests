@@ -1,6 +1,9 @@
 // Festivals, played on the page.
-import test_tabs { becomes_true, css, role, wait }
-import ./player { continued, first_lantern, go_to, guard, load, shows_flame, shrine, take_screen }
+import test_tabs { css, role, wait }
+import ./helpers/player {
+  continued, first_lantern, go_to, guard, load, shows_flame, shrine, shrink, take_screen,
+}
+import ./helpers/reader { await_ending }
 import ./rules/festival { morning_with }
 
 with test_tabs
@@ -20,7 +23,7 @@ test "a festival goes from its match through a morning to its end, and can be re
   tab = load("/?festival=1")
   wait(500ms)
   tab.click("Begin the festival")
-  tab.resize(660, 400)
+  shrink(tab)
 
   // These are the moves and the figures of night 1 in bars.tests.
   go_to(tab, shrine)
@@ -32,7 +35,7 @@ test "a festival goes from its match through a morning to its end, and can be re
 
   // The morning is saved while the square is still in view.
   expect tab.is_visible(css("#square")) and tab.stored(:local, "festival") is not none
-  wait(3s)
+  await_ending(tab, "Morning")
   tab.pointer_up()
   expect tab.texts(css("h1")) == ["Morning"]
 
@@ -43,13 +46,12 @@ test "a festival goes from its match through a morning to its end, and can be re
   tab.click("Open the market")
   expect tab.texts(css("#festival > *")) == ["Festival 1", "Night 2 of 5"]
   expect tab.texts(css(".figures dd")) == ["10:00 pm", "0 of 0", "16", "northwest", "3", "5"]
-  expect becomes_true(120s, () => tab.is_visible("The festival is lost"))
+  await_ending(tab, "The festival is lost", within: 120s)
   expect tab.texts(css("hgroup p")) == ["The square went dark at 11:48 pm on night 2."]
   expect tab.texts(css(".totals dd")) == ["16", "14", "4", "18"]
   expect tab.is_visible("You have yet to win a festival.")
   expect tab.stored(:local, "most-coins") is none and tab.stored(:local, "festival") == "null"
 
-  wait(1s)
   tab.click("Replay this festival")
   expect tab.texts(css("#festival > *")) == ["Festival 1", "Night 1 of 5"]
   expect tab.texts(css(".figures dd")) == ["10:00 pm", "0 of 0", "0", "south", "4", "6"]
@@ -63,7 +65,7 @@ test "a dark shrine is warned of from 5 am, and loses the festival at dawn thoug
   tab.store(:local, "most-coins", "5")
   tab.store(:local, "best-festival-score", "6")
   tab.click("Open the market")
-  tab.resize(660, 400)
+  shrink(tab)
 
   // The herb stall is looked after, and the shrine is left to burn down.
   go_to(tab, shrine)
@@ -75,7 +77,7 @@ test "a dark shrine is warned of from 5 am, and loses the festival at dawn thoug
   guard(tab, Night(2, :wide), first_lantern, 205, 215)
   expect tab.texts(css("#clock, #advice.urgent")) == ["5:10 am", warning]
   guard(tab, Night(2, :wide), first_lantern, 215, 240)
-  wait(3s)
+  await_ending(tab, "The festival is lost")
   tab.pointer_up()
 
   expect tab.texts(css("hgroup > *"))

@@ -1,5 +1,5 @@
 import test_tabs { css, wait }
-import ./player { start_night }
+import ./helpers/player { start_night }
 
 with test_tabs
 

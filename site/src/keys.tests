@@ -1,5 +1,5 @@
 import test_tabs { BrowserTab, wait }
-import ./player { go_to, second_screen, shows_flame, shows_screen, start_night }
+import ./helpers/player { go_to, second_screen, shows_flame, shows_screen, start_night }
 
 with test_tabs
 

@@ -1,8 +1,9 @@
-import test_tabs { BrowserTab, becomes_true, css, role, wait }
-import ./player {
-  continued, first_lantern, go_to, guard, load_saved, shows_flame, shows_screen, shrine,
+import test_tabs { BrowserTab, css, role, wait }
+import ./helpers/player {
+  continued, first_lantern, go_to, guard, load_saved, shows_flame, shows_screen, shrine, shrink,
   take_screen,
 }
+import ./helpers/reader { await_ending, let_tree_grow, stock }
 import ./rules/annal { made_up }
 import ./rules/festival { morning_after, morning_with, morning_with_candles, well_used }
 import ./rules/geometry { point }
@@ -14,12 +15,9 @@ with test_tabs
 expect [0, 1, 59, 60, 119, 2400].map(wax => in_seconds(wax))
   == ["0 seconds", "under 1 second", "under 1 second", "1 second", "1 second", "40 seconds"]
 
-// The purse, the shrine's wax, the taper's, the screens, the spare candles and the spare tapers.
-fn stock(tab: BrowserTab) -> List<Text> { tab.texts(css(".stock dd")) }
-
 fn purse(tab: BrowserTab) -> Text { stock(tab)[0] }
 
-// The ticket's second case, up to the opening of the market.
+// A morning on which three tapers, three candles and a screen have been bought.
 fn after_shopping() -> BrowserTab {
   tab = continued(morning_with(500))
   expect stock(tab) == ["500", "40 seconds", "12 seconds", "4", "2", "1"]
@@ -95,7 +93,7 @@ test "an unfinished night is dropped whole, and a single night in between change
   tab = after_shopping()
   (before, stored) = (tab.screen(), tab.stored(:local, "festival"))
   tab.click("Open the market")
-  tab.resize(660, 400)
+  shrink(tab)
   go_to(tab, shrine)
   go_to(tab, first_lantern, time: 3s)
   take_screen(tab)
@@ -107,8 +105,7 @@ test "an unfinished night is dropped whole, and a single night in between change
   tab.click("Strike the match")
   expect tab.texts(css("#coins, #tapers")) == ["0", "4"] and not tab.is_visible(css("#festival"))
   wait(70s)
-  expect becomes_true(10s, () => tab.is_visible("Another night"))
-  wait(1s)
+  await_ending(tab, "The square goes dark", within: 10s)
   tab.click("Another night")
   tab.click("Continue the festival")
   expect tab.screen() == before and tab.stored(:local, "festival") == stored
@@ -134,7 +131,7 @@ test "a change of the shrine's candle shows at once, and outlasts a reload and a
   expect tab.screen() == changed and tab.is_disabled(change)
 
   tab.click("Open the market")
-  tab.resize(660, 400)
+  shrink(tab)
   wait(250ms)
   take_screen(tab)
   guard(tab, Night(2, :wide), shrine, 0, 100)
@@ -248,11 +245,9 @@ test "in either window, every figure and button of a morning is whole, apart and
   nights = List.filled(4, made_up(120, handed_on: 100, coins: 700))
   var festival = morning_after(nights, shape: each(:tall, :wide), left: left)
   for _ in 0..2 { festival.buy(:screen) }
-  tab = load_saved(festival)
   (width, height) = each((390, 800), (1280, 800), (800, 390))
-  tab.resize(width, height)
-  tab.click("Continue the festival")
-  wait(3s)
+  tab = continued(festival, window: (width, height))
+  let_tree_grow()
 
   boxes = tab.bounding_boxes(css(parts))
   expect boxes.size > 35

@@ -1,24 +1,20 @@
 // Presses that come while an ending or a morning is still appearing.
 import test_tabs { BrowserTab, css, wait }
-import ./player { continued, guard, shrine, start_night, take_screen }
+import ./helpers/player { Hand, continued, guard, press, shrine, shrink, start_night, take_screen }
+import ./helpers/reader { await_first_sight, stock }
 import ./rules/festival { morning_with_candles }
 import ./rules/night { Night }
 
 with test_tabs
 
-// Waits for the square to go, and returns within a twentieth of a second of that.
-fn await_ending(tab: BrowserTab) {
-  while not tab.is_visible(css("hgroup h1")) { wait(50ms) }
-}
-
-// Night 1 is left to itself. It's played in a small window, where a frame is quick to paint.
+// Night 1 is left to itself.
 fn neglected_night() -> BrowserTab {
   tab = start_night()
-  tab.resize(330, 200)
+  shrink(tab)
   wait(75s)
   tab.resize(1280, 800)
   expect tab.is_visible(css("#square"))
-  await_ending(tab)
+  await_first_sight(tab, "The square goes dark")
   tab
 }
 
@@ -37,22 +33,6 @@ test "a click on an ending that has only just appeared does nothing, and nor doe
 
   tab.click("Another night")
   expect tab.is_visible("Strike the match")
-}
-
-type Hand = mouse | finger
-
-// Presses the middle of a part of the page, and lets go after a time.
-fn press(tab: BrowserTab, hand: Hand, target: Str, held: Duration = 0s) {
-  box = tab.bounding_box(target)
-  if hand == :mouse {
-    tab.point_at(target, box.width / 2.0, box.height / 2.0)
-    tab.pointer_down()
-  } else {
-    tab.finger_down(target, box.width / 2.0, box.height / 2.0)
-  }
-
-  wait(held)
-  if hand == :mouse { tab.pointer_up() } else { tab.finger_up() }
 }
 
 // Everything that a button can change.
@@ -74,21 +54,20 @@ fn expect_no_press(tab: BrowserTab, hand: Hand, last: Str) {
     wait(delay)
     for label in labels {
       for either in Hand.all {
-        press(tab, either, label)
+        press(tab, label, hand: either)
         expect state(tab) == before
       }
     }
   }
 
-  press(tab, hand, last, held: 200ms)
+  press(tab, last, hand: hand, held: 200ms)
   expect state(tab) == before
 }
 
 // The shrine has two seconds of wax, so the second night is soon over.
 fn lose_festival(tab: BrowserTab) {
   tab.click("Open the market")
-  await_ending(tab)
-  expect tab.texts(css("h1")) == ["The festival is lost"]
+  await_first_sight(tab, "The festival is lost", within: 10s)
 }
 
 test "nothing on a festival's ending is pressed in its first second, with or without motion" {
@@ -98,7 +77,7 @@ test "nothing on a festival's ending is pressed in its first second, with or wit
   tab.set_reduced_motion(each(false, true))
   lose_festival(tab)
   expect_no_press(tab, hand, "Back to the welcome")
-  press(tab, hand, "Back to the welcome")
+  press(tab, "Back to the welcome", hand: hand)
   expect tab.is_visible("Strike the match")
 }
 
@@ -111,21 +90,21 @@ test "nothing on a morning is pressed in its first second, unless it was continu
   set_time_limit(10m)
   change = "Change the shrine's candle"
   tab = continued(morning_with_candles(500, 2 * 60, 4))
-  press(tab, :finger, change)
-  press(tab, :mouse, "Buy a taper")
-  expect tab.texts(css(".stock dd")) == ["480", "190 seconds", "12 seconds", "4", "3", "2"]
+  press(tab, change, hand: :finger)
+  press(tab, "Buy a taper", hand: :mouse)
+  expect stock(tab) == ["480", "190 seconds", "12 seconds", "4", "3", "2"]
 
   tab.click("Open the market")
-  tab.resize(660, 400)
+  shrink(tab)
   wait(250ms)
   take_screen(tab)
   guard(tab, Night(2, :wide), shrine, 0, 240)
   tab.pointer_up()
   tab.resize(1280, 800)
-  await_ending(tab)
-  expect tab.texts(css("h1")) == ["Morning"] and tab.is_enabled(change)
+  await_first_sight(tab, "Morning")
+  expect tab.is_enabled(change)
   expect_no_press(tab, :finger, change)
-  press(tab, :finger, change)
+  press(tab, change, hand: :finger)
   expect tab.is_disabled(change)
 }
 

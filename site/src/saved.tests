@@ -1,6 +1,7 @@
 import json
-import test_tabs { becomes_true, css, open_tab, role, wait }
-import ./player { continued, load, load_saved }
+import test_tabs { css, open_tab, role, wait }
+import ./helpers/player { continued, load, load_saved, shrink }
+import ./helpers/reader { await_ending, stock }
 import ./rules/annal { made_up }
 import ./rules/festival { morning_after, morning_with }
 
@@ -43,10 +44,10 @@ test "a morning that an older version saved is continued, and its shrine's candl
   tab = load("/")
   tab.store(:local, "festival", older_save)
   tab.click(offer)
-  expect tab.texts(css(".stock dd")) == ["270", "20 seconds", "12 seconds", "5", "5", "1"]
+  expect stock(tab) == ["270", "20 seconds", "12 seconds", "5", "5", "1"]
   tab.click("Take back a screen")
   tab.click("Change the shrine's candle")
-  expect tab.texts(css(".stock dd")) == ["350", "190 seconds", "12 seconds", "4", "4", "1"]
+  expect stock(tab) == ["350", "190 seconds", "12 seconds", "4", "4", "1"]
 
   // The list opens as far as the shrine's flame, and the right arrow shows that one's child.
   tab.click("Every flame, as a list")
@@ -108,7 +109,7 @@ test "losing clears the saved festival at once, unless another tab has saved a d
   is_replaced = each(false, true)
   tab = continued(morning_with(500))
   tab.click("Open the market")
-  tab.resize(660, 400)
+  shrink(tab)
   other = open_tab("/")
   other.set_frame_rate(4)
   if is_replaced {
@@ -123,8 +124,7 @@ test "losing clears the saved festival at once, unless another tab has saved a d
   expect other.is_visible(offer) and tab.texts(css("#clock")) == ["11:08 pm"]
   wait(1500ms)
   expect tab.is_visible(css("#square")) and other.is_visible(offer) == is_replaced
-  expect becomes_true(5s, () => tab.is_visible("The festival is lost"))
-  wait(1s)
+  await_ending(tab, "The festival is lost", within: 5s)
   tab.click("Back to the welcome")
   expect tab.is_visible("Strike the match") and tab.is_visible(offer) == is_replaced
 }

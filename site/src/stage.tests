@@ -1,7 +1,7 @@
 import test_tabs { BrowserTab, TestColor, css, wait }
-import ./player {
+import ./helpers/player {
   color_at, first_lantern, go_to, on_screen, point_at, second_screen, shows_flame, shows_screen,
-  shrine, start_night, tap,
+  shrine, start_night, take_screen,
 }
 import ./rules/geometry { Point, direction, point }
 import ./rules/square { Shape }
@@ -39,8 +39,8 @@ test "clicks carry the flame from the shrine to a stall, and only in that order"
 test "on a phone, a tap on the end of a call for light lights its stall" {
   set_time_limit(120s)
   tab = start_night(shape: :tall)
-  tap(tab, point(360.0, 600.0))
-  tap(tab, point(271.0, 386.0), time: 4s)
+  go_to(tab, point(360.0, 600.0), hand: :finger)
+  go_to(tab, point(271.0, 386.0), time: 4s, hand: :finger)
   expect tab.texts(css("#lit")) == ["1 of 1"]
 }
 
@@ -89,7 +89,7 @@ test "on either square, a press on the very ends of a painted call sends the lam
   for way in [point(1.0, 0.0), point(-1.0, 0.0), point(0.99, -0.1), point(-0.99, 0.1)] {
     for lantern in lanterns {
       middle = lantern - point(0.0, if shape == :tall { 48.5 } else { 44.0 })
-      tap(tab, edge_of_paper(tab, middle, way), time: 250ms)
+      go_to(tab, edge_of_paper(tab, middle, way), time: 250ms, hand: :finger)
       expect lanterns.filter(other => is_ringed(tab, other)) == [lantern]
     }
   }
@@ -113,8 +113,7 @@ test "a screen follows a drag, and stays where it's let go" {
   set_time_limit(120s)
   tab = start_night()
   expect shows_screen(tab, second_screen) and not shows_screen(tab, clearing)
-  point_at(tab, second_screen)
-  tab.pointer_down()
+  take_screen(tab)
   point_at(tab, clearing)
   tab.pointer_up()
   point_at(tab, elsewhere)
@@ -140,8 +139,7 @@ test "one finger can hold a screen while another sends the lamplighter" {
 test "a pause lets go of the screen" {
   set_time_limit(120s)
   tab = start_night()
-  point_at(tab, second_screen)
-  tab.pointer_down()
+  take_screen(tab)
   tab.press("p")
   tab.press("escape")
   point_at(tab, clearing)

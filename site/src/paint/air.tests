@@ -1,10 +1,10 @@
 // These tests play the same night on the page and by the rules alone. The rules say where the wind
 // has carried the smoke, and the canvas has to show it there.
 import test_tabs { TestColor, wait }
-import ../player { color_at, load_night }
+import ../helpers/player { color_at, load_night }
 import ../rules/geometry { Point, distance, point }
 import ../rules/night { Night }
-import ../rules/nights { struck }
+import ../rules/helpers { struck }
 import ../rules/smoke { Source }
 import ../rules/square { Shape }
 

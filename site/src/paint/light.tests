@@ -1,5 +1,5 @@
 import test_tabs { BrowserTab, wait }
-import ../player { color_at, shows_flame, shrine, start_night }
+import ../helpers/player { color_at, shows_flame, shrine, start_night }
 
 with test_tabs
 

@@ -1,5 +1,5 @@
 import ./night { blow, clock, lose_spare_candles, lose_spare_tapers, put_out, skip_to }
-import ./nights { first_stall, let_pass, struck, visit, with_one_stall_lit }
+import ./helpers { first_stall, let_pass, struck, visit, with_one_stall_lit }
 
 test "the advice leads a new player to a first lit stall" {
   var night = struck()

@@ -1,7 +1,7 @@
 import ./fire { Cause }
 import ./market { Trade }
 import ./night { put_out }
-import ./nights { with_one_stall_lit }
+import ./helpers { with_one_stall_lit }
 
 // A night that reached dawn, for other files' tests. The shrine's flame is handed on until it's
 // `handed_on` generations younger, and that one lights the taper until `lit` flames have been lit.

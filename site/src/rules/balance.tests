@@ -3,7 +3,7 @@ import ./chores
 import ./festival { Festival }
 import ./geometry { distance, point }
 import ./night { Night, Owner }
-import ./nights { let_pass, struck }
+import ./helpers { let_pass, struck }
 import ./square { Shape }
 
 pub fn play(seed: Int, uses_screens: Bool) -> Night {

@@ -1,5 +1,5 @@
 import ./night { blow, put_out }
-import ./nights { first_stall, let_pass, struck, with_one_stall_lit }
+import ./helpers { first_stall, let_pass, struck, with_one_stall_lit }
 
 // This stands in for the browser's font.
 pub fn bubbles_in(night: Night) -> List<Bubble> {

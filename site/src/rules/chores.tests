@@ -1,5 +1,5 @@
 import ./night { blow, burn_down_to, lose_spare_candles, lose_spare_tapers, put_out, stand_at }
-import ./nights { first_stall, let_pass, struck, visit, with_one_stall_lit }
+import ./helpers { first_stall, let_pass, struck, visit, with_one_stall_lit }
 
 test "the taper carries the shrine's flame to a stall" {
   night = with_one_stall_lit()

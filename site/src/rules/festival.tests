@@ -6,7 +6,7 @@ import ./chronicle { Chronicle }
 import ./fire { Death }
 import ./geometry { point }
 import ./night { blow, burn_down_to, clock, put_out, skip_to, stand_at }
-import ./nights { first_stall, let_pass, visit }
+import ./helpers { first_stall, let_pass, visit }
 import ./supplies { CandleWax }
 import ./weather { quarter }
 import ./wind { Wind }

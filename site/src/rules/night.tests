@@ -1,7 +1,7 @@
 import ./festival { well_used }
 import ./fire { set_clock, set_wax }
 import ./geometry { point }
-import ./nights { let_pass, struck }
+import ./helpers { let_pass, struck }
 
 // These seven set a scene for other files' tests, which can't write a Night's fields.
 

@@ -1,6 +1,6 @@
 import ./bubbles { bubbles_in }
 import ./geometry { point }
-import ./nights { first_stall, let_pass, struck, with_one_stall_lit }
+import ./helpers { first_stall, let_pass, struck, with_one_stall_lit }
 
 test "a lantern and a screen that crowds it can each be chosen" {
   var night = struck()

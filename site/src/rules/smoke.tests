@@ -1,6 +1,6 @@
 import ./geometry { distance }
 import ./night { put_out }
-import ./nights { let_pass, with_one_stall_lit }
+import ./helpers { let_pass, with_one_stall_lit }
 
 fn smoke_after(night: Night, ticks: Int) -> Smoke {
   var smoke = Smoke()

@@ -1,6 +1,6 @@
 import ./annal { Annal, made_up }
 import ./night { blow }
-import ./nights { with_one_stall_lit }
+import ./helpers { with_one_stall_lit }
 
 test "each flame's story has its parent and its end" {
   var night = with_one_stall_lit()

@@ -1,10 +1,10 @@
-// What a player does and sees, for the page's tests. Places are in the square's own units.
+// Opening the page, pressing it, and playing in the square. Places are in the square's own units.
 import json
-import test_tabs { BrowserTab, TestColor, css, open_blank_tab, wait }
-import ./rules/festival { Festival }
-import ./rules/geometry { Point, point }
-import ./rules/night { Night }
-import ./rules/square { Shape }
+import test_tabs { BoundingBox, BrowserTab, TestColor, css, open_blank_tab, wait }
+import ../rules/festival { Festival }
+import ../rules/geometry { Point, point }
+import ../rules/night { Night }
+import ../rules/square { Shape }
 
 pub const shrine = point(600.0, 360.0)
 pub const first_lantern = point(434.0, 201.0)
@@ -30,9 +30,10 @@ pub fn load_saved(festival: Festival, shape: Shape = :wide) -> BrowserTab {
   tab
 }
 
-// The saved festival's morning, in a window that suits its square.
-pub fn continued(festival: Festival) -> BrowserTab {
+// The saved festival's morning. The window suits its square, unless a width and a height are given.
+pub fn continued(festival: Festival, window: (Int, Int)? = none) -> BrowserTab {
   tab = load_saved(festival, shape: festival.shape)
+  if window is some((width, height)) { tab.resize(width, height) }
   tab.click("Continue the festival")
   tab
 }
@@ -42,6 +43,38 @@ pub fn open_night(shape: Shape = :wide) -> BrowserTab {
   wait(500ms)
   tab
 }
+
+// Long stretches of a night are played in a small window, where a frame is quick to paint.
+pub fn shrink(tab: BrowserTab) { tab.resize(660, 400) }
+
+pub type Hand = mouse | finger
+
+// Presses a part of the page, and lets go after a time. The press is in the middle of it, unless
+// `at` gives pixels from its corner.
+pub fn press(
+  tab: BrowserTab,
+  target: Str,
+  at: Point? = none,
+  hand: Hand = :mouse,
+  held: Duration = 0s,
+) {
+  pixel = at else middle_of(tab.bounding_box(target))
+  match hand {
+    :mouse => {
+      tab.point_at(target, pixel.x, pixel.y)
+      tab.pointer_down()
+      wait(held)
+      tab.pointer_up()
+    }
+    :finger => {
+      tab.finger_down(target, pixel.x, pixel.y)
+      wait(held)
+      tab.finger_up()
+    }
+  }
+}
+
+fn middle_of(box: BoundingBox) -> Point { point(box.width, box.height) / 2.0 }
 
 // Where a place is on the canvas, in the screen's pixels.
 pub fn on_screen(tab: BrowserTab, place: Point) -> Point {
@@ -70,19 +103,9 @@ pub fn point_at(tab: BrowserTab, place: Point) {
   tab.point_at(css("#square"), pixel.x, pixel.y)
 }
 
-// Clicks a place, and waits for the walk there.
-pub fn go_to(tab: BrowserTab, place: Point, time: Duration = 2s) {
-  point_at(tab, place)
-  tab.pointer_down()
-  tab.pointer_up()
-  wait(time)
-}
-
-// Does the same with a finger.
-pub fn tap(tab: BrowserTab, place: Point, time: Duration = 2s) {
-  pixel = on_screen(tab, place)
-  tab.finger_down(css("#square"), pixel.x, pixel.y)
-  tab.finger_up()
+// Presses a place, and waits for the walk there.
+pub fn go_to(tab: BrowserTab, place: Point, time: Duration = 2s, hand: Hand = :mouse) {
+  press(tab, css("#square"), at: on_screen(tab, place), hand: hand)
   wait(time)
 }
 
@@ -107,6 +130,6 @@ pub fn guard(tab: BrowserTab, night: Night, lantern: Point, from: Int, to: Int) 
 
 // Takes the second screen from its starting place, for `guard` to move.
 pub fn take_screen(tab: BrowserTab, shape: Shape = :wide) {
-  point_at(tab, shape.place(430.0, 366.0))
+  point_at(tab, shape.place(second_screen.x, second_screen.y))
   tab.pointer_down()
 }

@@ -1,4 +1,4 @@
-// Nights for other tests to start from.
+// Nights for other tests to start from, and ways to move them on. There are no tests here.
 import ./night { Night, Owner }
 import ./square { Shape }
 
