@@ -283,6 +283,17 @@ test "a festival that's won has its 400 flames in its tree, its list and its sav
 // Even the dawn's sky is duller than this in every color but red, and no redder than this.
 fn is_sky(color: TestColor) -> Bool { color.r < 180 and max(color.g, color.b) < 150 }
 
+test "a morning's picture has just the one night, and is named for it" {
+  set_time_limit(5m)
+  (festival, name, size) = each(
+    (play_festival(2, :wide, 2), "festival-2-night-2.png", (2300, 2000)),
+    (play_festival(5, :tall, 3), "festival-5-night-3.png", (1600, 2050)),
+  )
+  file = save_tree(continued(festival))
+  picture = decode_png(file.body)
+  expect file.name == name and (picture.width, picture.height) == size
+}
+
 test "the saved picture has each name just where the layout put it" {
   set_time_limit(5m)
   festival = play_festival(5, :tall, 3)

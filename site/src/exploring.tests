@@ -213,6 +213,18 @@ test "the middle of a level branch names its own flame on a morning" {
   expect words(tab) == brief_taper
 }
 
+test "neither a click on empty sky nor a trade changes which flame is traced" {
+  set_time_limit(5m)
+  tab = continued(play_festival(2, :wide, 2), window: (1280, 800))
+  let_tree_grow()
+  explore(tab, :hover, point(668.0, 134.0))
+  expect words(tab) == brief_taper
+  explore(tab, :click, point(820.0, 600.0))
+  expect words(tab) == brief_taper and stock(tab)[0] == "491"
+  tab.click("Take back a screen")
+  expect words(tab) == brief_taper and stock(tab)[0] == "571"
+}
+
 test "a level branch names its own flame when the tree is zoomed in" {
   set_time_limit(5m)
   tab = continued(play_festival(2, :wide, 2), window: (1280, 800))

@@ -1,12 +1,50 @@
-// Festivals, played on the page.
+// Nights and festivals, played on the page.
 import test_tabs { css, role, wait }
 import ./helpers/player {
-  continued, first_lantern, go_to, guard, load, shows_flame, shrine, shrink, take_screen,
+  continued, first_lantern, go_to, guard, load, load_saved, open_night, shows_flame, shrine, shrink,
+  start_night, take_screen,
 }
-import ./helpers/reader { await_ending }
-import ./rules/festival { morning_with }
+import ./helpers/reader { await_ending, save_tree }
+import ./rules/festival { morning_with, morning_with_candles }
 
 with test_tabs
+
+test "hiding the tab pauses the night" {
+  set_time_limit(120s)
+  tab = start_night()
+  wait(5s)
+  tab.hide()
+  wait(5s)
+  tab.show()
+  wait(5s)
+  expect tab.is_visible("Back to the square") and tab.texts(css("#clock")) == ["10:10 pm"]
+}
+
+test "at one frame a second, each frame counts as a quarter of a second" {
+  set_time_limit(120s)
+  tab = open_night()
+  tab.set_frame_rate(1)
+  tab.click("Strike the match")
+  wait(20s)
+  expect tab.texts(css("#clock"))[0] is "10:09 pm" | "10:10 pm" | "10:11 pm"
+}
+
+test "after a festival, the welcome goes back to the address's single night" {
+  set_time_limit(10m)
+  tab = load_saved(morning_with_candles(0, 2 * 60, 2))
+  tab.visit("/?night=7")
+  tab.click("Continue the festival")
+  tab.click("Open the market")
+  await_ending(tab, "The festival is lost", within: 10s)
+  expect tab.texts(css("hgroup p")) == ["The square went dark at 10:02 pm on night 2."]
+
+  tab.click("Back to the welcome")
+  tab.click("Strike the match")
+  shrink(tab)
+  expect not tab.is_visible(css("#festival"))
+  await_ending(tab, "The square goes dark", within: 130s)
+  expect save_tree(tab).name == "night-7.png"
+}
 
 test "the address chooses the festival, whose match is struck at once" {
   set_time_limit(120s)

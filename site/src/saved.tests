@@ -1,8 +1,9 @@
 import json
-import test_tabs { css, open_tab, role, wait }
+import test_tabs { BrowserTab, css, open_tab, role, wait }
 import ./helpers/player { continued, load, load_saved, shrink }
 import ./helpers/reader { await_ending, stock }
 import ./rules/annal { made_up }
+import ./rules/balance { play_festival }
 import ./rules/festival { morning_after, morning_with }
 
 with test_tabs
@@ -28,6 +29,13 @@ test "a saved morning is offered whatever the address, and keeps its number and 
   expect square.height > square.width
 }
 
+fn continued_from(save: Str) -> BrowserTab {
+  tab = load("/")
+  tab.store(:local, "festival", save)
+  tab.click(offer)
+  tab
+}
+
 // The game wrote this before the shrine's candle could be changed.
 const older_save = `{"number":1,"shape":"wide","nights":[{"flames":[`
   + `{"candle":0,"born":0,"death":{"tick":2880,"cause":"pinched"}},`
@@ -41,9 +49,7 @@ const older_save = `{"number":1,"shape":"wide","nights":[{"flames":[`
 
 test "a morning that an older version saved is continued, and its shrine's candle can be changed" {
   set_time_limit(120s)
-  tab = load("/")
-  tab.store(:local, "festival", older_save)
-  tab.click(offer)
+  tab = continued_from(older_save)
   expect stock(tab) == ["270", "20 seconds", "12 seconds", "5", "5", "1"]
   tab.click("Take back a screen")
   tab.click("Change the shrine's candle")
@@ -55,6 +61,57 @@ test "a morning that an older version saved is continued, and its shrine's candl
   tab.press("right")
   expect tab.texts(role(:treeitem))
     == ["Shrine 10:00 pm", "Taper 11:36 pm", "Shrine 1:12 am", "Taper 2:48 am"]
+}
+
+// This is the form that the game writes today. The count of spare candles includes the part-burned.
+const save_with_spares = `{"number":1,"shape":"wide","nights":[{"flames":[{"candle":0,"born":0}],`
+  + `"owners":["shrine","lamplighter"],"ticks":14400,"saw_dawn":true,"shrine_flame":0,`
+  + `"coins":100,"walkouts":0}],"purse":100,"left":{"shrine_wax":4800,"shrine_wick":0,`
+  + `"taper_wax":720,"spare_tapers":1,"spare_candles":3,"part_burned":[6000,3000,5400],`
+  + `"screens":4},"bought":[],"basket":[],"has_changed_candle":false}`
+
+expect json.encode(json.decode<Festival>(save_with_spares)) == save_with_spares
+
+fn expect_candles(tab: BrowserTab, shrine: Str, spares: Int, part_burned: Str) {
+  expect stock(tab) == ["100", "{shrine}", "12 seconds", "4", "{spares}", "1"]
+  expect tab.texts(css("#part-burned")) == ["Part burned, among your spares: {part_burned}."]
+}
+
+test "a save whose spares are all part burned gives the shrine the fullest, and is saved again" {
+  set_time_limit(120s)
+  tab = continued_from(save_with_spares)
+  expect_candles(tab, "80 seconds", 3, "100 seconds, 50 seconds, 90 seconds")
+  tab.click("Change the shrine's candle")
+  expect_candles(tab, "100 seconds", 3, "50 seconds, 90 seconds, 80 seconds")
+  tab.reload()
+  tab.click(offer)
+  expect_candles(tab, "100 seconds", 3, "50 seconds, 90 seconds, 80 seconds")
+}
+
+fn save_with_a_whole_spare() -> Text {
+  save_with_spares.replace(`"spare_candles":3`, `"spare_candles":4`)
+}
+
+test "a save's other spares are whole, and the shrine gets one of those first" {
+  set_time_limit(120s)
+  tab = continued_from(save_with_a_whole_spare())
+  tab.click("Change the shrine's candle")
+  expect_candles(tab, "190 seconds", 4, "100 seconds, 50 seconds, 90 seconds, 80 seconds")
+}
+
+test "a save remembers that the shrine's candle has been changed" {
+  set_time_limit(120s)
+  tab = continued_from(save_with_a_whole_spare().replace(`_candle":false`, `_candle":true`))
+  expect_candles(tab, "80 seconds", 4, "100 seconds, 50 seconds, 90 seconds")
+  expect tab.is_visible("You've already changed it this morning.")
+}
+
+test "the question before a saved festival is discarded says which night it's waiting for" {
+  set_time_limit(120s)
+  tab = load_saved(play_festival(2, :wide, 2))
+  tab.click("Begin the festival")
+  expect tab.is_visible("Discard your saved festival?")
+  expect tab.is_visible("Festival 2 is waiting for night 3. Only one can be saved.")
 }
 
 test "beginning another festival asks first, and discards the saved one only on a yes" {

@@ -36,6 +36,17 @@ test "clicks carry the flame from the shrine to a stall, and only in that order"
   expect shows_flame(tab, clearing)
 }
 
+test "a click with the right button gives no errand" {
+  set_time_limit(120s)
+  tab = start_night()
+  point_at(tab, shrine)
+  tab.right_click(css("#square"))
+  wait(2s)
+  expect tab.is_disabled("Pinch taper")
+  go_to(tab, shrine)
+  expect tab.is_enabled("Pinch taper")
+}
+
 test "on a phone, a tap on the end of a call for light lights its stall" {
   set_time_limit(120s)
   tab = start_night(shape: :tall)
