@@ -29,9 +29,9 @@ pub view TopBar() {
       </div>
       <div><dt>"Coins"</dt><dd id="coins">{game.coins}</dd></div>
       <Vane/>
-      <div><dt>"Spare tapers"</dt><dd id="tapers">{game.night.lamplighter.spare_tapers}</dd></div>
+      <div><dt>"Spare tapers"</dt><dd id="tapers">{game.night.lamplighter.spares.tapers}</dd></div>
       <div>
-        <dt>"Spare candles"</dt><dd id="candles">{game.night.lamplighter.spare_candles}</dd>
+        <dt>"Spare candles"</dt><dd id="candles">{game.night.lamplighter.spares.candles()}</dd>
       </div>
     </dl>
   </header>

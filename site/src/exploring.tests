@@ -12,6 +12,7 @@ import ./rules/balance { play_festival }
 import ./rules/chronicle { Chronicle }
 import ./rules/festival { morning_after, well_used }
 import ./rules/geometry { Point, point }
+import ./rules/spares { Spares }
 import ./rules/square { Shape }
 import ./rules/supplies { Supplies }
 
@@ -281,8 +282,7 @@ test "the longest words are in view with the tree, on the fullest morning and on
   left = Supplies {
     ..well_used,
     shrine_wax: if is_lost { 2 * 60 } else { 190 * 60 },
-    spare_candles: 4,
-    part_burned: [11_000, 10_000, 9000, 8000],
+    spares: Spares { tapers: 1, whole_candles: 0, part_burned: [11_000, 10_000, 9000, 8000] },
   }
 
   night = with_stall(made_up(12, handed_on: 2), :dumplings)

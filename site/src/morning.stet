@@ -48,8 +48,8 @@ view Stock(festival: Festival) {
     <div><dt>"Wax in the shrine"</dt><dd>{in_seconds(@stock.shrine_wax)}</dd></div>
     <div><dt>"Wax in your taper"</dt><dd>{in_seconds(@stock.taper_wax)}</dd></div>
     <div><dt>"Screens"</dt><dd>{@stock.screens}</dd></div>
-    <div><dt>"Spare candles"</dt><dd>{@stock.spare_candles}</dd></div>
-    <div><dt>"Spare tapers"</dt><dd>{@stock.spare_tapers}</dd></div>
+    <div><dt>"Spare candles"</dt><dd>{@stock.spares.candles()}</dd></div>
+    <div><dt>"Spare tapers"</dt><dd>{@stock.spares.tapers}</dd></div>
   </dl>
 }
 
@@ -74,7 +74,7 @@ fn about_change(festival: Festival) -> Text {
 }
 
 view ShrineCandle(festival: Festival) {
-  live part_burned = festival.stock().part_burned
+  live part_burned = festival.stock().spares.part_burned
 
   <section class="shrine-candle" aria-label="The shrine's candle" tabindex="-1">
     <button

@@ -8,6 +8,7 @@ import ./rules/annal { made_up }
 import ./rules/festival { morning_after, morning_with, morning_with_candles, well_used }
 import ./rules/geometry { point }
 import ./rules/night { Night }
+import ./rules/spares { Spares }
 import ./rules/supplies { Supplies }
 
 with test_tabs
@@ -238,8 +239,7 @@ test "in either window, every figure and button of a morning is whole, apart and
     ..well_used,
     shrine_wax: 190 * 60,
     taper_wax: 30,
-    spare_candles: 4,
-    part_burned: [11_000, 10_000, 9000],
+    spares: Spares { tapers: 1, whole_candles: 1, part_burned: [11_000, 10_000, 9000] },
   }
 
   nights = List.filled(4, made_up(120, handed_on: 100, coins: 700))

@@ -9,13 +9,13 @@ const last_hour = dawn * 7 / 8
 pub type Need = light | shelter | new_candle | trim
 
 fn has_taper(night: Night) -> Bool {
-  night.candle_of(:lamplighter).wax > 0 or night.lamplighter.spare_tapers > 0
+  night.candle_of(:lamplighter).wax > 0 or night.lamplighter.spares.tapers > 0
 }
 
 // A lantern asks for a new candle only while there's one to give it, and a taper to light that.
 pub fn need_of(night: Night, owner: Owner) -> Need? {
   lantern = night.candle_of(owner)
-  has_spare = night.lamplighter.spare_candles > 0
+  has_spare = night.lamplighter.spares.candles() > 0
   if not lantern.is_lit() {
     return if lantern.wax > 0 or has_spare { :light } else { none }
   }
@@ -50,7 +50,7 @@ pub fn advise(night: Night, is_festival: Bool = false) -> Advice {
   }
 
   claim if result == :no_candles {
-    night.lamplighter.spare_candles == 0
+    night.lamplighter.spares.candles() == 0
       and any owner in night.lantern_owners() { night.candle_of(owner).wax == 0 }
   }
 

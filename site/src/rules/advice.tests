@@ -59,10 +59,10 @@ test "a lantern asks for a candle just when a visit gives it one, and a visit me
   blow(edit night, ticks: seconds * 60)
 
   stall = first_stall(night)
-  (need, spares) = (need_of(night, stall), night.lamplighter.spare_candles)
+  (need, spares) = (need_of(night, stall), night.lamplighter.spares.candles())
   expect need is not none or not night.candle_of(stall).needs_trim()
   visit(edit night, stall)
-  expect (need == :new_candle) == (night.lamplighter.spare_candles < spares)
+  expect (need == :new_candle) == (night.lamplighter.spares.candles() < spares)
   expect need_of(night, stall) is not some(:new_candle | :trim)
 }
 

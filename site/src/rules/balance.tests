@@ -68,7 +68,7 @@ fn mind_the_shrine(edit night: Night) {
   var second = 0
   while night.phase() == :burning {
     shrine = night.candle_of(:shrine)
-    is_late = second >= 210 or night.lamplighter.spare_tapers == 0
+    is_late = second >= 210 or night.lamplighter.spares.tapers == 0
     shelter(edit night, if second % 2 == 0 { 0 } else { second / 2 % night.screens.size })
     if shrine.is_lit() and (shrine.needs_trim() or chores.is_stub(shrine)) {
       night.set_errand(:tend(:shrine))
@@ -91,8 +91,8 @@ pub fn play_festival(seed: Int, shape: Shape, nights: Int) -> Festival {
     mind_the_shrine(edit night)
     festival.finish(night)
     if not festival.is_morning() { break }
-    for _ in festival.stock().spare_tapers..4 { festival.buy(:taper) }
-    for _ in festival.stock().spare_candles..4 { festival.buy(:candle) }
+    for _ in festival.stock().spares.tapers..4 { festival.buy(:taper) }
+    for _ in festival.stock().spares.candles()..4 { festival.buy(:candle) }
     festival.buy(:screen)
   }
 

@@ -2,7 +2,7 @@
 import ./candle { Candle, full_vigor }
 import ./chores { Errand, is_stub }
 import ./night { Owner }
-import ./supplies { CandleWax }
+import ./spares { CandleWax }
 import ./wind { Wind }
 
 // A candle as it was when the tick began, but where it is now. One that's new was dark, and was

@@ -5,7 +5,7 @@ import ./fire { keeps_history, lanterns_stay, no_wax_returns }
 import ./geometry { Point, distance, point }
 import ./night { Night, Owner }
 import ./screens
-import ./supplies { CandleWax, Supplies }
+import ./spares { Spares }
 import ./walking
 
 pub const stride = 2.9
@@ -32,19 +32,11 @@ pub data Lamplighter {
   steering: Point = point(0.0, 0.0),
   grip: Grip = :free,
   faces_east: Bool = true,
-  spare_tapers: Size,
-  spare_candles: Size,
-  // The wax in each of those spare candles that isn't whole.
-  part_burned: List<CandleWax>,
+  spares: Spares,
 }
 
-pub fn Lamplighter.new(shrine: Point, stock: Supplies) -> Lamplighter {
-  Lamplighter {
-    position: shrine + point(-56.0, 22.0),
-    spare_tapers: stock.spare_tapers,
-    spare_candles: stock.spare_candles,
-    part_burned: stock.part_burned,
-  }
+pub fn Lamplighter.new(shrine: Point, take spares: Spares) -> Lamplighter {
+  Lamplighter { position: shrine + point(-56.0, 22.0), spares }
 }
 
 pub fn Lamplighter.is_walking(self) -> Bool { @errand != :rest or @steering != point(0.0, 0.0) }
@@ -92,7 +84,7 @@ spec fn keeps_the_fire(before: Night, after: Night) -> Bool {
     and after.fire.now == before.fire.now
     and none_burned(
       before.fire.candles, after.fire.candles, after.owners, before.lamplighter.errand,
-      before.lamplighter.part_burned,
+      before.lamplighter.spares.part_burned,
     )
     and no_wax_returns(before.fire.candles, after.fire.candles)
     and lanterns_stay(before.fire.candles, after.fire.candles)

@@ -1,5 +1,6 @@
 import ./night { blow, burn_down_to, lose_spare_candles, lose_spare_tapers, put_out, stand_at }
 import ./helpers { first_stall, let_pass, struck, visit, with_one_stall_lit }
+import ./supplies { Supplies }
 
 test "the taper carries the shrine's flame to a stall" {
   night = with_one_stall_lit()
@@ -36,7 +37,7 @@ test "tending trims a long wick, and gives back no wax" {
   before = night.candle_of(:shrine)
   night.tend(:shrine)
   expect before.needs_trim() and not night.candle_of(:shrine).needs_trim()
-  expect night.candle_of(:shrine).wax == before.wax and night.lamplighter.spare_candles == 6
+  expect night.candle_of(:shrine).wax == before.wax and night.lamplighter.spares.candles() == 6
 }
 
 test "a stub has less than 15% of its wax" {
@@ -48,12 +49,13 @@ test "a stub is replaced by a spare candle, which descends from it through the t
   var night = struck()
   blow(edit night, speed: 0.0, ticks: 110 * 60)
   visit(edit night, :shrine)
-  expect night.lamplighter.spare_candles == 5 and night.candle_of(:shrine).flame == 2
+  expect night.lamplighter.spares.candles() == 5 and night.candle_of(:shrine).flame == 2
   expect night.fire.lineage(2) == [2, 1, 0] and night.fire.flames[0].death?.cause == :pinched
 }
 
 test "stubs get the fullest spare first, and a part-burned one has just the wax that it had" {
-  stock = Supplies { ..supplies.fresh, spare_candles: 4, part_burned: [3000, 6000, 2000] }
+  mixed = Spares { tapers: 4, whole_candles: 1, part_burned: [3000, 6000, 2000] }
+  stock = Supplies { ..supplies.fresh, spares: mixed }
   var night = Night(1, :wide, kept: stock), given = List<Size>()
   let_pass(edit night, 2)
   visit(edit night, :shrine)
@@ -61,18 +63,18 @@ test "stubs get the fullest spare first, and a part-burned one has just the wax 
   visit(edit night, owner)
   for _ in 0..4 {
     // Until it's a stub, tending leaves it where it is.
-    spares = night.lamplighter.spare_candles
+    spares = night.lamplighter.spares.candles()
     burn_down_to(edit night, owner, 1710)
     night.tend(owner)
-    expect night.lamplighter.spare_candles == spares
+    expect night.lamplighter.spares.candles() == spares
 
     burn_down_to(edit night, owner, 1709)
     night.tend(owner)
-    expect night.candle_of(owner).is_lit() and night.lamplighter.spare_candles == spares - 1
+    expect night.candle_of(owner).is_lit() and night.lamplighter.spares.candles() == spares - 1
     given.push(night.candle_of(owner).wax)
   }
 
-  expect given == [11_400, 6000, 3000, 2000] and night.leftovers().part_burned == []
+  expect given == [11_400, 6000, 3000, 2000] and night.leftovers().spares.part_burned == []
 }
 
 test "a stub is left burning if there's no spare, or no taper to light one" {
@@ -95,7 +97,7 @@ test "a spent taper is replaced by a dark one" {
   blow(edit night, speed: 0.0, ticks: 45 * 60)
   night.tick()
   taper = night.candle_of(:lamplighter)
-  expect night.lamplighter.spare_tapers == 3 and taper.fullness() == 1.0 and not taper.is_lit()
+  expect night.lamplighter.spares.tapers == 3 and taper.fullness() == 1.0 and not taper.is_lit()
 }
 
 test "pinching the taper saves its wax, unless it's the last flame" {

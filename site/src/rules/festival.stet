@@ -6,7 +6,8 @@ import ./candle { Kind }
 import ./fire { keeps_history }
 import ./night { Night }
 import ./square { Shape }
-import ./supplies { Supplies, spare_wax }
+import ./spares { Spares }
+import ./supplies { Supplies }
 
 pub const night_count = 5
 const added_speed_a_night = 8
@@ -44,8 +45,8 @@ pub type Festival {
   claim @purse == @nights.sum(night => Int(night.coins)) - cost(@bought) - cost(@basket)
   claim @purse >= 0 and @purse + cost(@basket) >= 0
   // Nothing is restocked free.
-  claim @left.spare_tapers <= 4 + count_of(@bought, :taper)
-  claim @left.spare_candles <= 6 + count_of(@bought, :candle)
+  claim @left.spares.tapers <= 4 + count_of(@bought, :taper)
+  claim @left.spares.candles() <= 6 + count_of(@bought, :candle)
   claim @left.screens == 4 + count_of(@bought, :screen)
   claim @left.screens + count_of(@basket, :screen) <= 6
   // Only the shrine's flame outlasts a night, and there's no next night without it.
@@ -108,8 +109,11 @@ pub fn Festival.in_basket(self, ware: Ware) -> Size { @basket.count(other => oth
 pub fn Festival.stock(self) -> Supplies {
   Supplies {
     ..@left,
-    spare_tapers: @left.spare_tapers + @in_basket(:taper),
-    spare_candles: @left.spare_candles + @in_basket(:candle),
+    spares: Spares {
+      ..@left.spares,
+      tapers: @left.spares.tapers + @in_basket(:taper),
+      whole_candles: @left.spares.whole_candles + @in_basket(:candle),
+    },
     screens: @left.screens + @in_basket(:screen),
   }
 }
@@ -128,8 +132,8 @@ spec fn has_one_more(more: Festival, fewer: Festival, ware: Ware) -> Bool {
   more.purse == fewer.purse - cost([ware])
     and more.nights == fewer.nights
     and more.left == fewer.left
-    and larger.spare_tapers == smaller.spare_tapers + count_of([ware], :taper)
-    and larger.spare_candles == smaller.spare_candles + count_of([ware], :candle)
+    and larger.spares.tapers == smaller.spares.tapers + count_of([ware], :taper)
+    and larger.spares.candles() == smaller.spares.candles() + count_of([ware], :candle)
     and larger.screens == smaller.screens + count_of([ware], :screen)
 }
 
@@ -159,18 +163,17 @@ pub fn Festival.take_back(edit self, ware: Ware) {
 
 // One of the spares has at least as much wax as the shrine's candle.
 spec fn has_one_as_full(stock: Supplies) -> Bool {
-  stock.spare_candles > stock.part_burned.size
-    or any wax in stock.part_burned { wax >= stock.shrine_wax }
+  stock.spares.whole_candles > 0 or any wax in stock.spares.part_burned { wax >= stock.shrine_wax }
 }
 
 // Why the shrine's candle can't be changed, or none if it can.
 pub fn Festival.change_refusal(self) -> ChangeRefusal? {
   claim (result is none) == (not @has_changed_candle and has_one_as_full(@stock()))
   claim (result == :already_changed) == @has_changed_candle
-  claim if not @has_changed_candle { (result == :no_spare) == (@stock().spare_candles == 0) }
+  claim if not @has_changed_candle { (result == :no_spare) == (@stock().spares.candles() == 0) }
 
   if @has_changed_candle { return :already_changed }
-  if @stock().spare_candles == 0 { return :no_spare }
+  if @stock().spares.candles() == 0 { return :no_spare }
   if @stock().has_spare_for_shrine() { none } else { :spares_too_short }
 }
 
@@ -190,24 +193,23 @@ pub fn Festival.change_candle(edit self) {
   claim if is_done {
     @has_changed_candle
       and @stock().shrine_wick == 0
-      and @stock().spare_candles == was.spare_candles - (if is_stub { 1 } else { 0 })
+      and @stock().spares.candles() == was.spares.candles() - (if is_stub { 1 } else { 0 })
       and @stock().wax() == was.wax() - (if is_stub { was.shrine_wax } else { 0 })
-      and (is_stub or @stock().part_burned.last() == was.shrine_wax)
+      and (is_stub or @stock().spares.part_burned.last() == was.shrine_wax)
   }
 
   // It's the fullest of those that the night left, unless it's a bought one, which is whole.
-  spec is_whole =
-    not has_one_as_full(old @left) or old @left.spare_candles > old @left.part_burned.size
+  spec is_whole = not has_one_as_full(old @left) or old @left.spares.whole_candles > 0
   claim if is_done {
     if is_whole {
       @stock().shrine_wax == 190 * 60
     } else {
-      (old @left.part_burned).max() == @stock().shrine_wax
+      (old @left.spares.part_burned).max() == @stock().shrine_wax
     }
   }
 
   claim @stock().taper_wax == was.taper_wax
-    and @stock().spare_tapers == was.spare_tapers
+    and @stock().spares.tapers == was.spares.tapers
     and @stock().screens == was.screens
 
   // A candle leaves the basket just when no other will do.
@@ -220,7 +222,7 @@ pub fn Festival.change_candle(edit self) {
   if not @left.has_spare_for_shrine() {
     at = @basket.find(:candle) else panic("the only spare that will do was bought this morning")
     @bought.push(@basket.remove(at))
-    @left.spare_candles += 1
+    @left.spares.whole_candles += 1
   }
 
   @left = @left.with_shrine_changed()
@@ -275,11 +277,7 @@ pub fn Festival.finish(edit self, night: Night) {
 }
 
 // All the wax in the square's candles and the lamplighter's spares.
-spec fn wax_in(night: Night) -> Int {
-  night.fire.wax()
-    + night.lamplighter.spare_tapers * Kind.taper.wax
-    + spare_wax(night.lamplighter.spare_candles, night.lamplighter.part_burned)
-}
+spec fn wax_in(night: Night) -> Int { night.fire.wax() + night.lamplighter.spares.wax() }
 
 // Whatever a dawn leaves, the next dusk has no more wax than that and what the morning bought.
 // `woken` is the festival as `finish` left it, and `morning` is what any other methods made of

@@ -7,7 +7,7 @@ import ./fire { Death }
 import ./geometry { point }
 import ./night { blow, burn_down_to, clock, put_out, skip_to, stand_at }
 import ./helpers { first_stall, let_pass, visit }
-import ./supplies { CandleWax }
+import ./spares { CandleWax }
 import ./weather { quarter }
 import ./wind { Wind }
 
@@ -18,8 +18,7 @@ pub const well_used = Supplies {
   shrine_wax: 40 * 60,
   shrine_wick: 20 * 60,
   taper_wax: 12 * 60,
-  spare_tapers: 1,
-  spare_candles: 2,
+  spares: Spares { tapers: 1, whole_candles: 2 },
   screens: 4,
 }
 
@@ -44,8 +43,8 @@ pub fn morning_with_candles(
   whole: Size,
   part_burned: List<CandleWax> = [],
 ) -> Festival {
-  spare_candles = whole + part_burned.size
-  left = Supplies { ..well_used, shrine_wax, shrine_wick: 50 * 60, spare_candles, part_burned }
+  spares = Spares { ..well_used.spares, whole_candles: whole, part_burned }
+  left = Supplies { ..well_used, shrine_wax, shrine_wick: 50 * 60, spares }
   Festival { ..morning_with(coins), left }
 }
 
@@ -128,19 +127,21 @@ test "a morning's purchases open the night, and can be taken back only until the
   festival.take_back(:candle)
   night = festival.dusk()
   expect festival.purse == 270 and night.screens.size == 5
-  expect (night.lamplighter.spare_tapers, night.lamplighter.spare_candles) == (4, 5)
+  expect (night.lamplighter.spares.tapers, night.lamplighter.spares.candles()) == (4, 5)
 
   skip_night(edit festival)
   for ware in Ware.all { festival.take_back(ware) }
   stock = festival.stock()
-  expect (festival.purse, stock.spare_tapers, stock.spare_candles, stock.screens) == (270, 4, 5, 5)
+  expect (festival.purse, stock.spares.tapers, stock.spares.candles(), stock.screens)
+    == (270, 4, 5, 5)
 }
 
 test "the chandler gives no credit, but takes the last coin" {
   var poor = morning_with(29), exact = morning_with(30)
   expect poor.refusal(:candle) == :short_of(1)
   buy_all(edit poor, [:candle, :taper])
-  expect poor.purse == 9 and poor.stock() == Supplies { ..well_used, spare_tapers: 2 }
+  expect poor.purse == 9
+    and poor.stock() == Supplies { ..well_used, spares: Spares { tapers: 2, whole_candles: 2 } }
   exact.buy(:candle)
   expect exact.purse == 0 and exact.dusk().phase() == :burning
 }
@@ -232,7 +233,7 @@ test "six stalls and a taper can't save a second night whose shrine is dark from
 
 // The purse, the shrine's seconds of wax and the spare candles.
 fn figures(festival: Festival) -> (Int, Int, Int) {
-  (festival.purse, festival.stock().shrine_wax / 60, festival.stock().spare_candles)
+  (festival.purse, festival.stock().shrine_wax / 60, festival.stock().spares.candles())
 }
 
 test "the shrine's flame moves to a whole, trimmed candle, which lasts 120 seconds untended" {
@@ -280,7 +281,7 @@ test "a spare with less wax than the shrine's candle won't do, so a bought one i
   festival.buy(:candle)
   festival.change_candle()
   festival.take_back(:candle)
-  expect figures(festival) == (70, 190, 2) and festival.stock().part_burned == [5999, 6000]
+  expect figures(festival) == (70, 190, 2) and festival.stock().spares.part_burned == [5999, 6000]
   expect morning_with_candles(0, 6000, 0, part_burned: [6000]).change_refusal() is none
 }
 
@@ -289,7 +290,7 @@ test "the candle that comes out is kept unless it's a stub" {
   var festival = morning_with_candles(0, wax, 1)
   festival.change_candle()
   expect figures(festival) == (0, 190, spares)
-  expect festival.stock().part_burned.map(left => Int(left)) == List.filled(spares, wax)
+  expect festival.stock().spares.part_burned.map(left => Int(left)) == List.filled(spares, wax)
 }
 
 test "a stub can be changed each morning, but only once" {
@@ -360,9 +361,9 @@ test "the candles agree with a plain list of them" (
     }
 
     stock = festival.stock()
-    whole = List.filled(stock.spare_candles - stock.part_burned.size, 11_400)
+    whole = List.filled(stock.spares.whole_candles, 11_400)
     expect (festival.purse, Int(stock.shrine_wax)) == (purse, shrine)
-    expect (stock.part_burned.map(wax => Int(wax)) + whole).sorted()
+    expect (stock.spares.part_burned.map(wax => Int(wax)) + whole).sorted()
       == older.sorted() + List.filled(today, 11_400)
   }
 }
@@ -398,5 +399,5 @@ test "the purse and the stock agree with a plain count" (coins: u8, deals: List<
 
   stock = festival.stock()
   expect festival.purse == purse
-  expect [Int(stock.spare_tapers), Int(stock.spare_candles), Int(stock.screens)] == owned
+  expect [Int(stock.spares.tapers), Int(stock.spares.candles()), Int(stock.screens)] == owned
 }

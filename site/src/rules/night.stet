@@ -10,7 +10,7 @@ import ./geometry { Point }
 import ./market { Market, Trade }
 import ./screens { Screen }
 import ./square { Cart, Shape, cart_radius, stall_radius }
-import ./supplies { Supplies, spare_wax, take_fullest }
+import ./supplies { Supplies }
 import ./walking
 import ./weather { Weather, night_seconds }
 import ./wind { Obstacle, Wind }
@@ -68,12 +68,11 @@ pub type Night {
     if held.is_lit() { is_in_use(@owners, id) and is_present(@owners[id], @market) }
   }
   // There's the first taper, the shrine's candle, their spares, and a candle from each stallholder.
-  claim set_out(@fire.candles, :taper) + @lamplighter.spare_tapers <= 1 + @stock.spare_tapers
-  claim set_out(@fire.candles, :lantern) + @lamplighter.spare_candles
-    <= 1 + @stock.spare_candles + @market.arrivals()
-  claim @lamplighter.spare_tapers <= @stock.spare_tapers
-    and @lamplighter.spare_candles <= @stock.spare_candles
-  claim @lamplighter.part_burned.size <= @lamplighter.spare_candles
+  claim set_out(@fire.candles, :taper) + @lamplighter.spares.tapers <= 1 + @stock.spares.tapers
+  claim set_out(@fire.candles, :lantern) + @lamplighter.spares.candles()
+    <= 1 + @stock.spares.candles() + @market.arrivals()
+  claim @lamplighter.spares.tapers <= @stock.spares.tapers
+    and @lamplighter.spares.candles() <= @stock.spares.candles()
   claim every method {
     @stock == old @stock and @has_kept_flame == old @has_kept_flame
   }
@@ -112,9 +111,7 @@ spec fn set_out(candles: [Candle], kind: Kind) -> Int { candles.count(held => he
 // All the wax that has been brought to the square, less what's left in its candles and the spares.
 spec fn wax_gone(stock: Supplies, fire: Fire, lamplighter: Lamplighter, market: Market) -> Int {
   brought = stock.wax() + market.arrivals() * Kind.lantern.wax
-  spare = lamplighter.spare_tapers * Kind.taper.wax
-    + spare_wax(lamplighter.spare_candles, lamplighter.part_burned)
-  brought - spare - fire.wax()
+  brought - lamplighter.spares.wax() - fire.wax()
 }
 
 pub spec fn Night.wax_gone(self) -> Int { wax_gone(@stock, @fire, @lamplighter, @market) }
@@ -141,8 +138,8 @@ pub fn Night.new(seed: i128, shape: Shape, kept: Supplies? = none, added_speed: 
 
   // The match comes with five whole tapers, the shrine's candle and six spares.
   claim if kept is none {
-    result.stock.spare_tapers == 4
-      and result.stock.spare_candles == 6
+    result.stock.spares.tapers == 4
+      and result.stock.spares.candles() == 6
       and result.stock.wax() == 5 * Kind.taper.wax + 7 * Kind.lantern.wax
   }
 
@@ -150,7 +147,7 @@ pub fn Night.new(seed: i128, shape: Shape, kept: Supplies? = none, added_speed: 
   stock = kept else supplies.fresh
   has_kept_flame = kept is not none
   weather = Weather(edit rng, added_speed: added_speed, starts_gently: has_kept_flame)
-  lamplighter = Lamplighter(shape.shrine(), stock)
+  lamplighter = Lamplighter(shape.shrine(), stock.spares)
   candles: List<Candle> = [
     Candle {
       kind: :lantern,
@@ -229,9 +226,7 @@ pub fn Night.leftovers(self) -> Supplies {
     shrine_wax: @candle_of(:shrine).wax,
     shrine_wick: @candle_of(:shrine).wick,
     taper_wax: @candle_of(:lamplighter).wax,
-    spare_tapers: @lamplighter.spare_tapers,
-    spare_candles: @lamplighter.spare_candles,
-    part_burned: @lamplighter.part_burned,
+    spares: @lamplighter.spares,
     screens: @stock.screens,
   }
 }
@@ -277,7 +272,7 @@ pub fn Night.tend(edit self, owner: Owner) {
     @fire.candles,
     @owners,
     :tend(owner),
-    old @lamplighter.part_burned,
+    old @lamplighter.spares.part_burned,
   )
   claim @fire.now == old @fire.now
   claim if old @fire.living_count() > 0 { @fire.living_count() > 0 }
@@ -300,8 +295,8 @@ pub fn Night.tend(edit self, owner: Owner) {
   _ = @fire.pass_flame(lantern, taper)
 
   has_light = @fire.candles[taper].is_lit()
-  if has_light and chores.is_stub(@candle_of(owner)) and @lamplighter.spare_candles > 0 {
-    wax = take_fullest(edit @lamplighter.spare_candles, edit @lamplighter.part_burned)
+  if has_light and chores.is_stub(@candle_of(owner)) and @lamplighter.spares.candles() > 0 {
+    wax = @lamplighter.spares.take_fullest()
     @fire.pinch(lantern)
     give_candle(edit @fire, edit @owners, owner, @candle_of(owner).position, wax: wax)
   }
@@ -311,8 +306,8 @@ pub fn Night.tend(edit self, owner: Owner) {
 }
 
 pub fn Night.replace_spent_taper(edit self) {
-  if @candle_of(:lamplighter).wax > 0 or @lamplighter.spare_tapers == 0 { return }
-  @lamplighter.spare_tapers -= 1
+  if @candle_of(:lamplighter).wax > 0 or @lamplighter.spares.tapers == 0 { return }
+  @lamplighter.spares.tapers -= 1
   give_candle(edit @fire, edit @owners, :lamplighter, @lamplighter.position)
 }
 
@@ -347,7 +342,7 @@ pub fn Night.tick(edit self) {
       @fire.candles,
       @owners,
       old @lamplighter.errand,
-      old @lamplighter.part_burned,
+      old @lamplighter.spares.part_burned,
       @wind,
     )
   }

@@ -2,6 +2,7 @@ import ./festival { well_used }
 import ./fire { set_clock, set_wax }
 import ./geometry { point }
 import ./helpers { let_pass, struck }
+import ./spares { Spares }
 
 // These seven set a scene for other files' tests, which can't write a Night's fields.
 
@@ -21,9 +22,11 @@ pub fn burn_down_to(edit night: Night, owner: Owner, wax: Size) {
 
 pub fn put_out(edit night: Night, owner: Owner) { night.fire.pinch(night.candle_id(owner)) }
 
-pub fn lose_spare_candles(edit night: Night) { night.lamplighter.spare_candles = 0 }
+pub fn lose_spare_candles(edit night: Night) {
+  night.lamplighter.spares = Spares { tapers: night.lamplighter.spares.tapers, whole_candles: 0 }
+}
 
-pub fn lose_spare_tapers(edit night: Night) { night.lamplighter.spare_tapers = 0 }
+pub fn lose_spare_tapers(edit night: Night) { night.lamplighter.spares.tapers = 0 }
 
 pub fn stand_at(edit night: Night, place: Point) {
   night.fire.carry(night.candle_id(:lamplighter), place)
@@ -80,5 +83,5 @@ test "a night with a kept flame burns from its first tick, with just what it was
 test "a taper that was kept with no wax is replaced by a spare" {
   var night = Night(1, :wide, kept: Supplies { ..well_used, taper_wax: 0 })
   night.tick()
-  expect night.leftovers().taper_wax == 45 * 60 and night.leftovers().spare_tapers == 0
+  expect night.leftovers().taper_wax == 45 * 60 and night.leftovers().spares.tapers == 0
 }
