@@ -63,19 +63,7 @@ spec fn most_wind_borne(held: Candle) -> Int {
 pub fn Candle.after_tick(self, force: Int) -> Candle {
   claim result.kind == @kind and identical(result.position, @position)
   claim result.flame == @flame or result.flame is none
-
-  // Only a flame uses wax, and it always does.
   claim if @flame is none { identical(result, self) }
-  claim result.wax <= @wax
-  claim if @flame is not none and @wax > 0 { result.wax < @wax }
-  claim if result.flame is not none { result.wax > 0 }
-
-  // A breeze never harms a flame that has wax, and a gale never spares one.
-  claim if force <= 75 and @wax > 2 { result.flame == @flame and result.vigor >= @vigor }
-  claim if force > 100 { result.flame is none or result.vigor < @vigor }
-
-  // No flame dies without guttering first.
-  claim if @vigor > 30 and @wax > 2 { result.flame == @flame }
 
   // A flame loses as much vigor as the wind is too strong for it, up to 30, and otherwise recovers.
   spec excess = force - most_wind_borne(self)

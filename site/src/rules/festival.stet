@@ -5,8 +5,8 @@ import ./annal { Annal }
 import ./candle { Kind }
 import ./fire { keeps_history }
 import ./night { Night }
-import ./square { Shape }
 import ./spares { Spares }
+import ./square { Shape }
 import ./supplies { Supplies }
 
 pub const night_count = 5
@@ -181,42 +181,11 @@ pub fn Festival.change_refusal(self) -> ChangeRefusal? {
 pub fn Festival.change_candle(edit self) {
   require @is_morning()
   spec is_done = (old self).change_refusal() is none
-  spec was = (old self).stock()
-  claim if not is_done { identical(self, old self) }
-
-  // It never changes the purse or the tree, and never leaves the shrine with less wax.
-  claim @purse == old @purse and @nights == old @nights and @stock().shrine_wax >= was.shrine_wax
-
-  // The shrine has a trimmed spare, and no wax is gained or lost but a stub's, which is under 28.5
-  // seconds.
-  spec is_stub = was.shrine_wax < 1710
-  claim if is_done {
-    @has_changed_candle
-      and @stock().shrine_wick == 0
-      and @stock().spares.candles() == was.spares.candles() - (if is_stub { 1 } else { 0 })
-      and @stock().wax() == was.wax() - (if is_stub { was.shrine_wax } else { 0 })
-      and (is_stub or @stock().spares.part_burned.last() == was.shrine_wax)
-  }
-
-  // It's the fullest of those that the night left, unless it's a bought one, which is whole.
-  spec is_whole = not has_one_as_full(old @left) or old @left.spares.whole_candles > 0
-  claim if is_done {
-    if is_whole {
-      @stock().shrine_wax == 190 * 60
-    } else {
-      (old @left.spares.part_burned).max() == @stock().shrine_wax
-    }
-  }
-
-  claim @stock().taper_wax == was.taper_wax
-    and @stock().spares.tapers == was.spares.tapers
-    and @stock().screens == was.screens
-
-  // A candle leaves the basket just when no other will do.
-  spec takes_bought = is_done and not has_one_as_full(old @left)
-  claim @in_basket(:candle) == old @in_basket(:candle) - (if takes_bought { 1 } else { 0 })
-  claim @in_basket(:taper) == old @in_basket(:taper)
-    and @in_basket(:screen) == old @in_basket(:screen)
+  claim if is_done { @has_changed_candle } else { identical(self, old self) }
+  claim costs_nothing(old self, self)
+  claim if is_done { has_the_fullest_spare_trimmed(old self, self) }
+  claim if is_done { keeps_all_wax_but_a_stub(old @stock(), @stock()) }
+  claim if is_done { uses_a_bought_candle_only_if_it_must(old self, self) }
 
   if @change_refusal() is not none { return }
   if not @left.has_spare_for_shrine() {
@@ -227,6 +196,53 @@ pub fn Festival.change_candle(edit self) {
 
   @left = @left.with_shrine_changed()
   @has_changed_candle = true
+}
+
+// The purse, the tree and the other wares are as they were, and the shrine has no less wax.
+spec fn costs_nothing(before: Festival, after: Festival) -> Bool {
+  (was, stock) = (before.stock(), after.stock())
+  after.purse == before.purse
+    and after.nights == before.nights
+    and stock.shrine_wax >= was.shrine_wax
+    and stock.taper_wax == was.taper_wax
+    and stock.spares.tapers == was.spares.tapers
+    and stock.screens == was.screens
+    and after.in_basket(:taper) == before.in_basket(:taper)
+    and after.in_basket(:screen) == before.in_basket(:screen)
+}
+
+// The claims state these figures for themselves. A whole candle has 190 seconds of wax, and a stub
+// has under 28.5.
+const whole_candle_wax = 190 * 60
+const least_wax_kept = 1710
+
+// It's the fullest of those that the night left, unless it's a bought one, which is whole.
+spec fn has_the_fullest_spare_trimmed(before: Festival, after: Festival) -> Bool {
+  is_whole = before.left.spares.whole_candles > 0 or not has_one_as_full(before.left)
+  after.stock().shrine_wick == 0
+    and if is_whole {
+      after.stock().shrine_wax == whole_candle_wax
+    } else {
+      before.left.spares.part_burned.max() == after.stock().shrine_wax
+    }
+}
+
+// The candle that comes out takes the spare's place with the wax that it had, unless it's a stub.
+spec fn keeps_all_wax_but_a_stub(before: Supplies, after: Supplies) -> Bool {
+  if before.shrine_wax < least_wax_kept {
+    after.spares.candles() == before.spares.candles() - 1
+      and after.wax() == before.wax() - before.shrine_wax
+  } else {
+    after.spares.candles() == before.spares.candles()
+      and after.wax() == before.wax()
+      and after.spares.part_burned.last() == before.shrine_wax
+  }
+}
+
+// A candle leaves the basket just when no other will do.
+spec fn uses_a_bought_candle_only_if_it_must(before: Festival, after: Festival) -> Bool {
+  used = if has_one_as_full(before.left) { 0 } else { 1 }
+  after.in_basket(:candle) == before.in_basket(:candle) - used
 }
 
 // The coming night, with its first flame burning.

@@ -40,9 +40,7 @@ spec fn has_drifted(was: Wisp, wisp: Wisp, air: Wind) -> Bool {
 }
 
 fn Wisp.drift(edit self, air: Wind) {
-  claim identical(@velocity, air.at(old @position))
-  claim identical(@position, (old @position) + @velocity * tick_seconds)
-  claim @age == old @age + 1 and @source == old @source
+  claim has_drifted(old self, self, air)
 
   if @age % ticks_a_trail_point == 0 { @trail.push(@position) }
   if @trail.size > trail_points { _ = @trail.remove(0) }
