@@ -6,13 +6,15 @@ import extra/viewers/trees
 import extra/zoomable { Zoom, Zoomable }
 import ./game
 import ./paint/shapes
-import ./paint/tree { Tree }
+import ./paint/tree
 import ./record
 import ./rules/annal { Annal }
 import ./rules/chronicle { Chronicle, Totals }
 import ./rules/festival { Festival }
 import ./rules/geometry { ease, point }
 import ./rules/story
+import ./tree/layout { Tree }
+import ./tree/tracing
 
 const growing_ms = 2500.0
 
@@ -24,7 +26,7 @@ pub view Ending() {
 
   <Recap
     chronicle={@chronicle}
-    drawing={Tree(@chronicle, game.night.shape, "From a Single Match, night {game.number}")}
+    drawing={Tree(@chronicle, game.night.shape, :night(game.number))}
     file_name="night-{game.number}.png"
     heading={if game.phase == :dawn { "Dawn" } else { "The square goes dark" }}
     summary={story.of_night(game.night)}
@@ -45,7 +47,7 @@ pub view FestivalEnding(festival: Festival) {
 
   <Recap
     chronicle={@chronicle}
-    drawing={festival_tree(festival, @chronicle, 0)}
+    drawing={Tree(@chronicle, festival.shape, :festival(festival.number))}
     first_chosen={@chronicle.shrine_flame}
     file_name="festival-{festival.number}.png"
     heading={
@@ -66,11 +68,6 @@ pub view FestivalEnding(festival: Festival) {
       <button on.click={game.begin(game.number)}>"Back to the welcome"</button>
     </div>
   </Recap>
-}
-
-pub fn festival_tree(festival: Festival, chronicle: Chronicle, from: Size) -> Tree {
-  title = "From a Single Match, festival {festival.number}"
-  Tree(chronicle, festival.shape, title, from: from, marks_nights: true)
 }
 
 // A tree to explore, with its children beside it. The heir is chosen first, unless another is
@@ -117,7 +114,7 @@ pub view Recap(
 // the picture is being encoded, so it takes its name first.
 fn save_picture(drawing: Tree, lineage: [Int], take name: Text) {
   pen = shapes.new_layer(drawing.extent, picture_density)
-  drawing.draw(pen, lineage, 1.0)
+  tree.draw(pen, drawing, lineage, 1.0)
   picture = await pen.canvas.blob("image/png") else panic("the tree has pixels")
   Files.download(File([picture], name))
 }
@@ -223,12 +220,12 @@ view Picture(drawing: Tree, lineage: [Int], edit chosen: Int) {
     await next_draw()
     pen = document.element("canvas#tree").get_context("2d") else return
     shapes.fit(pen, drawing.extent, @density)
-    drawing.draw(pen, lineage, @growth)
+    tree.draw(pen, drawing, lineage, @growth)
   }
 
   fn choose(event: PointerEvent) {
     place = point(event.x, event.y) * (drawing.extent.x / event.width)
-    @chosen = drawing.flame_at(place) else return
+    @chosen = tracing.flame_at(drawing, place) else return
   }
 
   // Several nights share a single night's frame, so they zoom that many times as far.

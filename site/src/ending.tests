@@ -2,7 +2,6 @@ import test_tabs { BrowserTab, TestColor, TestFile, css, role, wait }
 import ./helpers/reader {
   await_ending, download, expect_words_beside_tree, let_tree_grow, save_tree, words,
 }
-import ./paint/tree { captions_of, is_on_a_line, names_of, paths_of }
 import ./helpers/png { Pixels, decode_png }
 import ./helpers/player {
   continued, first_lantern, go_to, guard, point_at, shrine, shrink, start_night, take_screen,
@@ -15,6 +14,9 @@ import ./rules/geometry { Point }
 import ./rules/night { Night }
 import ./rules/helpers { let_pass, struck }
 import ./rules/square { Shape }
+import ./tree/layout { paths_of }
+import ./tree/naming { captions_of, names_of }
+import ./tree/tracing { is_on_a_line }
 
 with test_tabs
 
@@ -128,7 +130,7 @@ test "on either square, the saved picture has the whole line of every flame" {
   await_ending(tab, "The square goes dark", within: 5s)
   expect_words_beside_tree(tab, shape)
   picture = decode_png(save_tree(tab).body)
-  paths = paths_of(Tree(Chronicle([Annal(night)]), shape, ""))
+  paths = paths_of(Tree(Chronicle([Annal(night)]), shape, :night(1)))
   expect paths.size == 5
 
   // The sky is dark, and every line is bright in one color at least.
@@ -254,7 +256,7 @@ test "a festival that's won has its 400 flames in its tree, its list and its sav
   expect_words_beside_tree(tab, :tall)
 
   chronicle = Chronicle(festival.nights)
-  drawing = festival_tree(festival, chronicle, 0)
+  drawing = Tree(chronicle, :tall, :festival(1))
   listed = outline_of(chronicle, drawing.flames())
   for id in 0..400 {
     expect trees.parent_id(listed, trees.find(listed, "{id}") else panic("it's listed"))
@@ -297,7 +299,7 @@ test "a morning's picture has just the one night, and is named for it" {
 test "the saved picture has each name just where the layout put it" {
   set_time_limit(5m)
   festival = play_festival(5, :tall, 3)
-  drawing = festival_tree(festival, Chronicle(festival.nights), 2)
+  drawing = Tree(Chronicle(festival.nights), :tall, :morning(5))
   picture = decode_png(save_tree(continued(festival)).body)
 
   // These rows are clear of the glows of the shrine's flame and the horizons.
@@ -332,7 +334,7 @@ test "a festival's tree can be pointed at, and zooms as close as a single night'
   expect whole.y >= frame.y - 1.0 and whole.height <= frame.height + 1.0 and frame.height < 800.0
 
   // This is the third night's last taper.
-  path = paths_of(festival_tree(festival, Chronicle(festival.nights), 0))[12]
+  path = paths_of(Tree(Chronicle(festival.nights), :wide, :festival(1)))[12]
   tip = path[path.size - 1]
   tab.click("Every flame, as a list")
   for zooms in [0, 2] {

@@ -1,12 +1,10 @@
 // Exploring the tree of a morning or an ending, by mouse, by touch and in its list.
 import random
 import test_tabs { BoundingBox, BrowserTab, css, wait }
-import ./ending { festival_tree }
 import ./helpers/player { continued, press, shrink, start_night }
 import ./helpers/reader {
   await_ending, expect_words_beside_tree, let_tree_grow, page, shows_tree_and_words, stock, words,
 }
-import ./paint/tree { paths_of }
 import ./rules/annal { made_up, with_stall }
 import ./rules/balance { play_festival }
 import ./rules/chronicle { Chronicle }
@@ -15,6 +13,7 @@ import ./rules/geometry { Point, point }
 import ./rules/spares { Spares }
 import ./rules/square { Shape }
 import ./rules/supplies { Supplies }
+import ./tree/layout { Tree, paths_of }
 
 with test_tabs
 
@@ -298,7 +297,8 @@ test "the longest words are in view with the tree, on the fullest morning and on
     festival.finish(last)
   }
 
-  drawing = festival_tree(festival, Chronicle(festival.nights), if is_lost { 0 } else { 3 })
+  drawing =
+    Tree(Chronicle(festival.nights), shape, if is_lost { :festival(1) } else { :morning(1) })
   path = paths_of(drawing)[drawing.flames().find(3 * 12 + 4) else panic("it's shown")]
   tip = path[path.size - 1] * (tab.bounding_box(css("#tree")).width / drawing.extent.x)
   tab.point_at(css("#tree"), tip.x, tip.y)

@@ -8,11 +8,12 @@ import ./rules/night { clock }
 import ./rules/story
 import ./rules/weather { gentle_seconds, quarter }
 import ./sound
+import ./tree/layout { Tree }
 
 pub view Morning(festival: Festival) {
   // A purchase doesn't change these, so it doesn't lay the tree out again.
   var chronicle = Chronicle(festival.nights)
-  var drawing = ending.festival_tree(festival, @chronicle, festival.nights.size - 1)
+  var drawing = Tree(@chronicle, festival.shape, :morning(festival.number))
 
   <Recap
     chronicle={@chronicle}

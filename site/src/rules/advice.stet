@@ -1,10 +1,10 @@
 // What most needs the player's attention. Early in the night, this is also the tutorial.
 import ./candle { full_vigor }
 import ./chores
-import ./night { Night, Owner, dawn }
+import ./night { Night, Owner, dawn, ticks_an_hour }
 
-// The last of the night's eight hours begins at 5 am.
-const last_hour = dawn * 7 / 8
+// The night's last hour begins at 5 am.
+const last_hour = dawn - ticks_an_hour
 
 pub type Need = light | shelter | new_candle | trim
 

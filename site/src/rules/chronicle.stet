@@ -3,10 +3,9 @@
 import ./annal { Annal }
 import ./family { Family }
 import ./fire { Death, Flame, is_one_family }
-import ./night { Owner, dawn }
+import ./night { Owner, ticks_an_hour }
 
-// The night is eight hours of the twenty-four.
-pub const ticks_a_day = 3 * dawn
+pub const ticks_a_day = 24 * ticks_an_hour
 
 // One of the nights. Its first flame is number `root` here, and `offset` is added to the others'.
 pub data Chapter { annal: Annal, root: Size, offset: Size }

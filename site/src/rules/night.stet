@@ -19,6 +19,7 @@ pub const dawn = night_seconds * ticks_a_second
 
 const dusk_hour = 22
 const night_hours = 8
+pub const ticks_an_hour = dawn / night_hours
 
 pub type Phase = dusk | burning | dark | dawn
 

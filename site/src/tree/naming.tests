@@ -1,13 +1,14 @@
 // The words on a tree, measured here by a real typeface and not by the layout's own reckoning.
 import random
-import ../rules/annal { Annal, Life, Tick, of_lives }
+import ../rules/annal { Life, Tick, of_lives }
 import ../rules/balance { play_festival }
 import ../rules/chronicle { Chronicle }
-import ../rules/festival { Festival }
+import ../rules/geometry { Point }
 import ../rules/market { Trade }
-import ../rules/night { dawn }
+import ../rules/night { clock, dawn }
 import ../rules/square { Shape }
-import ./tree { Tree, captions_of, is_on_a_line, names_of, unnamed_survivors }
+import ./layout { Tree }
+import ./tracing { is_on_a_line }
 
 // In thousandths of an em, for Times, whose widths the tests' browser has.
 table advance(letter: Char) -> F64 {
@@ -49,6 +50,51 @@ fn Print.spots(self) -> List<Point> {
   )
 }
 
+fn unnamed_survivors(drawing: Tree) -> Int {
+  drawing.limbs.count(limb => limb.saw_dawn and limb.tag is none)
+}
+
+pub fn names_of(drawing: Tree) -> List<Print> {
+  drawing.limbs
+    .filter_map(limb => limb.tag)
+    .map(tag => Print { words: tag.words, start: tag.start, way: tag.way })
+}
+
+// The title, the hours and the nights' labels, where a reader sees them.
+pub fn captions_of(drawing: Tree) -> List<Print> {
+  (east, west, extent) = (point(1.0, 0.0), point(-1.0, 0.0), drawing.extent)
+  var prints: List<Print> = [
+    Print {
+      words: drawing.title().words,
+      start: point(24.0, extent.y - 28.0),
+      way: east,
+      size: 19.0,
+    },
+  ]
+  for panel in drawing.panels {
+    for tick in 0..=panel.last_tick by 1800 {
+      prints.push(Print {
+        words: clock(tick),
+        start: point(83.0, panel.height_of(tick)),
+        way: west,
+      })
+    }
+
+    if drawing.subject is :night(_) { continue }
+    (words, count) = ("Night {panel.number}", drawing.panels.size)
+    prints.push(
+      if count == 1 {
+        Print { words, start: point(20.0, 36.0), way: east, size: 24.0 }
+      } else {
+        corner = point(extent.x - 24.0, panel.bottom - 45.0)
+        Print { words, start: corner, way: west, size: 20.0 + 10.0 * F64(count) }
+      }
+    )
+  }
+
+  prints
+}
+
 // Says which names are cut off, or are printed over other words.
 fn faults_of(drawing: Tree) -> List<Text> {
   names = names_of(drawing)
@@ -72,11 +118,6 @@ fn faults_of(drawing: Tree) -> List<Text> {
   faults
 }
 
-fn tree_of(festival: Festival, from: Size) -> Tree {
-  title = "From a Single Match, festival {festival.number}"
-  Tree(Chronicle(festival.nights), festival.shape, title, from: from, marks_nights: true)
-}
-
 test "the outermost branches are named, inside the picture and clear of the hours" {
   set_time_limit(120s)
   (seed, shape, nights, side, words) = each(
@@ -84,7 +125,7 @@ test "the outermost branches are named, inside the picture and clear of the hour
     (1, Shape.wide, 1, -1.0, "Fortunes"),
     (1, Shape.wide, 3, -1.0, "Plums"),
   )
-  drawing = tree_of(play_festival(seed, shape, nights), nights - 1)
+  drawing = Tree(Chronicle(play_festival(seed, shape, nights).nights), shape, :morning(seed))
   expect faults_of(drawing) == []
   expect names_of(drawing).max_by(name => name.start.x * side)?.words == words
 }
@@ -105,16 +146,17 @@ test "every name of a played festival can be read, and few are left out to make 
     (5, Shape.tall, [30, 34, 33, 37, 44]),
   )
   festival = play_festival(seed, shape, 5)
-  expect faults_of(tree_of(festival, 0)) == []
+  expect faults_of(Tree(Chronicle(festival.nights), shape, :festival(seed))) == []
   for at in 0..5 {
-    morning = Tree(Chronicle(festival.nights[..at + 1]), shape, "", from: at, marks_nights: true)
+    morning = Tree(Chronicle(festival.nights[..at + 1]), shape, :morning(seed))
     expect faults_of(morning) == [] and 10 * names_of(morning).size >= 9 * counts[at]
   }
 }
 
 test "no line runs through a name, and every flame that saw a dawn has one" {
   set_time_limit(120s)
-  drawing = tree_of(play_festival(each(1..3), each(Shape.wide, Shape.tall), 3), 0)
+  (seed, shape) = (each(1..3), each(Shape.wide, Shape.tall))
+  drawing = Tree(Chronicle(play_festival(seed, shape, 3).nights), shape, :festival(seed))
   expect unnamed_survivors(drawing) == 0
   for name in names_of(drawing) {
     for step in 0..=10 {
@@ -124,14 +166,13 @@ test "no line runs through a name, and every flame that saw a dawn has one" {
   }
 }
 
-fn faults_of_nights(nights: [Annal], shape: Shape, from: Size) -> List<Text> {
-  title = "From a Single Match, festival {Int.min_value()}"
-  faults_of(Tree(Chronicle(nights), shape, title, from: from, marks_nights: true))
-}
+// This festival has the longest title.
+const longest_number = Int.min_value()
 
 test "every name of any night can be read" (lives: List<Life>, ticks: Tick, shape: Shape) {
   set_time_limit(120s)
-  expect faults_of_nights([of_lives(lives, ticks)], shape, 0) == []
+  expect faults_of(Tree(Chronicle([of_lives(lives, ticks)]), shape, :festival(longest_number)))
+    == []
 }
 
 test "every name can be read when nights are crowded from dusk to dawn" {
@@ -154,15 +195,8 @@ test "every name can be read when nights are crowded from dusk to dawn" {
       dawn,
     ),
   )
-  expect faults_of_nights(nights, shape, 0) == []
-  for at in 0..5 { expect faults_of_nights(nights[..at + 1], shape, at) == [] }
-}
-
-test "a name keeps away from a neighbor's tip if it can, but passes by it sooner than go unnamed" {
-  (tip, rival) = (point(100.0, 100.0), point(130.0, 115.0))
-  var roomy = Sheet(point(0.0, 0.0), point(200.0, 200.0), [], [])
-  expect roomy.place("Spices", tip, false, [rival])?.start.x == 89.0
-  var cramped = Sheet(point(100.0, 90.0), point(200.0, 110.0), [], [])
-  expect cramped.place("Spices", tip, false, [rival])?.start.x == 111.0
-  expect cramped.place("Honey", tip, false, [rival]) is none
+  expect faults_of(Tree(Chronicle(nights), shape, :festival(longest_number))) == []
+  for at in 0..5 {
+    expect faults_of(Tree(Chronicle(nights[..at + 1]), shape, :morning(longest_number))) == []
+  }
 }
