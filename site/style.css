@@ -14,6 +14,9 @@
 
 body, main { background: var(--sky); color: var(--paper) }
 
+/* The small gray labels. */
+.figures dt, #festival span, .totals dt, .stock dt, .shrine-candle small, .ware small { font-size: 0.85rem; color: var(--ash) }
+
 button.primary { background: var(--ember); color: #2a1503 }
 
 .night { display: flex; flex-direction: column; height: 100dvh; overflow-y: auto; scrollbar-color: #34395f transparent }
@@ -94,7 +97,7 @@ button.primary { background: var(--ember); color: #2a1503 }
 button:not(.primary) { background: #191c38; border-color: #34395f; color: var(--paper) }
 
 .figures { flex: 1; display: grid; grid-template-columns: 2.4fr 1fr 1fr 1.6fr 1fr auto; gap: 0 1rem; margin: 0 }
-.figures dt { font-size: 0.85rem; line-height: 1.2; color: var(--ash); white-space: nowrap }
+.figures dt { line-height: 1.2; white-space: nowrap }
 .figures dd {
   display: flex;
   align-items: center;
@@ -110,7 +113,7 @@ button:not(.primary) { background: #191c38; border-color: #34395f; color: var(--
 .vane span { display: grid }
 .vane.turning > * { color: var(--ember) }
 #festival { display: grid; margin: 0 1rem 0 0; white-space: nowrap }
-#festival span { font-size: 0.85rem; line-height: 1.2; color: var(--ash) }
+#festival span { line-height: 1.2 }
 #festival strong { font-size: 1.35rem; font-weight: 400; line-height: 1.25; color: var(--ember) }
 #coins { color: var(--ember) }
 
@@ -131,36 +134,30 @@ button:not(.primary) { background: #191c38; border-color: #34395f; color: var(--
   #advice { flex-basis: 100%; height: 2.3em; align-content: center; text-align: center }
 }
 
-.ending {
+/* An ending or a morning. Its first column has room for a wide tree as tall as the window allows. */
+.recap {
   display: grid;
   grid-template: "picture title" auto "picture story" auto "picture account" 1fr / minmax(0, calc(115dvh - 2.3rem)) 21rem;
   justify-content: center;
   gap: 0.75rem 1.75rem;
-  height: 100dvh;
   padding: 1rem;
   animation: appear 1s;
 }
 @keyframes appear { from { opacity: 0 } }
 
-.ending hgroup { grid-area: title; outline: none }
-.ending h1 { font-size: 2.3rem; font-weight: 400; color: var(--ember) }
-.ending hgroup p { color: var(--paper) }
+.recap hgroup { grid-area: title; outline: none }
+.recap h1 { font-size: 2.3rem; font-weight: 400; color: var(--ember) }
+.recap hgroup p { color: var(--paper) }
 
 .picture { grid-area: picture; place-self: start center; width: 100%; border-radius: 14px }
 @media (orientation: landscape) { .picture-tall { max-width: 72dvh } }
 #tree { display: block; width: 100% }
 
 /* Several nights are fitted into a single night's frame. */
-.several-nights.picture-wide { height: auto; aspect-ratio: 920 / 800 }
-.several-nights.picture-tall { height: auto; aspect-ratio: 640 / 820 }
+.picture.several-nights { height: auto; aspect-ratio: var(--night-proportions) }
 
 .account { grid-area: account; display: grid; align-content: start; gap: 1.25rem; margin: -4px; padding: 4px }
 .account p { margin: 0 }
-
-/* The list grows to show the flame that's pointed at, which mustn't scroll or narrow what it's in. */
-.account details { min-width: 0; overflow-anchor: none }
-@media (orientation: landscape) { .account { overflow-y: scroll } }
-@media (orientation: portrait) { .night:has(.ending) { overflow-y: scroll } }
 
 .account [role="tree"] { overflow-x: auto }
 
@@ -170,23 +167,22 @@ button:not(.primary) { background: #191c38; border-color: #34395f; color: var(--
 .account [role="treeitem"] > *, .account [role="treeitem"]::before { --depth: 0 }
 
 .totals { display: flex; justify-content: space-between; margin: 0 }
-.totals dt { font-size: 0.85rem; color: var(--ash) }
 .totals dd { margin: 0; font-size: 2rem; line-height: 1.1 }
 
 .stock { display: grid; grid-template-columns: repeat(3, auto); justify-content: space-between; gap: 0.4rem 0.75rem; margin: 0 }
-.stock dt { font-size: 0.85rem; line-height: 1.2; color: var(--ash) }
+.stock dt { line-height: 1.2 }
 .stock dd { margin: 0; font-size: 1.15rem; line-height: 1.25 }
 
 /* A morning has more to fit, down to the button that opens the market. */
 .account:has(.chandler) { gap: 0.6rem }
 
 .shrine-candle { display: grid; gap: 0.25rem; outline: none }
-.shrine-candle small { font-size: 0.85rem; line-height: 1.15; color: var(--ash) }
+.shrine-candle small { line-height: 1.15 }
 
 .chandler, .outlook { display: grid; gap: 0.25rem; outline: none }
 .chandler h2 { font-size: 1.1rem; font-weight: 400; color: var(--ember) }
 .ware { display: grid; grid-template-columns: 1fr auto auto; align-items: center; gap: 0.4rem; min-height: 2.25rem; line-height: 1.15 }
-.ware small { display: block; font-size: 0.85rem; color: var(--ash) }
+.ware small { display: block }
 .ware button { padding-inline: 0.6rem }
 .outlook p { margin-bottom: 0.25rem; line-height: 1.25 }
 .outlook strong { font-weight: 400; color: var(--ember) }
@@ -207,15 +203,21 @@ button:not(.primary) { background: #191c38; border-color: #34395f; color: var(--
 @media (max-width: 23rem) { #story { height: calc(5lh + 1rem) } }
 
 @media (orientation: portrait) {
-  .ending { grid-template: "title" "picture" "story" "account" / minmax(0, 34rem); gap: 1.25rem; height: auto }
-  .ending hgroup { padding-top: 1rem }
+  .recap { grid-template: "title" "picture" "story" "account" / minmax(0, 34rem); gap: 1.25rem }
+  .recap hgroup { padding-top: 1rem }
   #story { margin-block: -0.5rem }
 }
 
-/* On a phone that's on its side, the panel would have too little room, so the words scroll with it. */
-@media (orientation: landscape) and (max-height: 30rem) {
-  .night:has(.ending) { overflow-y: scroll }
-  .ending { height: auto }
-  .picture { position: sticky; top: 1rem }
-  .account { overflow-y: visible }
+/* The list grows to show the flame that's pointed at, which mustn't scroll or narrow what it's in. So
+   whichever part scrolls always has its bar. That's the whole page, unless the window is wide and has
+   the height for a panel beside the tree. A tree that's beside the words stays in view either way. */
+.account details { min-width: 0; overflow-anchor: none }
+.night:has(.recap) { overflow-y: scroll }
+@media (orientation: landscape) {
+  @media (height > 30rem) {
+    .night:has(.recap) { overflow-y: auto }
+    .recap { height: 100dvh }
+    .account { overflow-y: scroll }
+  }
+  @media (height <= 30rem) { .picture { position: sticky; top: 1rem } }
 }

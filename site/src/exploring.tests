@@ -23,9 +23,9 @@ const list = "Every flame, as a list"
 fn open_list(tab: BrowserTab, scrolled: F64 = 0.0) {
   tab.click(list)
   wait(500ms)
-  tab.scroll_by(list, 0.0, tab.bounding_box(css(".ending")).y + scrolled)
+  tab.scroll_by(list, 0.0, tab.bounding_box(css(".recap")).y + scrolled)
   wait(500ms)
-  expect tab.bounding_box(css(".ending")).y == -scrolled
+  expect tab.bounding_box(css(".recap")).y == -scrolled
 }
 
 type Gesture = hover | click | tap | pinch

@@ -1,6 +1,6 @@
 // A festival's morning: how the night went, and what the next one will begin with.
-import ./ending { Figures, Recap }
 import ./game
+import ./recap { Figures, Recap }
 import ./rules/candle { ticks_a_second }
 import ./rules/chronicle { Chronicle }
 import ./rules/festival { ChangeRefusal, Festival, Refusal, Ware, night_count }

@@ -1,6 +1,8 @@
 // Waiting for an ending or a morning, and reading what it shows.
-import test_tabs { BoundingBox, BrowserTab, TestFile, becomes_true, css, wait }
+import test_tabs { BoundingBox, BrowserTab, TestColor, TestFile, becomes_true, css, wait }
+import ../rules/geometry { Point }
 import ../rules/square { Shape }
+import ./png { Pixels }
 
 // A test's step scrolls its target into view. The page fills the window, so aiming at it doesn't.
 pub const page = css("main")
@@ -35,6 +37,24 @@ pub fn save_tree(tab: BrowserTab) -> TestFile {
   count = tab.downloads().size
   tab.click("Save the tree")
   download(tab, count)
+}
+
+// A saved picture has two and a half pixels to each of the tree's units.
+pub fn saved_color(picture: Pixels, place: Point) -> TestColor {
+  pixel = place * 2.5
+  picture.color_at(
+    pixel.x.to_int() else panic("x is finite"),
+    pixel.y.to_int() else panic("y is finite"),
+  )
+}
+
+// Even the dawn's sky is duller than this in every color but red, and no redder than this.
+pub fn is_sky(color: TestColor) -> Bool { color.r < 180 and max(color.g, color.b) < 150 }
+
+// Where a place in a wide tree is, in pixels from its corner.
+pub fn on_tree(tab: BrowserTab, x: F64, y: F64) -> (F64, F64) {
+  scale = tab.bounding_box(css("#tree")).width / 920.0
+  (x * scale, y * scale)
 }
 
 fn is_inside(box: BoundingBox, frame: BoundingBox) -> Bool {
