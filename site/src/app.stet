@@ -2,11 +2,14 @@ import browser
 import site
 import widgets/dialog
 import ./bars
+import ./choosing
 import ./ending { Ending, FestivalEnding }
+import ./frames
 import ./game
 import ./help { Help }
 import ./keys
 import ./morning { Morning }
+import ./play
 import ./presses
 import ./rules/night { Night }
 import ./rules/smoke { Smoke }
@@ -22,8 +25,8 @@ claim never uses Night.walk except [Night.tick]
 claim never uses Night.tend except [Night.tick]
 
 // Nothing moves the flames on without the smoke, or the smoke without the flames.
-claim never uses Night.tick except [game.tick]
-claim never uses Smoke.tick except [game.tick]
+claim never uses Night.tick except [play.tick]
+claim never uses Smoke.tick except [play.tick]
 
 // A saved festival is discarded for another only once the player has agreed to it.
 claim before saved.discard() { dialog.confirm returned true }
@@ -35,16 +38,11 @@ view Page() {
     on.keydown={keys.press(event)}
     on.keyup={keys.release(event)}
   >
-    if not game.shows_ending {
-      <Play/>
-    } else if game.festival is some(festival) {
-      if festival.is_morning() {
-        <Morning festival={festival}/>
-      } else {
-        <FestivalEnding festival={festival}/>
-      }
-    } else {
-      <Ending/>
+    match game.showing {
+      :single_night | :festival_night(_) => <Play/>
+      :night_ending => <Ending/>
+      :morning(festival, _) => <Morning festival={festival}/>
+      :festival_ending(festival) => <FestivalEnding festival={festival}/>
     }
     <dialog.ConfirmDialog/>
   </main>
@@ -54,16 +52,16 @@ view Play() {
   <bars.TopBar/>
   <div class="stage">
     <stage.Square/>
-    if game.phase == :dusk { <Welcome/> }
+    if play.phase == :dusk { <Welcome/> }
   </div>
   <bars.BottomBar/>
-  if game.is_paused { <Help/> }
+  if play.is_paused { <Help/> }
 }
 
 view Welcome() {
   fn strike() {
     sound.wake()
-    game.strike_match()
+    play.strike_match()
   }
 
   <section class="welcome">
@@ -86,7 +84,7 @@ view Welcome() {
           <button
             on.click={
               sound.wake()
-              game.begin_festival(game.chosen_festival())
+              game.begin_festival(choosing.festival_number())
             }
           >
             "Begin the festival"

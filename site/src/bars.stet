@@ -1,6 +1,7 @@
 // The bars above and below the square.
 import icons { Icon }
 import ./game
+import ./play
 import ./rules/advice
 import ./rules/festival { night_count }
 import ./rules/night { clock, dawn }
@@ -8,8 +9,8 @@ import ./rules/weather { quarter }
 import ./sound
 
 pub view TopBar() {
-  <header class="bar" class.waiting={game.phase == :dusk}>
-    if game.festival is some(festival) {
+  <header class="bar" class.waiting={play.phase == :dusk}>
+    if game.showing is :festival_night(festival) {
       <p id="festival">
         <span>"Festival {festival.number}"</span>
         <strong>"Night {festival.nights.size + 1} of {night_count}"</strong>
@@ -19,27 +20,27 @@ pub view TopBar() {
       <div>
         <dt>"Dawn is at six"</dt>
         <dd id="clock">
-          {clock(game.night.fire.now)}
-          <progress aria-label="The night so far" max={dawn} value={game.night.fire.now}></progress>
+          {clock(play.night.fire.now)}
+          <progress aria-label="The night so far" max={dawn} value={play.night.fire.now}></progress>
         </dd>
       </div>
       <div>
         <dt>"Stalls lit"</dt>
-        <dd id="lit">"{game.night.lit_trades().size} of {game.night.market.stalls.size}"</dd>
+        <dd id="lit">"{play.night.lit_trades().size} of {play.night.market.stalls.size}"</dd>
       </div>
       <div><dt>"Coins"</dt><dd id="coins">{game.coins}</dd></div>
       <Vane/>
-      <div><dt>"Spare tapers"</dt><dd id="tapers">{game.night.lamplighter.spares.tapers}</dd></div>
+      <div><dt>"Spare tapers"</dt><dd id="tapers">{play.night.lamplighter.spares.tapers}</dd></div>
       <div>
-        <dt>"Spare candles"</dt><dd id="candles">{game.night.lamplighter.spares.candles()}</dd>
+        <dt>"Spare candles"</dt><dd id="candles">{play.night.lamplighter.spares.candles()}</dd>
       </div>
     </dl>
   </header>
 }
 
 view Vane() {
-  live present = quarter(game.night.wind.heading)
-  live forecast = game.night.weather.forecast(game.night.seconds())
+  live present = quarter(play.night.wind.heading)
+  live forecast = play.night.weather.forecast(play.night.seconds())
 
   <div class="vane" class.turning={@forecast is not none}>
     // Late in a veer, the wind is already in the quarter that was forecast.
@@ -55,7 +56,7 @@ view Vane() {
 
 // It points the way that the wind is blowing now.
 view Arrow() {
-  live heading = game.night.wind.heading
+  live heading = play.night.wind.heading
 
   <span style.rotate="{@heading.y.atan2(@heading.x).to_degrees().round()}deg">
     <Icon name={icons.move_right}/>
@@ -63,16 +64,16 @@ view Arrow() {
 }
 
 pub view BottomBar() {
-  live counsel = advice.advise(game.night, is_festival: game.festival is not none)
+  live counsel = advice.advise(play.night, is_festival: game.showing is :festival_night(_))
 
-  <footer class="bar" class.waiting={game.phase != :burning}>
+  <footer class="bar" class.waiting={play.phase != :burning}>
     <p id="advice" role="status" class.urgent={@counsel is :dark_shrine | :shelter | :last_flame}>
       {@counsel.words}
     </p>
-    <button disabled={not game.night.can_pinch()} on.click={game.pinch_taper()}>
+    <button disabled={not play.night.can_pinch()} on.click={play.pinch_taper()}>
       "Pinch taper"
     </button>
-    <button on.click={game.pause()}><Icon name={icons.pause}/>"Pause and help"</button>
+    <button on.click={play.pause()}><Icon name={icons.pause}/>"Pause and help"</button>
     <button class="icon" aria-label="Sound" aria-pressed={sound.is_on} on.click={sound.toggle()}>
       <Icon name={if sound.is_on { icons.volume_2 } else { icons.volume_x }}/>
     </button>

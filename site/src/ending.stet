@@ -1,5 +1,7 @@
 // The two endings, of a single night and of a festival.
+import ./choosing
 import ./game
+import ./play
 import ./recap { Figures, Recap }
 import ./record
 import ./rules/annal { Annal }
@@ -9,20 +11,20 @@ import ./rules/story
 import ./tree/layout { Tree }
 
 pub view Ending() {
-  live chronicle = Chronicle([Annal(game.night)])
+  live chronicle = Chronicle([Annal(play.night)])
 
   <Recap
     chronicle={@chronicle}
-    drawing={Tree(@chronicle, game.night.shape, :night(game.number))}
-    file_name="night-{game.number}.png"
-    heading={if game.phase == :dawn { "Dawn" } else { "The square goes dark" }}
-    summary={story.of_night(game.night)}
+    drawing={Tree(@chronicle, play.night.shape, :night(choosing.single_night_number))}
+    file_name="night-{choosing.single_night_number}.png"
+    heading={if play.phase == :dawn { "Dawn" } else { "The square goes dark" }}
+    summary={story.of_night(play.night)}
     best="Your best is {record.most_coins.with_noun("coin", "coins")}."
   >
     <Figures totals={@chronicle.totals(0)}/>
     <div class="row">
-      <button class="primary" on.click={game.begin_another()}>"Another night"</button>
-      <button on.click={game.begin(game.number)}>"Same wind again"</button>
+      <button class="primary" on.click={game.welcome_to_another()}>"Another night"</button>
+      <button on.click={game.welcome()}>"Same wind again"</button>
     </div>
   </Recap>
 }
@@ -52,7 +54,7 @@ pub view FestivalEnding(festival: Festival) {
       <button class="primary" on.click={game.begin_festival(festival.number)}>
         "Replay this festival"
       </button>
-      <button on.click={game.begin(game.number)}>"Back to the welcome"</button>
+      <button on.click={game.welcome()}>"Back to the welcome"</button>
     </div>
   </Recap>
 }

@@ -1,127 +1,94 @@
-// The night that's being played, and the ways in which the page can change it.
-import router
+// What the page is showing, and each step that moves it on.
 import widgets/dialog
+import ./choosing { fitting_shape }
+import ./play
 import ./record
-import ./rules/bubbles { Bubble }
-import ./rules/candle { ticks_a_second }
-import ./rules/chores
 import ./rules/festival { Festival, Ware }
-import ./rules/geometry { Point }
-import ./rules/night { Night }
-import ./rules/pointing
-import ./rules/smoke { Smoke }
-import ./rules/square { Shape }
 import ./saved
 
-const tick_ms = 1000.0 / F64(ticks_a_second)
+// These are all the ways from one of these to another.
+//
+// single_night     -> night_ending, by finish_night
+//                  -> festival_night, by begin_festival, from the welcome
+//                  -> morning, by continue_festival, from the welcome
+// night_ending     -> single_night, by welcome or welcome_to_another
+// festival_night   -> morning or festival_ending, by finish_night
+// morning          -> festival_night, by open_market
+// festival_ending  -> festival_night, by begin_festival
+//                  -> single_night, by welcome
+pub type Showing =
+  // The square, with the welcome over it until the match is struck.
+  | single_night
+  | night_ending
+  // The square, in a festival that's as it stood when the night began.
+  | festival_night(Festival)
+  // It's continued if it came from the save, and not from a night that has just ended.
+  | morning(festival: Festival, is_continued: Bool)
+  | festival_ending(Festival)
 
-// A longer gap between frames counts as this much, so that a hiccup can't cost the player a flame.
-const longest_frame_ms = 250.0
+pub var showing = Showing.single_night
 
-// The same number gives the same weather and stallholders.
-pub var number = router.query("night")?.to_int() else random_number()
-pub var night = Night(@number, fitting_shape())
+pub live shows_square = @showing is :single_night | :festival_night(_)
 
-// The festival that the night belongs to, as it stood when the night began.
-pub var festival: Festival? = none
-pub var smoke = Smoke()
-pub var is_paused = false
+// What's showing took the square's place when a night ended.
+pub live follows_night = @showing is :night_ending | :morning(_, false) | :festival_ending(_)
 
-// The square has given way to its tree, at the end or on a festival's morning.
-pub var shows_ending = false
+pub live coins =
+  play.night.market.coins + (if @showing is :festival_night(festival) { festival.purse } else { 0 })
 
-// The seconds for which things have been moving, which unlike the night's clock include dusk.
-pub var time = 0.0
+// The result is saved at once, but the square stays in view while the last smoke drifts off.
+task finish_night {
+  run while play.phase is :dark | :dawn
 
-pub live phase = @night.phase()
-pub live is_over = @phase is :dark | :dawn
-pub live is_playing = @phase == :burning and not @is_paused
-pub live coins = (@festival?.purse else 0) + @night.market.coins
+  next = if @showing is :festival_night(festival) {
+    finish_festival_night(festival)
+  } else {
+    record.offer(play.night.market.coins)
+    Showing.night_ending
+  }
 
-fn random_number() -> Int { 1 + Random.below(9999) }
-
-fn fitting_shape() -> Shape {
-  (width, height) = Window.size()
-  if width < height { :tall } else { :wide }
+  await sleep(2s)
+  @showing = next
 }
 
-task keep_time {
-  run while not @shows_ending and not @is_paused
+// A morning is saved, and a festival that's over is cleared from the save. Returns what to show.
+fn finish_festival_night(take festival: Festival) -> Showing {
+  festival.finish(play.night)
+  if festival.is_morning() {
+    saved.keep(festival)
+    return :morning(festival, false)
+  }
 
-  // Starting half a tick in keeps a 60 Hz screen's jitter from skipping or doubling ticks.
-  var last_frame = await Window.next_frame(), owed_ms = tick_ms / 2.0
+  saved.forget(festival)
+  if festival.outcome() == :won { record.offer_score(festival.purse) }
+  :festival_ending(festival)
+}
+
+// A single night's steps.
+
+pub fn welcome() {
+  play.lay_out(choosing.single_night())
+  @showing = :single_night
+}
+
+pub fn welcome_to_another() {
+  choosing.another_night()
+  welcome()
+}
+
+// Until the match is struck, the square is laid out afresh if a phone is turned.
+task follow_window {
+  run while @showing is :single_night and play.phase == :dusk
+
   loop {
-    now = await Window.next_frame()
-    owed_ms += min(now - last_frame, longest_frame_ms)
-    last_frame = now
-    while owed_ms >= tick_ms {
-      owed_ms -= tick_ms
-      tick()
-    }
+    await Window.wait_for(["resize"])
+    if fitting_shape() != play.night.shape { welcome() }
   }
 }
 
-fn tick() {
-  // The smoke keeps step with the flames, and follows the wind that they have just met.
-  claim Night.tick.calls.size == 1 and Smoke.tick.calls.size == 1
-  claim before Smoke.tick { Night.tick called }
+// A festival's steps.
 
-  @night.tick()
-  @smoke.tick(@night)
-  @time += tick_ms / 1000.0
-}
-
-pub fn strike_match() { @night.strike_match() }
-
-// Returns whether the press took hold of a screen.
-pub fn press(showing: [Bubble], place: Point) -> Bool {
-  @is_playing and pointing.press(edit @night, showing, place)
-}
-
-pub fn drag_to(place: Point) { chores.drag_to(edit @night, place) }
-
-pub fn stop_dragging() {
-  if @night.lamplighter.grip is :dragging(_, _) { @night.set_grip(:free) }
-}
-
-pub fn steer(way: Point) { @night.steer(way) }
-pub fn call_off_errand() { @night.set_errand(:rest) }
-pub fn tend_nearest() { chores.tend_nearest(edit @night) }
-pub fn lift_or_drop() { chores.lift_or_drop(edit @night) }
-pub fn pinch_taper() { @night.pinch_taper() }
-
-// The page won't hear a button being let go during a pause, so it counts as let go now.
-pub fn pause() {
-  @is_paused = true
-  stop_dragging()
-}
-
-pub fn resume() { @is_paused = false }
-
-task pause_when_away {
-  run while @is_playing
-
-  await Window.wait_for(["blur"])
-  pause()
-}
-
-pub fn begin(seed: Int) {
-  @number = seed
-  @festival = none
-  show(Night(seed, fitting_shape()))
-}
-
-pub fn begin_another() { begin(random_number()) }
-
-fn show(take next: Night) {
-  @night = next
-  @smoke = Smoke()
-  @shows_ending = false
-}
-
-pub fn chosen_festival() -> Int { router.query("festival")?.to_int() else random_number() }
-
-pub action begin_festival(seed: Int) {
+pub action begin_festival(number: Int) {
   skip if running
 
   if saved.morning is some(morning) {
@@ -136,14 +103,10 @@ pub action begin_festival(seed: Int) {
     saved.discard()
   }
 
-  @festival = Festival(seed, fitting_shape())
-  open_market()
+  begin_night_of(Festival(number, fitting_shape()))
 }
 
-pub fn continue_festival() {
-  @festival = saved.morning else return
-  @shows_ending = true
-}
+pub fn continue_festival() { @showing = :morning(saved.morning else return, true) }
 
 pub fn buy(ware: Ware) { trade(it => it.buy(ware)) }
 
@@ -152,38 +115,18 @@ pub fn take_back(ware: Ware) { trade(it => it.take_back(ware)) }
 pub fn change_candle() { trade(it => it.change_candle()) }
 
 fn trade(deal: fn(edit Festival)) {
-  var morning = @festival else return
-  deal(edit morning)
-  saved.keep(morning)
-  @festival = morning
+  :morning(festival, is_continued) = @showing else return
+  var traded = festival
+  deal(edit traded)
+  saved.keep(traded)
+  @showing = :morning(traded, is_continued)
 }
 
-pub fn open_market() { show(@festival?.dusk() else return) }
-
-// Until the match is struck, the square is laid out afresh if a phone is turned.
-task follow_window {
-  run while @phase == :dusk and @festival is none
-
-  loop {
-    await Window.wait_for(["resize"])
-    if fitting_shape() != @night.shape { begin(@number) }
-  }
+pub fn open_market() {
+  if @showing is :morning(festival, _) { begin_night_of(festival) }
 }
 
-// The result is saved at once, but the square stays in view while the last smoke drifts off.
-task linger {
-  run while @is_over
-
-  var at_dawn = @festival
-  if edit at_dawn is some(played) {
-    played.finish(@night)
-    if played.is_morning() { saved.keep(played) } else { saved.forget(played) }
-    if played.outcome() == :won { record.offer_score(played.purse) }
-  } else {
-    record.offer(@night.market.coins)
-  }
-
-  await sleep(2s)
-  @festival = at_dawn
-  @shows_ending = true
+fn begin_night_of(take festival: Festival) {
+  play.lay_out(festival.dusk())
+  @showing = :festival_night(festival)
 }

@@ -6,6 +6,7 @@ import ./helpers/player {
 }
 import ./helpers/reader { await_ending, save_tree }
 import ./rules/festival { morning_with, morning_with_candles }
+import ./rules/night { Night }
 
 with test_tabs
 

@@ -1,16 +1,16 @@
 // The pause dialog, which also explains the game.
 import widgets/dialog
 import widgets/shortcuts
-import ./game
 import ./keys
+import ./play
 import ./rules/story
 
 pub view Help() {
   <dialog.Dialog
     class="help"
     aria-label="How to play"
-    on.close={game.resume()}
-    on.keydown={if keys.deed_of(event) == :pause { game.resume() }}
+    on.close={play.resume()}
+    on.keydown={if keys.deed_of(event) == :pause { play.resume() }}
   >
     <h2>"The wind holds its breath"</h2>
     <ul>
@@ -64,7 +64,7 @@ pub view Help() {
     <p class="muted">"By keyboard, walk with the arrows or W, A, S and D."</p>
     <shortcuts.Sheet commands={keys.commands}/>
     <footer>
-      <button class="primary" autofocus on.click={game.resume()}>"Back to the square"</button>
+      <button class="primary" autofocus on.click={play.resume()}>"Back to the square"</button>
     </footer>
   </dialog.Dialog>
 }

@@ -1,6 +1,6 @@
 // Playing by the keyboard.
 import widgets/shortcuts { Command }
-import ./game
+import ./play
 import ./rules/geometry { Point, point }
 
 pub type Deed = tend | lift | pinch | pause
@@ -31,20 +31,20 @@ pub fn deed_of(event: KeyEvent) -> Deed? {
 }
 
 pub fn press(event: KeyEvent) {
-  if not game.is_playing { return }
+  if not play.is_playing { return }
 
   is_plain = not (event.ctrl or event.meta or event.alt)
   if is_plain and heading_of(event.key.lower_ascii()) is some(heading) {
     event.prevent_default()
     @held[event.code] = heading
     steer()
-    if not event.repeat { game.call_off_errand() }
+    if not event.repeat { play.call_off_errand() }
   } else if deed_of(event) is some(deed) {
     match deed {
-      :tend => game.tend_nearest()
-      :lift => game.lift_or_drop()
-      :pinch => game.pinch_taper()
-      :pause => game.pause()
+      :tend => play.tend_nearest()
+      :lift => play.lift_or_drop()
+      :pinch => play.pinch_taper()
+      :pause => play.pause()
     }
   }
 }
@@ -56,12 +56,12 @@ pub fn release(event: KeyEvent) {
 fn steer() {
   var pull = point(0.0, 0.0)
   for _, heading in @held { pull += heading }
-  game.steer(pull.normalize_or_zero())
+  play.steer(pull.normalize_or_zero())
 }
 
 // A key that's let go during a pause is never reported.
 task forget_keys {
-  restart on game.is_playing
+  restart on play.is_playing
 
   @held = Map<Text, Point>()
   steer()

@@ -9,13 +9,13 @@ var has_settled = false
 var began_too_soon = false
 
 task settle {
-  restart on game.shows_ending
+  restart on game.shows_square
 
   @has_settled = false
-  if not game.shows_ending { return }
+  if game.shows_square { return }
 
   // A morning that's continued follows no night, and works at once.
-  if game.is_over {
+  if game.follows_night {
     await next_draw()
     await sleep(settling_time)
   }
@@ -27,7 +27,7 @@ task settle {
 pub fn screen_out_early(page: Element) {
   page.on_pointerdown(_ => @began_too_soon = not @has_settled, capture: true)
   page.on_click(click => {
-    if game.shows_ending and @began_too_soon and click.detail > 0 {
+    if not game.shows_square and @began_too_soon and click.detail > 0 {
       click.prevent_default()
       click.stop_propagation()
     }

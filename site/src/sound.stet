@@ -3,6 +3,7 @@ import browser
 import random
 import storage
 import ./game
+import ./play
 
 // Each generation rings the next note of a pentatonic scale.
 const scale = [392.0, 440.0, 523.3, 587.3, 659.3, 784.0, 880.0, 1046.5]
@@ -15,8 +16,8 @@ var speaker: Speaker? = none
 live muted = storage.slot("muted", false)
 pub live is_on = not @muted.value
 
-live flame_count = game.night.fire.flames.size
-live death_count = game.night.fire.flames.count(flame => flame.death is not none)
+live flame_count = play.night.fire.flames.size
+live death_count = play.night.fire.flames.count(flame => flame.death is not none)
 
 pub fn toggle() { @muted.set(@is_on) }
 
@@ -66,10 +67,10 @@ fn ring(frequency: F64, seconds: F64) {
 }
 
 task follow_wind {
-  restart on @is_on, game.is_playing
+  restart on @is_on, play.is_playing
 
-  while @is_on and game.is_playing {
-    howl(game.night.wind.open_speed_at(game.night.lamplighter.position))
+  while @is_on and play.is_playing {
+    howl(play.night.wind.open_speed_at(play.night.lamplighter.position))
     await sleep(250ms)
   }
 
@@ -79,9 +80,9 @@ task follow_wind {
 task greet_flame {
   restart on @flame_count
 
-  if @flame_count == 0 or game.night.is_kept(@flame_count - 1) { return }
-  elders = game.festival?.kept_ancestors() else 0
-  generation = elders + game.night.fire.lineage(@flame_count - 1).size
+  if @flame_count == 0 or play.night.is_kept(@flame_count - 1) { return }
+  elders = if game.showing is :festival_night(festival) { festival.kept_ancestors() } else { 0 }
+  generation = elders + play.night.fire.lineage(@flame_count - 1).size
   ring(scale[(generation - 1) % scale.size], 1.8)
 }
 
